@@ -1,0 +1,95 @@
+// One tier of a cone that's on the spit. Its layers are private to this file, where every way of
+// changing them is proved to touch only the outermost.
+import ./meat { Meat }
+import ./stack { layer_grams, wraps_grams }
+
+// How much heat a layer has taken when it's ready to shave, when it starts to smoke, and when it's
+// burnt.
+pub const cooked_heat = 10_000
+pub const smoking_heat = 17_000
+pub const burnt_heat = 24_000
+
+pub data Layer { meat: Meat, grams: Int }
+
+pub type Doneness = bare | raw | cooked | smoking
+
+// The layers run from the spit outward. There's just one `heat`, since only the outside cooks.
+pub type Tier { pub readonly layers: List<Layer>, pub readonly heat: Int = 0 }
+  claim every layer in @layers { layer.grams > 0 }
+  claim 0 <= @heat <= burnt_heat
+
+pub fn Tier.new(wraps: [Meat]) -> Tier {
+  claim result.grams() == wraps_grams(wraps) and result.heat == 0
+
+  Tier {
+    layers: List.filled_by(wraps.size, at => Layer { meat: wraps[at], grams: layer_grams(at) }),
+  }
+}
+
+pub fn Tier.grams(self) -> Int { @layers.sum(layer => layer.grams) }
+
+pub fn Tier.outer_grams(self) -> Int { @layers.last()?.grams else 0 }
+
+pub fn Tier.doneness(self) -> Doneness {
+  if @layers.is_empty() { return :bare }
+  if @heat >= smoking_heat { :smoking } else if @heat >= cooked_heat { :cooked } else { :raw }
+}
+
+// Whatever was under the outer layer is just as it was, and if it's now exposed, it's raw.
+pub spec fn only_outside_changed(before: Tier, after: Tier) -> Bool {
+  inner = max(before.layers.size - 1, 0)
+  inner <= after.layers.size <= before.layers.size
+    and (every depth in 0..inner { after.layers[depth] == before.layers[depth] })
+    and (after.layers.size == before.layers.size or after.heat == 0)
+}
+
+// Takes up to `limit` grams off the outer layer if it's cooked, and returns how many came off.
+pub fn Tier.shave(edit self, limit: Int) -> Int {
+  require limit >= 0
+  claim result == if old @heat >= cooked_heat { min(limit, old @outer_grams()) } else { 0 }
+  claim @grams() == old @grams() - result
+  claim only_outside_changed(old self, self)
+
+  if @heat < cooked_heat { 0 } else { @lose(limit) }
+}
+
+// Heats the outer layer, and returns the grams of fat that drip from it.
+pub fn Tier.roast(edit self, gain: Int) -> Int {
+  claim result >= 0 and @grams() == old @grams() - result
+  claim only_outside_changed(old self, self)
+
+  outer = @layers.last() else return 0
+  if gain <= 0 { return 0 }
+  depth = @layers.size - 1
+  earlier = rendered_fat(outer.meat, depth, @heat)
+  @heat = min(@heat + gain, burnt_heat)
+  @lose(rendered_fat(outer.meat, depth, @heat) - earlier)
+}
+
+// Scrapes off the outer layer if it's burnt, and returns its grams.
+pub fn Tier.scrape(edit self) -> Int {
+  claim result == if old @heat == burnt_heat { old @outer_grams() } else { 0 }
+  claim @grams() == old @grams() - result
+  claim only_outside_changed(old self, self)
+
+  if @heat < burnt_heat { 0 } else { @lose(@outer_grams()) }
+}
+
+// The grams that have dripped from a layer by the time that it has taken this much heat.
+pub fn rendered_fat(meat: Meat, depth: Int, heat: Int) -> Int {
+  layer_grams(depth) * meat.fat * heat / (100 * cooked_heat)
+}
+
+fn Tier.lose(edit self, limit: Int) -> Int {
+  require limit >= 0
+
+  grams = @outer_grams()
+  if limit < grams {
+    @layers[@layers.size - 1].grams -= limit
+    return limit
+  }
+
+  _ = @layers.pop()
+  @heat = 0
+  grams
+}

@@ -19,7 +19,7 @@ pub type Tier { pub readonly layers: List<Layer>, pub readonly heat: Int = 0 }
   claim 0 <= @heat <= burnt_heat
 
 pub fn Tier.new(wraps: [Meat]) -> Tier {
-  claim result.grams() == wraps_grams(wraps) and result.heat == 0
+  claim result.mass() == wraps_grams(wraps) and result.heat == 0
 
   Tier {
     layers: List.filled_by(wraps.size, at => Layer { meat: wraps[at], grams: layer_grams(at) }),
@@ -27,6 +27,9 @@ pub fn Tier.new(wraps: [Meat]) -> Tier {
 }
 
 pub fn Tier.grams(self) -> Int { @layers.sum(layer => layer.grams) }
+
+// Claims weigh a tier by this, since a sum in a spec function can't overflow.
+pub spec fn Tier.mass(self) -> Int { @layers.sum(layer => layer.grams) }
 
 pub fn Tier.outer_grams(self) -> Int { @layers.last()?.grams else 0 }
 
@@ -47,7 +50,7 @@ pub spec fn only_outside_changed(before: Tier, after: Tier) -> Bool {
 pub fn Tier.shave(edit self, limit: Int) -> Int {
   require limit >= 0
   claim result == if old @heat >= cooked_heat { min(limit, old @outer_grams()) } else { 0 }
-  claim @grams() == old @grams() - result
+  claim @mass() == old @mass() - result
   claim only_outside_changed(old self, self)
 
   if @heat < cooked_heat { 0 } else { @lose(limit) }
@@ -55,7 +58,7 @@ pub fn Tier.shave(edit self, limit: Int) -> Int {
 
 // Heats the outer layer, and returns the grams of fat that drip from it.
 pub fn Tier.roast(edit self, gain: Int) -> Int {
-  claim result >= 0 and @grams() == old @grams() - result
+  claim result >= 0 and @mass() == old @mass() - result
   claim only_outside_changed(old self, self)
 
   outer = @layers.last() else return 0
@@ -69,7 +72,7 @@ pub fn Tier.roast(edit self, gain: Int) -> Int {
 // Scrapes off the outer layer if it's burnt, and returns its grams.
 pub fn Tier.scrape(edit self) -> Int {
   claim result == if old @heat == burnt_heat { old @outer_grams() } else { 0 }
-  claim @grams() == old @grams() - result
+  claim @mass() == old @mass() - result
   claim only_outside_changed(old self, self)
 
   if @heat < burnt_heat { 0 } else { @lose(@outer_grams()) }

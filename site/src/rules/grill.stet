@@ -1,0 +1,108 @@
+// The spits, their burners and the tray of shaved meat, with an account of every gram.
+import ./flame { Flame, heat_gain, tiers_a_burner }
+import ./meat { Meat }
+import ./stack { Stack }
+import ./tier { Tier, cooked_heat, only_outside_changed }
+import ./units { kebab_grams }
+
+pub const tray_grams = 5 * kebab_grams
+
+pub type Grill {
+  pub readonly tiers: List<Tier>,
+  pub readonly flames: List<Flame>,
+  pub readonly stacked: Int,
+  pub readonly tray: Int = 0,
+  pub readonly sold: Int = 0,
+  pub readonly dripped: Int = 0,
+  pub readonly burnt: Int = 0,
+  pub readonly left_over: Int = 0,
+}
+  claim @stacked == mass_of(@tiers) + @tray + @sold + @dripped + @burnt + @left_over
+  claim 0 <= @tray <= tray_grams
+  claim @sold >= 0 and @dripped >= 0 and @burnt >= 0 and @left_over >= 0
+
+spec fn mass_of(tiers: [Tier]) -> Int { tiers.sum(tier => tier.mass()) }
+
+fn grams_in(tiers: [Tier]) -> Int {
+  claim result == mass_of(tiers)
+
+  tiers.sum(tier => tier.grams())
+}
+
+pub fn Grill.new(stack: Stack) -> Grill {
+  claim result.stacked == stack.grams() and mass_of(result.tiers) == stack.grams()
+
+  tiers = stack.tiers.map(wraps => Tier(wraps))
+  flames = List.filled(tiers.size.ceil_div(tiers_a_burner), Flame.medium)
+  Grill { stacked: grams_in(tiers), tiers, flames }
+}
+
+pub fn Grill.unsold(self) -> Int { grams_in(@tiers) + @tray }
+
+pub fn Grill.flame_at(self, tier_index: Int) -> Flame { @flames[tier_index / tiers_a_burner] }
+
+// The percentage of the outside that is this meat, by weight.
+pub fn Grill.showing(self, meat: Meat) -> Int {
+  outside = @tiers.filter_map(tier => tier.layers.last())
+  matching = outside.filter(layer => layer.meat == meat)
+  100 * matching.sum(layer => layer.grams) / max(outside.sum(layer => layer.grams), 1)
+}
+
+// The cooked tier that's nearest to burning.
+pub fn Grill.most_done(self) -> Int? {
+  hottest = try @tiers.map(tier => tier.heat).max()
+  @tiers.find_where(tier => tier.heat == hottest and hottest >= cooked_heat)
+}
+
+pub fn Grill.set_flame(edit self, burner: Int, flame: Flame) { @flames[burner] = flame }
+
+// Gives every tier one tick of its burner.
+pub fn Grill.roast(edit self) {
+  claim @stacked == old @stacked and @tray == old @tray and @sold == old @sold
+
+  for index in 0..@tiers.size { @roast_tier(index) }
+}
+
+fn Grill.roast_tier(edit self, index: Int) {
+  gain = heat_gain(@flame_at(index), @tiers[index], index)
+  @dripped += @tiers[index].roast(gain)
+  @burnt += @tiers[index].scrape()
+}
+
+// Makes one stroke of the knife, which is the only way into the tray. Returns the grams that fell.
+pub fn Grill.shave(edit self, index: Int, stroke_grams: Int) -> Int {
+  require 0 <= index < @tiers.size and stroke_grams >= 0
+  claim @tray == old @tray + result
+  claim result == 0 or old @tiers[index].heat >= cooked_heat
+  claim every at, before in old @tiers {
+    if at == index { only_outside_changed(before, @tiers[at]) } else { @tiers[at] == before }
+  }
+
+  grams = @tiers[index].shave(min(stroke_grams, tray_grams - @tray))
+  @tray += grams
+  grams
+}
+
+// Fills a kebab from the tray, or returns false if there isn't enough in it.
+pub fn Grill.fill_kebab(edit self) -> Bool {
+  claim result == (old @tray >= kebab_grams)
+  claim @sold == old @sold + (if result { kebab_grams } else { 0 })
+  claim @sold + @tray == old @sold + old @tray
+
+  if @tray < kebab_grams { return false }
+  @tray -= kebab_grams
+  @sold += kebab_grams
+  true
+}
+
+pub fn Grill.discard_leftovers(edit self) {
+  claim @left_over == old @left_over + old @unsold()
+  claim @is_settled()
+
+  @left_over += @unsold()
+  @tiers = @tiers.map(_ => Tier([]))
+  @tray = 0
+}
+
+// Grams stacked equal grams sold, dripped away and discarded.
+pub fn Grill.is_settled(self) -> Bool { @stacked == @sold + @dripped + @burnt + @left_over }

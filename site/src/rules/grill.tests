@@ -1,0 +1,57 @@
+fn grill_of(wraps: [Meat], flame: Flame) -> Grill {
+  var stack = Stack.bare(1)
+  for meat in wraps { stack.wrap(0, meat) }
+  var grill = Grill(stack)
+  for burner in 0..3 { grill.set_flame(burner, flame) }
+  grill
+}
+
+fn roast_for(edit grill: Grill, ticks: Int) {
+  for _ in 0..ticks { grill.roast() }
+}
+
+test "the top of the cone cooks first" {
+  var grill = grill_of([:beef], :medium)
+
+  // The top tier takes 96 of its 10,000 in a tick.
+  roast_for(edit grill, 104)
+  expect grill.most_done() is none and grill.shave(8, 60) == 0
+  roast_for(edit grill, 1)
+  expect grill.most_done() == 8
+  expect grill.shave(7, 60) == 0 and grill.shave(8, 60) == 36
+}
+
+test "a burner heats only the three tiers that it faces" {
+  var grill = grill_of([:beef], :off)
+  grill.set_flame(1, :medium)
+  grill.roast()
+  expect grill.tiers.map(tier => tier.heat) == [0, 0, 0, 76, 80, 84, 0, 0, 0]
+}
+
+test "a low flame never burns a cone, and a high one burns all of it" {
+  var low = grill_of([:beef, :beef], :low), high = grill_of([:beef, :beef], :high)
+  roast_for(edit low, 1000)
+  roast_for(edit high, 1000)
+  expect (low.dripped, low.burnt, low.unsold()) == (9 * 7, 0, 900 - 9 * 7)
+  expect (high.dripped, high.burnt, high.unsold()) == (9 * (17 + 11), 9 * (43 + 29), 0)
+}
+
+test "the knife stops when the tray is full, and what's in the tray is lost at closing" {
+  var grill = grill_of([:beef, :beef, :beef, :beef], :low)
+  roast_for(edit grill, 400)
+  for index in 0..9 { _ = grill.shave(index, 500) }
+  expect grill.tray == 600 and grill.fill_kebab()
+  grill.discard_leftovers()
+  expect (grill.stacked, grill.sold, grill.dripped, grill.left_over) == (2520, 120, 108, 2292)
+  expect not grill.fill_kebab()
+}
+
+test "only the outside shows" {
+  var grill = grill_of([:lamb, :beef], :low)
+  expect (grill.showing(:beef), grill.showing(:lamb)) == (100, 0)
+  roast_for(edit grill, 400)
+  for index in 0..3 { _ = grill.shave(index, 500) }
+
+  // There's 120 g of lamb beside 318 g of beef.
+  expect (grill.showing(:beef), grill.showing(:lamb)) == (72, 27)
+}

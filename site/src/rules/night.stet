@@ -1,0 +1,182 @@
+// One night's trade, a tick at a time.
+import ./crowd { Customer, Miss, objection }
+import ./flame { Flame }
+import ./gear { Knife }
+import ./grill { Grill }
+import ./stack { Stack, tiers_a_spit }
+import ./street { Street }
+import ./units { closing_tick, kebab_grams, ticks_a_minute, ticks_an_hour }
+import ./wait { expected_wait, ticks_a_stroke, ticks_a_wrap }
+
+pub const lowest_price = 300
+pub const highest_price = 1600
+pub type Price = Int where lowest_price <= it <= highest_price
+
+// Someone in line gives up once they've waited this much longer than they were willing to.
+pub const grace_ticks = 10 * ticks_a_minute
+
+// The player's own strokes tire their arm, which regains one point at each tick.
+const stroke_effort = 6
+pub const rested_arm = tiers_a_spit * stroke_effort
+
+// A place in line. It keeps what was on offer, and its holder pays that price whatever comes later.
+pub type Ticket {
+  pub readonly customer: Customer,
+  pub readonly price: Int,
+  top_price: Int,
+  pub readonly quoted_wait: Int,
+}
+  claim @price <= @top_price and @quoted_wait <= @customer.patience
+
+pub type Outcome = paid(Int) | missed(Miss)
+
+// How someone's visit ended, and when.
+pub data Visit { customer: Customer, tick: Int, outcome: Outcome }
+
+fn Visit.cents(self) -> Int {
+  if @outcome is :paid(price) { price } else { 0 }
+}
+
+pub type Night {
+  pub readonly street: Street,
+  pub readonly knife: Knife,
+  pub readonly grill: Grill,
+  pub price: Price,
+  pub readonly tick: Int = 0,
+  pub readonly line: List<Ticket> = [],
+  pub readonly visits: List<Visit> = [],
+  pub readonly arm: Int = rested_arm,
+  pub readonly is_closed: Bool = false,
+  // This adds up the burners' hourly rates at each tick.
+  gas_meter: Int = 0,
+}
+  // Each kebab that left the tray was paid for once, and nobody paid without getting one.
+  claim @grill.sold == kebab_grams * @visits.count(visit => visit.outcome is :paid(_))
+  claim if @is_closed {
+    @grill.stacked == @grill.sold + @grill.dripped + @grill.burnt + @grill.left_over
+  }
+
+pub fn Night.new(street: Street, knife: Knife, stack: Stack, price: Price) -> Night {
+  claim result.grill.stacked == stack.grams()
+
+  Night { street, knife, grill: Grill(stack), price }
+}
+
+pub fn Night.served(self) -> Int { @grill.sold / kebab_grams }
+
+pub fn Night.missed(self, why: Miss) -> Int {
+  @visits.count(visit => visit.outcome == :missed(why))
+}
+
+pub fn Night.takings(self) -> Int { @visits.sum(visit => visit.cents()) }
+
+pub fn Night.gas_bill(self) -> Int { @gas_meter / ticks_an_hour }
+
+pub fn Night.is_sold_out(self) -> Bool { @grill.unsold() + @grill.left_over < kebab_grams }
+
+// The wait for someone who joins now, or none if they wouldn't be served by closing time.
+pub fn Night.quoted_wait(self) -> Int? {
+  ticks = try expected_wait(@grill, @knife, @line.size)
+  if @tick + ticks <= closing_tick { ticks } else { none }
+}
+
+pub fn Night.top_price(self, customer: Customer) -> Int {
+  customer.top_price(@grill.showing(customer.crowd.favorite)) + @street.corner.premium
+}
+
+pub fn Night.set_flame(edit self, burner: Int, flame: Flame) { @grill.set_flame(burner, flame) }
+
+// A stroke of the player's own, on top of those that the owner makes. Returns the grams that fell.
+pub fn Night.shave_by_hand(edit self, tier: Int) -> Int {
+  if @is_closed or @arm < stroke_effort { return 0 }
+  grams = @grill.shave(tier, @knife.stroke_grams)
+  if grams > 0 { @arm -= stroke_effort }
+  grams
+}
+
+// Plays one tick, and returns the tier that the owner shaved in it, if any.
+pub fn Night.advance(edit self) -> Int? {
+  claim @grill.stacked == old @grill.stacked
+
+  if @is_closed { return none }
+  if @street.passer_by(@tick) is some(customer) { @greet(customer) }
+  @tick += 1
+  @arm = min(@arm + 1, rested_arm)
+  @gas_meter += @grill.flames.sum(flame => flame.cents_an_hour)
+  @grill.roast()
+  shaved = @carve()
+  @serve()
+  @lose_patience()
+  if @tick >= closing_tick or @is_sold_out() { @close() }
+  shaved
+}
+
+// This is the only way into the line.
+fn Night.greet(edit self, customer: Customer) {
+  spec is_suited = old @price <= old @top_price(customer)
+    and (old @quoted_wait()) is some(ticks)
+    and ticks <= customer.patience
+  claim @line.size == old @line.size + (if is_suited { 1 } else { 0 })
+
+  (top_price, wait) = (@top_price(customer), @quoted_wait())
+  if objection(@price, top_price, wait, customer.patience) is some(why) {
+    is_spoken_for = @grill.unsold() < (@line.size + 1) * kebab_grams
+    @turn_away(customer, if is_spoken_for { :no_meat } else { why })
+  } else if wait is some(quoted_wait) {
+    @line.push(Ticket { customer, price: @price, top_price, quoted_wait })
+  }
+}
+
+fn Night.turn_away(edit self, customer: Customer, why: Miss) {
+  @visits.push(Visit { customer, tick: @tick, outcome: :missed(why) })
+}
+
+// The owner shaves only what the line needs, starting with whatever is nearest to burning.
+fn Night.carve(edit self) -> Int? {
+  require not @is_closed
+
+  if @tick % ticks_a_stroke != 0 or @grill.tray >= @line.size * kebab_grams { return none }
+  first = try @grill.most_done()
+
+  // A stroke that finishes off one tier goes on to the next.
+  var left = @knife.stroke_grams
+  for _ in 0..@grill.tiers.size {
+    tier = @grill.most_done() else break
+    left -= @grill.shave(tier, left)
+  }
+
+  first
+}
+
+fn Night.serve(edit self) {
+  require not @is_closed
+
+  if @tick % ticks_a_wrap != 0 or @line.is_empty() { return }
+  if not @grill.fill_kebab() { return }
+  ticket = @line.remove(0)
+  @visits.push(Visit { customer: ticket.customer, tick: @tick, outcome: :paid(ticket.price) })
+}
+
+fn Night.lose_patience(edit self) {
+  now = @tick
+  place = @line.find_where(ticket => ticket.ticks_left(now) < 0) else return
+  @turn_away(@line.remove(place).customer, :gave_up)
+}
+
+pub fn Ticket.ticks_left(self, now: Int) -> Int {
+  @customer.arrival + @customer.patience + grace_ticks - now
+}
+
+// Anyone who is still in line or yet to come goes without, and the leftovers are thrown away.
+pub fn Night.close(edit self) {
+  claim @is_closed and @grill.stacked == old @grill.stacked
+
+  if @is_closed { return }
+  while @line.pop() is some(ticket) { @turn_away(ticket.customer, :no_meat) }
+  for tick in @tick..closing_tick {
+    if @street.passer_by(tick) is some(customer) { @turn_away(customer, :no_meat) }
+  }
+
+  @grill.discard_leftovers()
+  @is_closed = true
+}

@@ -1,0 +1,122 @@
+import ./crowd { Crowd }
+import ./meat { Meat }
+import ./stack { house_cone }
+
+fn night_of(meat: Meat, layers: Int, price: Price, seed: Int = 1) -> Night {
+  var stack = Stack.bare(1)
+  for _ in 0..layers { stack.wrap(0, meat) }
+  Night(Street { seed, day: 1, corner: :alley }, :old, stack, price)
+}
+
+// A night whose outside is cooked, before anyone has come.
+fn ready(meat: Meat, price: Price) -> Night {
+  var night = night_of(meat, 10, price)
+  for _ in 0..180 { night.grill.roast() }
+  night
+}
+
+fn person(crowd: Crowd, budget: Int, patience: Int) -> Customer {
+  Customer { arrival: -1, crowd, budget, patience }
+}
+
+fn run(edit night: Night, ticks: Int) {
+  for _ in 0..ticks { _ = night.advance() }
+}
+
+test "someone joins only if the price and the wait both suit them" {
+  var night = ready(:beef, 800)
+  expect night.quoted_wait() == 8
+  night.greet(person(:office, 799, 99))
+  night.greet(person(:office, 999, 7))
+  night.greet(person(:office, 800, 8))
+  night.greet(person(:office, 800, 8))
+  expect night.line.size == 1
+  expect night.visits.map(visit => visit.outcome)
+    == [:missed(:too_dear), :missed(:too_slow), :missed(:too_slow)]
+}
+
+test "a concertgoer pays $3.50 more when lamb is on the outside" {
+  fan = person(:concert, 700, 99)
+  expect (ready(:lamb, 800).top_price(fan), ready(:beef, 800).top_price(fan)) == (1050, 700)
+}
+
+test "those in line pay the price at which they joined" {
+  var night = ready(:beef, 500)
+  night.greet(person(:office, 500, 99))
+  night.price = 1600
+  run(edit night, 8)
+  expect (night.served(), night.takings()) == (1, 500)
+}
+
+test "someone who is kept waiting gives up, and pays nothing" {
+  var night = night_of(:beef, 10, 1600)
+  night.greet(person(:regulars, 1600, 120))
+  for burner in 0..3 { night.set_flame(burner, :off) }
+  run(edit night, 159)
+  expect night.line.size == 1
+  run(edit night, 1)
+  expect (night.line.size, night.missed(:gave_up), night.takings()) == (0, 1, 0)
+}
+
+test "gas is charged by the burner and the hour" {
+  var night = night_of(:beef, 10, 800)
+  night.set_flame(0, :low)
+  night.set_flame(2, :high)
+  run(edit night, 120)
+  expect night.gas_bill() == (40 + 100 + 200) / 2
+}
+
+test "shaving by hand tires the arm, unless nothing comes off" {
+  var raw = night_of(:beef, 10, 1600)
+  expect raw.shave_by_hand(8) == 0 and raw.arm == rested_arm
+  var night = ready(:beef, 1600)
+  for tier in 0..9 { expect night.shave_by_hand(tier) == 60 }
+  expect night.shave_by_hand(0) == 0
+  run(edit night, 6)
+  expect night.shave_by_hand(0) == 60
+}
+
+test "a small cone sells out early, and everyone who passes is still counted once" {
+  var small = night_of(:beef, 3, 500), large = night_of(:beef, 12, 1600)
+  for burner in 0..3 { large.set_flame(burner, :low) }
+  run(edit small, closing_tick)
+  run(edit large, closing_tick)
+  small.close()
+  expect small.is_sold_out() and small.tick < closing_tick / 2
+  expect large.is_closed and not large.is_sold_out()
+  expect small.visits.size == large.visits.size
+}
+
+test "on a steady flame, nobody waits two minutes longer than they were told" {
+  var night = night_of(each(Meat.chicken, Meat.lamb), 9, 600, seed: each(1, 2))
+  for burner in 0..3 { night.set_flame(burner, :low) }
+  while not night.is_closed {
+    _ = night.advance()
+    for ticket in night.line {
+      expect night.tick < ticket.customer.arrival + ticket.quoted_wait + 8
+    }
+  }
+
+  expect night.served() > 25
+}
+
+type Move = flame(u8, Flame) | price(Price) | shave(u8) | pass(u8)
+
+test "whatever the player does, every gram is accounted for" (seed: u8, moves: List<Move>) {
+  stack = house_cone(2, 20_000, 999)
+  var night = Night(Street { seed, day: 5, corner: :arena }, :sharp, stack, 700)
+  for move in moves {
+    match move {
+      :flame(burner, flame) => night.set_flame(burner % 6, flame)
+      :price(price) => night.price = price
+      :shave(tier) => _ = night.shave_by_hand(tier % 18)
+      :pass(ticks) => run(edit night, ticks)
+    }
+  }
+
+  night.close()
+  grill = night.grill
+  payments = night.visits.count(visit => visit.cents() > 0)
+  expect stack.grams() == 120 * payments + grill.dripped + grill.burnt + grill.left_over
+  expect grill.unsold() == 0
+}

@@ -41,6 +41,7 @@ pub type Night {
   pub readonly street: Street,
   pub readonly knife: Knife,
   pub readonly grill: Grill,
+  pub readonly meat_bill: Int,
   pub price: Price,
   pub readonly tick: Int = 0,
   pub readonly line: List<Ticket> = [],
@@ -57,9 +58,9 @@ pub type Night {
   }
 
 pub fn Night.new(street: Street, knife: Knife, stack: Stack, price: Price) -> Night {
-  claim result.grill.stacked == stack.grams()
+  claim result.grill.stacked == stack.grams() and result.meat_bill == stack.cost()
 
-  Night { street, knife, grill: Grill(stack), price }
+  Night { street, knife, grill: Grill(stack), meat_bill: stack.cost(), price }
 }
 
 pub fn Night.served(self) -> Int { @grill.sold / kebab_grams }
@@ -71,6 +72,8 @@ pub fn Night.missed(self, why: Miss) -> Int {
 pub fn Night.takings(self) -> Int { @visits.sum(visit => visit.cents()) }
 
 pub fn Night.gas_bill(self) -> Int { @gas_meter / ticks_an_hour }
+
+pub fn Night.profit(self) -> Int { @takings() - @meat_bill - @gas_bill() - @street.corner.rent }
 
 pub fn Night.is_sold_out(self) -> Bool { @grill.unsold() + @grill.left_over < kebab_grams }
 

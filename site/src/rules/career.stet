@@ -1,0 +1,102 @@
+// What lasts from one night to the next: the cash box, the gear and the books.
+import ./gear { Corner, Knife, Upgrade, prerequisite }
+import ./night { Night, Price }
+import ./stack { Stack, house_cone }
+import ./street { Street }
+
+pub const starting_cash = 20_000
+
+// A purchase has to leave this much for meat.
+pub const meat_reserve = 10_000
+
+// With less than this after a night's bills, the stand is out of business.
+pub const least_cash = 2000
+
+// One night in the books.
+pub data Entry { day: Int, stacked: Int, served: Int, wasted: Int, profit: Int }
+
+pub type Career {
+  seed: Int,
+  pub readonly cash: Int = starting_cash,
+  pub readonly owned: List<Upgrade> = [],
+  pub readonly books: List<Entry> = [],
+}
+  claim @cash == starting_cash + @books.sum(entry => entry.profit) - @owned.sum(item => item.cost)
+
+pub fn Career.new(seed: Int) -> Career { Career { seed } }
+
+pub fn Career.day(self) -> Int { @books.size + 1 }
+
+pub fn Career.is_bust(self) -> Bool { @cash < least_cash }
+
+pub fn Career.spits(self) -> Int {
+  if @owned.has(:second_spit) { 2 } else { 1 }
+}
+
+pub fn Career.knife(self) -> Knife {
+  if @owned.has(:carver) { :electric } else if @owned.has(:sharp_knife) { :sharp } else { :old }
+}
+
+fn Career.corner(self) -> Corner {
+  if @owned.has(:arena) { :arena } else if @owned.has(:station) { :station } else { :alley }
+}
+
+pub fn Career.street(self) -> Street { Street { seed: @seed, day: @day(), corner: @corner() } }
+
+// A cautious cone, which would feed about half of those who are forecast to pass.
+pub fn Career.suggested_stack(self) -> Stack {
+  house_cone(@spits(), @cash, @street().expected_in_all() * 55 / 100)
+}
+
+// Bets a stack on tonight, unless it's too small to sell or the cash box won't cover it.
+pub fn Career.open(self, stack: Stack, price: Price) -> Night? {
+  claim if result is some(night) { night.meat_bill <= @cash }
+
+  if @is_bust() or stack.spits() != @spits() { return none }
+  if stack.kebabs() == 0 or stack.cost() > @cash { return none }
+  Night(@street(), @knife(), stack, price)
+}
+
+// Enters a night in the books. Only today's can be entered, so none is paid twice.
+pub fn Career.settle(edit self, night: Night) {
+  claim if night.is_closed and night.street.day == old @day() {
+    @cash == old @cash + night.profit() and @day() == old @day() + 1
+  } else {
+    identical(self, old self)
+  }
+
+  if not night.is_closed or night.street.day != @day() { return }
+  entry = Entry {
+    day: @day(),
+    stacked: night.grill.stacked,
+    served: night.served(),
+    wasted: night.grill.burnt + night.grill.left_over,
+    profit: night.profit(),
+  }
+
+  @cash += entry.profit
+  @books.push(entry)
+}
+
+pub fn Career.is_offered(self, upgrade: Upgrade) -> Bool {
+  if prerequisite(upgrade) is some(first) and not @owned.has(first) { return false }
+  not @owned.has(upgrade)
+}
+
+// How much more the cash box has to hold before this can be bought.
+pub fn Career.shortfall(self, upgrade: Upgrade) -> Int {
+  max(upgrade.cost + meat_reserve - @cash, 0)
+}
+
+pub fn Career.buy(edit self, upgrade: Upgrade) -> Bool {
+  claim result == (old @is_offered(upgrade) and old @cash - upgrade.cost >= meat_reserve)
+  claim if result { @owned == old @owned + [upgrade] } else { identical(self, old self) }
+
+  // Nobody pays twice for the same thing, or shops their way out of business.
+  claim if result { not old @owned.has(upgrade) and not @is_bust() }
+
+  if not @is_offered(upgrade) or @shortfall(upgrade) > 0 { return false }
+  @cash -= upgrade.cost
+  @owned.push(upgrade)
+  true
+}

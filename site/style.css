@@ -16,7 +16,7 @@
   --bad: #ff8f7a;
 }
 
-body { background: var(--night); color: var(--cream) }
+body, .game { background: var(--night); color: var(--cream) }
 h1, h2, h3, p, dl, dd, figure { margin: 0 }
 
 .game {
@@ -24,9 +24,6 @@ h1, h2, h3, p, dl, dd, figure { margin: 0 }
   grid-template: auto minmax(0, 1fr) / minmax(0, 1fr);
   gap: 10px;
   max-width: 1720px;
-  /* The scene scales by its height, so a tall window mustn't push the street out of sight. */
-  height: clamp(600px, 100dvh, 62vw);
-  max-height: 1040px;
   margin: 0 auto;
   padding: 10px 14px 14px;
   font-variant-numeric: tabular-nums;
@@ -44,10 +41,64 @@ main {
   gap: 10px;
 }
 
-.stage { grid-area: stage; width: 100%; height: 100%; border-radius: 12px; touch-action: none }
+.stage {
+  grid-area: stage;
+  width: 100%;
+  max-height: max(100dvh - 216px, 380px);
+  aspect-ratio: 5 / 3;
+  border-radius: 12px;
+  touch-action: none;
+}
+
+/* The panel is as tall as the scene and the forecast, and scrolls if it needs more. */
+.panel {
+  grid-area: panel;
+  display: flex;
+  flex-direction: column;
+  gap: 9px;
+  padding: 14px;
+  border-radius: 12px;
+  background: var(--panel);
+  contain: size;
+  overflow-y: auto;
+}
+
+.panel > * { flex-shrink: 0 }
+h2 { font-size: 1.2rem; font-weight: 700 }
+hgroup p, .hint { color: var(--faint); font-size: 0.85rem }
+
+.buttons { display: flex; gap: 6px }
+.buttons > * { flex: 1 }
+
+.figures > div { display: flex; justify-content: space-between; gap: 12px; padding: 2px 0 }
+.figures dt { color: var(--faint); font-weight: 400 }
+.figures dd { font-weight: 700 }
+
+.swatch { display: inline-block; flex: none; width: 0.8em; height: 0.8em; border-radius: 3px }
+.swatch-chicken { background: #f6cfa0 }
+.swatch-beef { background: #b3323c }
+.swatch-lamb { background: #e9868f }
+
+.meats { display: grid; gap: 4px }
+
+.meat {
+  display: grid;
+  grid-template-columns: auto 4em 1fr auto;
+  align-items: center;
+  gap: 6px;
+  padding: 6px 8px;
+  border: 2px solid transparent;
+  border-radius: var(--radius);
+  background: var(--raised);
+  text-align: left;
+}
+
+.meat small { color: var(--faint); font-size: 0.75rem }
+.meat[aria-pressed="true"] { border-color: var(--gold) }
 
 @media (max-width: 960px) {
-  .game { height: auto; max-height: none; padding: 8px }
+  .game { padding: 8px }
   main { grid-template: "stage" "panel" "forecast" / minmax(0, 1fr) }
-  .stage { height: auto; max-height: 75dvh; aspect-ratio: 4 / 3 }
+  .panel { contain: none }
+  .stage { max-height: 75dvh; aspect-ratio: 4 / 3 }
 }

@@ -1,5 +1,6 @@
 import ./game
 import ./rules/units { dollars }
+import ./views/morning { Morning }
 import ./views/stage { Stage }
 
 view Page() {
@@ -7,6 +8,7 @@ view Page() {
     <TopBar/>
     <main>
       <Stage/>
+      <Morning/>
     </main>
   </div>
 }

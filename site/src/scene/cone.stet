@@ -4,7 +4,7 @@ import math { tau }
 
 import ../rules/meat { Meat }
 import ../rules/stack { Stack }
-import ./layout { Layout, spit_radius, tier_height, tier_y }
+import ./layout { Layout, Spot, spit_radius, tier_height, tier_y }
 import ./pen { Color, Pen, box, ink, noise, rgb }
 
 pub table raw_color(meat: Meat) -> Color {
@@ -21,6 +21,17 @@ pub fn draw_stack(pen: Pen, stack: Stack) {
     draw_slab(pen, tier, layout.tier_x(tier), radius, raw_color(outer), 0.0)
     draw_cut_face(pen, layout, tier, wraps)
   }
+}
+
+// Shows how wide a tier would be if the player pressed here.
+pub fn draw_outline(pen: Pen, layout: Layout, spot: Spot) {
+  radius = layout.radius(F64(spot.layers)) + 1.0
+  (left, top) = (layout.tier_x(spot.tier) - radius, tier_y(spot.tier) - tier_height / 2.0)
+  pen.stroke_style = "white"
+  pen.line_width = 2
+  pen.begin_path()
+  pen.round_rect(left, top, 2.0 * radius, tier_height, [5.0])
+  pen.stroke()
 }
 
 fn draw_cut_face(pen: Pen, layout: Layout, tier: Int, wraps: [Meat]) {

@@ -52,3 +52,12 @@ pub fn Layout.nearest_spot(self, spit: Int, x: F64, y: F64) -> Spot {
   layers = ((x - @spit_x(spit)).abs() - spit_radius) / @layer_width()
   Spot { tier: spit * tiers_a_spit + level, layers: layers.round().to_int_clamped(0, max_layers) }
 }
+
+// A quick drag can skip tiers, so this fills in a spot for each one after `from`, as far as `to`.
+pub fn spots_between(from: Spot, to: Spot) -> List<Spot> {
+  steps = max((to.tier - from.tier).abs(), 1)
+  List.filled_by(steps, step => Spot {
+    tier: from.tier + (to.tier - from.tier) * (step + 1) / steps,
+    layers: from.layers + (to.layers - from.layers) * (step + 1) / steps,
+  })
+}

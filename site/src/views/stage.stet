@@ -2,6 +2,7 @@
 import browser
 
 import ../game
+import ../hand
 import ../scene/layout { scene_height }
 import ../scene/pen { clean_pen }
 import ../scene/scene { Frame }
@@ -9,8 +10,16 @@ import ../scene/scene { Frame }
 pub view Stage() {
   <canvas
     class="stage"
-    role="img"
-    aria-label="The stand"
+    role="application"
+    tabindex="0"
+    aria-label="The cone. Up and Down choose a tier, and Left and Right work on it."
+    on.pointerdown={hand.press(event)}
+    on.pointermove={hand.follow(event)}
+    on.pointerup={hand.release(event)}
+    on.pointercancel={hand.release(event)}
+    on.pointerleave={hand.leave()}
+    on.blur={hand.leave()}
+    on.keydown={hand.press_key(event)}
     on.mount={await animate(element)}
   ></canvas>
 }
@@ -19,7 +28,7 @@ fn animate(canvas: HTMLCanvasElement) {
   loop {
     now = await Window.next_frame()
     frame = begin_frame(canvas, now / 1000.0) else continue
-    frame.draw_morning(game.career.street(), game.stack)
+    frame.draw_morning(game.career.street(), game.stack, hand.cursor)
   }
 }
 

@@ -1,0 +1,36 @@
+// Steps that the page tests share.
+import test_tabs { BrowserTab, TestColor, css, open_blank_tab, wait }
+
+pub fn stage() -> Text { css(".stage") }
+
+pub fn new_game() -> BrowserTab {
+  tab = open_blank_tab()
+  tab.set_frame_rate(4)
+  tab.visit("/")
+  tab
+}
+
+fn scale(tab: BrowserTab) -> F64 { tab.bounding_box(stage()).height / 560.0 }
+
+// These take the scene's own units. A lone spit is at x = 248, its layers are 12 wide and begin 4
+// from there, and the middles of its tiers run from y = 366.5 up to 118.5.
+pub fn point(tab: BrowserTab, x: F64, y: F64) {
+  tab.point_at(stage(), x * scale(tab), y * scale(tab))
+}
+
+pub fn touch(tab: BrowserTab, x: F64, y: F64, finger: Int = 1) {
+  tab.finger_down(stage(), x * scale(tab), y * scale(tab), finger: finger)
+}
+
+pub fn color(tab: BrowserTab, x: F64, y: F64) -> TestColor {
+  wait(300ms)
+  tab.color_at(stage(), x * scale(tab), y * scale(tab))
+}
+
+pub fn hex(color: TestColor) -> Text { "{color.r.hex(2)}{color.g.hex(2)}{color.b.hex(2)}" }
+
+// The value that's shown beside a name.
+pub fn figure(tab: BrowserTab, name: Str) -> Text {
+  place = tab.texts(css("dl dt")).find(name) else panic("there's no figure called {name}")
+  tab.texts(css("dl dd"))[place]
+}

@@ -1,0 +1,74 @@
+// The panel in which the cone is stacked.
+import icons { Icon }
+
+import ../game
+import ../rules/crowd { Crowd }
+import ../rules/grill { Grill }
+import ../rules/meat { Meat }
+import ../rules/stack { Stack }
+import ../rules/units { dollars, grams_text, short_dollars }
+import ../rules/wait { knife_pace, top_pace }
+import ./figure { Figure }
+
+pub view Morning() {
+  <section class="panel" aria-label="Morning">
+    <Stacking/>
+  </section>
+}
+
+view Stacking() {
+  <hgroup>
+    <h2>"Stack tonight's cone"</h2>
+    <p>"Drag on the cone to shape it. The outside sells first, and a fat cone serves faster."</p>
+  </hgroup>
+  <div class="meats" role="group" aria-label="Meat for new layers">
+    for meat in Meat.all { <MeatButton meat={meat}/> }
+  </div>
+  for spit in 0..game.stack.spits() { <LayerButtons spit={spit}/> }
+  <div class="buttons">
+    <button class="small" on.click={game.restack(game.career.suggested_stack())}>
+      "House cone"
+    </button>
+    <button class="small" on.click={game.restack(Stack.bare(game.stack.spits()))}>
+      "Start bare"
+    </button>
+    <button class="small" disabled={not game.can_undo} on.click={game.undo_stacking()}>
+      "Undo"
+    </button>
+  </div>
+  <dl class="figures">
+    <Figure name="Weight">{grams_text(game.stack.grams())}</Figure>
+    <Figure name="Makes up to">{game.stack.kebabs().with_noun("kebab", "kebabs")}</Figure>
+    <Figure name="At first, cooks up to">"{top_pace(Grill(game.stack))} an hour"</Figure>
+    <Figure name="{game.career.knife().label} shaves">
+      "{knife_pace(game.career.knife())} an hour"
+    </Figure>
+    <Figure name="Meat">{dollars(game.stack.cost())}</Figure>
+  </dl>
+}
+
+view MeatButton(meat: Meat) {
+  <button class="plain meat" aria-pressed={game.meat == meat} on.click={game.choose_meat(meat)}>
+    <i class="swatch swatch-{meat.name}"></i>
+    <b>{meat.label}</b>
+    if Crowd.all.first_where(crowd => crowd.favorite == meat) is some(fans) {
+      <small>"{fans.label} pay +{short_dollars(fans.bonus)}"</small>
+    }
+    <span>"{short_dollars(meat.cents_a_kilo)}/kg"</span>
+  </button>
+}
+
+view LayerButtons(spit: Int) {
+  live target = if game.stack.spits() == 1 {
+    "a layer"
+  } else if spit == 0 {
+    "left"
+  } else {
+    "right"
+  }
+
+  <div class="buttons">
+    <button on.click={game.wrap(spit)}><Icon name={icons.plus}/>"Wrap {@target}"</button>
+    <button on.click={game.peel(spit)}><Icon name={icons.minus}/>"Peel {@target}"</button>
+  </div>
+}

@@ -78,6 +78,9 @@ hgroup p, .hint { color: var(--faint); font-size: 0.85rem }
 .swatch-chicken { background: #f6cfa0 }
 .swatch-beef { background: #b3323c }
 .swatch-lamb { background: #e9868f }
+.swatch-office { background: #5fa8f5 }
+.swatch-concert { background: #e26bd2 }
+.swatch-regulars { background: #6cc47c }
 
 .meats { display: grid; gap: 4px }
 
@@ -95,6 +98,11 @@ hgroup p, .hint { color: var(--faint); font-size: 0.85rem }
 
 .meat small { color: var(--faint); font-size: 0.75rem }
 .meat[aria-pressed="true"] { border-color: var(--gold) }
+
+.forecast { grid-area: forecast; padding: 10px 14px; border-radius: 12px; background: var(--panel) }
+.forecast figcaption { display: flex; flex-wrap: wrap; gap: 0 14px; margin: 0; font-size: 0.85rem }
+.forecast b { margin-right: auto; color: var(--cream) }
+.forecast canvas { display: block; width: 100%; height: 100px }
 
 @media (max-width: 960px) {
   .game { padding: 8px }

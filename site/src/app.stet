@@ -1,5 +1,6 @@
 import ./game
 import ./rules/units { dollars }
+import ./views/forecast { Forecast }
 import ./views/morning { Morning }
 import ./views/stage { Stage }
 
@@ -9,6 +10,7 @@ view Page() {
     <main>
       <Stage/>
       <Morning/>
+      <Forecast/>
     </main>
   </div>
 }
@@ -16,7 +18,7 @@ view Page() {
 view TopBar() {
   <header class="top-bar">
     <h1>"Down to the Spit"</h1>
-    <p class="day">"Day {game.career.day()} · {game.career.street().weekday().label}"</p>
+    <p class="day">"Day {game.street.day} · {game.street.weekday().label}"</p>
     <p class="cash"><small>"Cash box "</small><b>{dollars(game.career.cash)}</b></p>
   </header>
 }

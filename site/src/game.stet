@@ -8,6 +8,8 @@ import ./rules/stack { Stack }
 pub var career = new_career()
 pub var stack = @career.suggested_stack()
 
+pub live street = @career.street()
+
 // New layers are made of this.
 pub var meat = Meat.chicken
 

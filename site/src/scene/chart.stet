@@ -1,0 +1,45 @@
+// Draws the night's forecast as a bar for each half hour, in CSS pixels.
+import browser
+
+import ../rules/crowd { Crowd }
+import ../rules/street { Street, slots, ticks_a_slot }
+import ../rules/units { clock_text }
+import ./pen { Color, Pen, box, label, rgb }
+
+pub table crowd_color(crowd: Crowd) -> Color {
+  :office   => rgb(0x5fa8f5)
+  :concert  => rgb(0xe26bd2)
+  :regulars => rgb(0x6cc47c)
+}
+
+pub data Chart { pen: Pen, width: F64, height: F64, street: Street }
+
+fn Chart.floor(self) -> F64 { @height - 16.0 }
+
+fn Chart.slot_width(self) -> F64 { @width / F64(slots) }
+
+fn Chart.total(self, slot: Int) -> F64 { Crowd.all.sum(crowd => @street.forecast(crowd, slot)) }
+
+// The tallest bar leaves room above it for its number.
+fn Chart.pixels_a_person(self) -> F64 {
+  (@floor() - 15.0) / (List.filled_by(slots, slot => @total(slot)).max() else 1.0)
+}
+
+pub fn Chart.draw_forecast(self) {
+  scale = @pixels_a_person()
+  for slot in 0..slots {
+    left = F64(slot) * @slot_width()
+    var top = @floor()
+    for crowd in reverse Crowd.all {
+      height = @street.forecast(crowd, slot) * scale
+      top -= height
+      box(@pen, crowd_color(crowd).css(), left + 1.5, top, @slot_width() - 3.0, height)
+    }
+
+    label(@pen, "#bfae9c", @total(slot).to_fixed(0), left + @slot_width() / 2.0, top - 7.0, 11)
+    if slot % 2 == 0 {
+      hour = clock_text(slot * ticks_a_slot).replace(":00", "")
+      label(@pen, "#bfae9c", hour, left + 17.0, @height - 6.0, 11)
+    }
+  }
+}

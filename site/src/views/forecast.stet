@@ -1,0 +1,50 @@
+// Who is expected tonight, and when.
+import browser
+
+import ../game
+import ../rules/crowd { Crowd }
+import ../rules/units { clock_text }
+import ../scene/chart { Chart }
+import ../scene/pen { clean_pen }
+
+pub view Forecast() {
+  task redraw {
+    restart on game.street
+
+    loop {
+      await next_draw()
+      draw()
+      await Window.wait_for(["resize"])
+    }
+  }
+
+  <figure class="forecast">
+    <figcaption>
+      <b>
+        if game.street.is_rainy() {
+          "Forecast: rain, so fewer people"
+        } else {
+          "Forecast to pass by"
+        }
+      </b>
+      for crowd in Crowd.all {
+        <span>
+          <i class="swatch swatch-{crowd.name}"></i>" {crowd.label} {game.street.expected(crowd)}"
+        </span>
+      }
+    </figcaption>
+    <canvas
+      id="chart"
+      role="img"
+      aria-label="People in each half hour. The concert lets out at {clock_text(game.street.concert_end())}."
+    ></canvas>
+  </figure>
+}
+
+fn draw() {
+  canvas = document.element("canvas#chart")
+  pen = clean_pen(canvas) else return
+  (width, height) = (F64(canvas.client_width), F64(canvas.client_height))
+  chart = Chart { pen, width, height, street: game.street }
+  chart.draw_forecast()
+}

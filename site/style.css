@@ -104,6 +104,51 @@ hgroup p, .hint { color: var(--faint); font-size: 0.85rem }
 .forecast b { margin-right: auto; color: var(--cream) }
 .forecast canvas { display: block; width: 100%; height: 100px }
 
+.good { color: var(--good) }
+.bad { color: var(--bad) }
+
+/* The panel's main button stays in sight when the rest has to scroll. */
+.last {
+  position: sticky;
+  bottom: -14px;
+  display: grid;
+  gap: 6px;
+  margin: auto 0 -14px;
+  padding: 4px 0 14px;
+  background: var(--panel);
+  text-align: center;
+}
+
+.last .primary { min-height: 44px; font-size: 1.05rem; font-weight: 700 }
+
+.clock { display: flex; align-items: center; gap: 6px }
+.clock h2 { margin-right: auto; white-space: nowrap }
+.clock .segmented { flex-wrap: nowrap }
+.clock .segmented button { padding-inline: 8px }
+
+.price { display: grid; grid-template-columns: 7.3em auto minmax(0, 1fr) auto; align-items: center; gap: 6px }
+.price small { color: var(--faint) }
+.price b { color: var(--gold); font-size: 1.3rem }
+.price input { width: 100%; min-width: 0 }
+
+.burners { display: grid; gap: 4px; font-size: 0.8rem }
+.burners > div { display: flex; align-items: center; gap: 6px }
+.burners > div:first-child { margin-bottom: 4px }
+.burners > div > :first-child { width: 4em }
+.burners span { color: var(--faint) }
+.knob { display: flex; flex: 1; border-radius: var(--radius); background: var(--raised) }
+.knob button { flex: 1; height: 31px; padding: 0; border-radius: var(--radius); font-size: 0.75rem; text-align: center }
+.knob [aria-pressed="true"] { background: var(--flame); color: var(--night); font-weight: 700 }
+.flame-off { --flame: #b4aaa4 }
+.flame-low { --flame: #ffd98a }
+.flame-medium { --flame: #ffa63d }
+.flame-high { --flame: #ff6a45 }
+
+.tally { display: flex; gap: 6px; text-align: center }
+.tally > div { flex: 1; padding: 4px 0; border-radius: var(--radius); background: var(--raised) }
+.tally dt { color: var(--faint); font-size: 0.75rem; font-weight: 400 }
+.tally dd { font-size: 1.2rem; font-weight: 700; line-height: 1.2 }
+
 @media (max-width: 960px) {
   .game { padding: 8px }
   main { grid-template: "stage" "panel" "forecast" / minmax(0, 1fr) }

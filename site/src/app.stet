@@ -2,6 +2,7 @@ import ./game
 import ./rules/units { dollars }
 import ./views/forecast { Forecast }
 import ./views/morning { Morning }
+import ./views/service { Service }
 import ./views/stage { Stage }
 
 view Page() {
@@ -9,7 +10,7 @@ view Page() {
     <TopBar/>
     <main>
       <Stage/>
-      <Morning/>
+      if game.night is some(night) { <Service night={night}/> } else { <Morning/> }
       <Forecast/>
     </main>
   </div>
@@ -19,6 +20,6 @@ view TopBar() {
   <header class="top-bar">
     <h1>"Down to the Spit"</h1>
     <p class="day">"Day {game.street.day} · {game.street.weekday().label}"</p>
-    <p class="cash"><small>"Cash box "</small><b>{dollars(game.career.cash)}</b></p>
+    <p class="cash"><small>"Cash box "</small><b>{dollars(game.cash_box)}</b></p>
   </header>
 }

@@ -2,13 +2,36 @@
 import extra/undo
 
 import ./rules/career { Career }
+import ./rules/flame { Flame }
 import ./rules/meat { Meat }
+import ./rules/night { Night, Price, highest_price, lowest_price }
 import ./rules/stack { Stack }
+
+// At normal speed, a night takes two minutes and forty seconds.
+pub const ticks_a_second = 12.0
 
 pub var career = new_career()
 pub var stack = @career.suggested_stack()
+pub var price: Price = 850
 
-pub live street = @career.street()
+// This is none in the morning. A night that has closed stays here until the player moves on.
+pub var night: Night? = none
+
+pub live is_open = @night is some(night) and not night.is_closed
+pub live street = @night?.street else @career.street()
+
+// The meat is paid for in the morning, and the gas and the rent at closing.
+pub live cash_box = if @is_open and @night is some(night) {
+  @career.cash - night.meat_bill + night.takings()
+} else {
+  @career.cash
+}
+
+pub var speed = 1
+pub var is_paused = false
+
+// How far the clock is toward the next tick, from 0 to 1.
+pub var part_tick = 0.0
 
 // New layers are made of this.
 pub var meat = Meat.chicken
@@ -32,3 +55,54 @@ pub fn wrap(spit: Int) { @history.change(edit @stack, it => it.wrap(spit, @meat)
 pub fn peel(spit: Int) { @history.change(edit @stack, it => it.peel(spit)) }
 
 pub fn undo_stacking() { @history.undo(edit @stack) }
+
+pub fn set_price(cents: Int) {
+  @price = cents.clamp(lowest_price, highest_price)
+  if edit @night is some(night) { night.price = @price }
+}
+
+pub fn open_stand() {
+  if @night is not none { return }
+  @night = @career.open(@stack, @price)
+  @is_paused = false
+  @speed = 1
+}
+
+pub fn set_flame(burner: Int, flame: Flame) {
+  if edit @night is some(night) { night.set_flame(burner, flame) }
+}
+
+pub fn set_all_flames(flame: Flame) {
+  for burner in 0..(@night?.grill.flames.size else 0) { set_flame(burner, flame) }
+}
+
+pub fn set_paused(pauses: Bool) { @is_paused = pauses }
+
+pub fn set_speed(times: Int) {
+  @speed = times
+  @is_paused = false
+}
+
+task trade {
+  run while @is_open and not @is_paused
+
+  var last_frame = await Window.next_frame()
+  loop {
+    now = await Window.next_frame()
+
+    // A hidden tab gets no frames, so a long gap counts as a short one.
+    @part_tick += min(now - last_frame, 250.0) / 1000.0 * ticks_a_second * F64(@speed)
+    last_frame = now
+    while @part_tick >= 1.0 {
+      @part_tick -= 1.0
+      play_tick()
+    }
+  }
+}
+
+fn play_tick() {
+  if edit @night is some(night) {
+    _ = night.advance()
+    if night.is_closed { @career.settle(night) }
+  }
+}

@@ -46,6 +46,7 @@ pub fn release(event: PointerEvent) {
 pub fn leave() { @cursor = none }
 
 fn work_on(spot: Spot) {
+  if game.night is not none { return }
   var next = copy game.stack
   next.shape(spot.tier, spot.layers, game.meat)
   if next == game.stack { return }

@@ -34,3 +34,5 @@ pub fn figure(tab: BrowserTab, name: Str) -> Text {
   place = tab.texts(css("dl dt")).find(name) else panic("there's no figure called {name}")
   tab.texts(css("dl dd"))[place]
 }
+
+pub fn open_stand(tab: BrowserTab) { tab.click(css("button", showing: "and open")) }

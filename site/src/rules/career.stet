@@ -48,12 +48,15 @@ pub fn Career.suggested_stack(self) -> Stack {
   house_cone(@spits(), @cash, @street().expected_in_all() * 55 / 100)
 }
 
+pub fn Career.can_open(self, stack: Stack) -> Bool {
+  not @is_bust() and stack.spits() == @spits() and stack.kebabs() > 0 and stack.cost() <= @cash
+}
+
 // Bets a stack on tonight, unless it's too small to sell or the cash box won't cover it.
 pub fn Career.open(self, stack: Stack, price: Price) -> Night? {
   claim if result is some(night) { night.meat_bill <= @cash }
 
-  if @is_bust() or stack.spits() != @spits() { return none }
-  if stack.kebabs() == 0 or stack.cost() > @cash { return none }
+  if not @can_open(stack) { return none }
   Night(@street(), @knife(), stack, price)
 }
 

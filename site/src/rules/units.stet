@@ -25,6 +25,11 @@ pub fn clock_text(tick: Int) -> Text {
   "{(hour + 11) % 12 + 1}:{(minutes % 60).zero_pad(2)} {if hour < 12 { "am" } else { "pm" }}"
 }
 
+pub fn wait_text(ticks: Int?) -> Text {
+  if ticks is some(wait) { "{wait.ceil_div(ticks_a_minute)} min wait" } else { "no orders" }
+}
+
+expect wait_text(5) == "2 min wait" and wait_text(none) == "no orders"
 expect dollars(123_405) == "$1,234.05" and dollars(-50) == "−$0.50"
 expect short_dollars(100_000) == "$1,000" and short_dollars(750) == "$7.50"
 expect clock_text(0) == "6:00 pm" and clock_text(closing_tick) == "2:00 am"

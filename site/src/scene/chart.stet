@@ -3,7 +3,7 @@ import browser
 
 import ../rules/crowd { Crowd }
 import ../rules/street { Street, slots, ticks_a_slot }
-import ../rules/units { clock_text }
+import ../rules/units { clock_text, closing_tick }
 import ./pen { Color, Pen, box, label, rgb }
 
 pub table crowd_color(crowd: Crowd) -> Color {
@@ -42,4 +42,11 @@ pub fn Chart.draw_forecast(self) {
       label(@pen, "#bfae9c", hour, left + 17.0, @height - 6.0, 11)
     }
   }
+}
+
+// Dims the hours that have gone.
+pub fn Chart.draw_clock(self, tick: Int) {
+  x = @width * F64(tick) / F64(closing_tick)
+  box(@pen, "#241b18a0", 0.0, 0.0, x, @floor())
+  box(@pen, "#ffc857", x - 1.5, 0.0, 3.0, @floor())
 }

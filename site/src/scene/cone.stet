@@ -2,15 +2,61 @@
 import browser
 import math { tau }
 
+import ../rules/grill { Grill }
 import ../rules/meat { Meat }
-import ../rules/stack { Stack }
+import ../rules/stack { Stack, layer_grams }
+import ../rules/tier { Tier, burnt_heat, cooked_heat }
 import ./layout { Layout, Spot, spit_radius, tier_height, tier_y }
-import ./pen { Color, Pen, box, ink, noise, rgb }
+import ./pen { Color, Pen, box, dial, disc, ink, label, line, noise, rgb }
 
 pub table raw_color(meat: Meat) -> Color {
   :chicken => rgb(0xf6cfa0)
   :beef    => rgb(0xb3323c)
   :lamb    => rgb(0xe9868f)
+}
+
+pub table cooked_color(meat: Meat) -> Color {
+  :chicken => rgb(0xdc9230)
+  :beef    => rgb(0x854622)
+  :lamb    => rgb(0xae5c26)
+}
+
+fn color_at_heat(meat: Meat, heat: Int) -> Color {
+  charring = F64(heat - cooked_heat) / F64(burnt_heat - cooked_heat)
+  browned = raw_color(meat).toward(cooked_color(meat), (F64(heat) / F64(cooked_heat)).powi(2))
+  browned.toward(rgb(0x24130c), 1.2 * charring - 0.25)
+}
+
+// A tier narrows smoothly as its outer layer is shaved.
+pub fn roast_radius(layout: Layout, roast: Tier) -> F64 {
+  depth = max(roast.layers.size - 1, 0)
+  layout.radius(F64(depth) + F64(roast.outer_grams()) / F64(layer_grams(depth)))
+}
+
+pub fn draw_roast(pen: Pen, grill: Grill, seconds: F64) {
+  layout = Layout.of(grill)
+  for tier, roast in grill.tiers {
+    outer = roast.layers.last() else continue
+    (x, color) = (layout.tier_x(tier), color_at_heat(outer.meat, roast.heat))
+    draw_slab(pen, tier, x, roast_radius(layout, roast), color, seconds * 0.9)
+    draw_gauge(pen, roast, x - layout.reach() + 13.0, tier_y(tier))
+  }
+}
+
+// A ring that fills as the outside cooks, a tick once it can be shaved, and then a warning.
+fn draw_gauge(pen: Pen, roast: Tier, x: F64, y: F64) {
+  disc(pen, ink, x, y, 11.0)
+  match roast.doneness() {
+    :bare | :raw => dial(pen, "#f3b9b0", x, y, 6.5, F64(roast.heat) / F64(cooked_heat))
+    :cooked => {
+      disc(pen, "#8fdc8a", x, y, 9.0)
+      line(pen, ink, 2.2, [(x - 4.0, y), (x - 1.0, y + 3.5), (x + 4.0, y - 3.0)])
+    }
+    :smoking => {
+      disc(pen, "#ff4b33", x, y, 9.0)
+      label(pen, "white", "!", x, y + 1.0, 15)
+    }
+  }
 }
 
 pub fn draw_stack(pen: Pen, stack: Stack) {
@@ -63,6 +109,7 @@ fn draw_slab(pen: Pen, tier: Int, x: F64, radius: F64, color: Color, turn: F64) 
   shade.add_color_stop(1, color.toward(shadow, 0.55).css())
 
   top = tier_y(tier) - tier_height / 2.0 - 1.0
+  box(pen, "#12060499", x - radius - 5.0, top + 1.0, 2.0 * radius + 10.0, tier_height, radius: 9.0)
   pen.begin_path()
   pen.round_rect(x - radius, top, 2.0 * radius, tier_height + 2.0, [7.0, 7.0, 13.0, 13.0])
   pen.fill_style = shade

@@ -1,11 +1,13 @@
 // Where things are in the scene. It's always 560 units high, with the stand at the left, and a
 // wider canvas shows more of the street.
+import ../rules/grill { Grill }
 import ../rules/stack { max_layers, tiers_a_spit }
 
 pub const scene_height = 560.0
 pub const pavement_y = 470.0
 pub const counter_y = 416.0
 pub const hatch_x = 522.0
+pub const tray_x = 248.0
 
 pub const cone_foot = 382.0
 pub const tier_height = 31.0
@@ -17,6 +19,8 @@ pub data Layout { spits: Int }
 
 // A place on a cone. `layers` is how many the tier would need to reach it.
 pub data Spot { tier: Int, layers: Int }
+
+pub fn Layout.of(grill: Grill) -> Layout { Layout { spits: grill.tiers.size / tiers_a_spit } }
 
 pub fn Layout.layer_width(self) -> F64 {
   if @spits == 1 { 12.0 } else { 7.0 }

@@ -2,8 +2,10 @@
 import browser
 
 import ../rules/flame { Flame, burners_a_spit }
+import ../rules/night { Night }
 import ../rules/stack { Stack }
 import ../rules/street { Street }
+import ../rules/units { dollars, wait_text }
 import ./backdrop { Backdrop }
 import ./cone
 import ./layout { Layout, Spot }
@@ -22,4 +24,21 @@ pub fn Frame.draw_morning(self, street: Street, stack: Stack, cursor: Spot?) {
   if cursor is some(spot) { cone.draw_outline(@pen, layout, spot) }
   stand.draw_board(@pen, "Closed", "Open at 6")
   stand.draw_front(@pen)
+}
+
+pub fn Frame.draw_night(self, night: Night) {
+  layout = Layout.of(night.grill)
+  Backdrop { street: night.street, tick: night.tick, width: @width, seconds: @seconds }.draw(@pen)
+  stand.draw_kitchen(@pen)
+  flames = night.grill.flames.map(flame => if night.is_closed { Flame.off } else { flame })
+  stand.draw_machines(@pen, layout, flames, @seconds)
+  cone.draw_roast(@pen, night.grill, @seconds)
+  if night.is_closed {
+    stand.draw_board(@pen, "Closed", if night.is_sold_out() { "Sold out" } else { "Good night" })
+  } else {
+    stand.draw_board(@pen, dollars(night.price), wait_text(night.quoted_wait()))
+  }
+
+  stand.draw_front(@pen)
+  stand.draw_tray(@pen, night.grill.tray)
 }

@@ -2,10 +2,11 @@
 import browser
 
 import ../rules/flame { Flame, burners_a_spit, tiers_a_burner }
+import ../rules/grill { tray_grams }
 import ./layout {
-  Layout, cone_foot, cone_top, counter_y, hatch_x, spit_radius, tier_height, tier_y,
+  Layout, cone_foot, cone_top, counter_y, hatch_x, spit_radius, tier_height, tier_y, tray_x,
 }
-import ./pen { Pen, box, cream, disc, glow, ink, label, line, oval, rgb }
+import ./pen { Pen, box, cream, disc, glow, ink, label, line, noise, oval, rgb }
 
 const left = 16.0
 const width = 572.0
@@ -90,4 +91,26 @@ pub fn draw_board(pen: Pen, headline: Str, detail: Str) {
   box(pen, "#22302c", hatch_x - 47.0, 112.0, 96.0, 76.0, radius: 3.0)
   label(pen, cream, headline, hatch_x + 1.0, 139.0, 26)
   label(pen, "#ffc857", detail, hatch_x + 1.0, 169.0, 14)
+}
+
+// There's a curl of meat in the tray for every five grams.
+pub fn draw_tray(pen: Pen, grams: Int) {
+  for curl in 0..grams / 5 {
+    spread = min(30.0 + 2.0 * F64(curl), 150.0)
+    x = tray_x + (noise(curl, 7) - 0.5) * spread
+    y = counter_y - 12.0 - F64(curl) * 0.13 * (1.0 - (x - tray_x).abs() / 90.0)
+    oval(
+      pen,
+      ["#c47a35", "#8f4a20", "#dc9c4c"][curl % 3],
+      x,
+      y,
+      9.0,
+      3.0,
+      turn: noise(curl, 8) - 0.5,
+    )
+  }
+
+  box(pen, "#dde2e6", tray_x - 88.0, counter_y - 12.0, 176.0, 20.0, radius: 5.0)
+  contents = if grams == tray_grams { "FULL" } else { "{grams} g" }
+  label(pen, ink, "TRAY {contents}", tray_x, counter_y - 1.0, 12)
 }

@@ -9,7 +9,7 @@ import ../scene/pen { clean_pen }
 
 pub view Forecast() {
   task redraw {
-    restart on game.street
+    restart on game.street, game.night?.tick
 
     loop {
       await next_draw()
@@ -47,4 +47,5 @@ fn draw() {
   (width, height) = (F64(canvas.client_width), F64(canvas.client_height))
   chart = Chart { pen, width, height, street: game.street }
   chart.draw_forecast()
+  if game.night is some(night) { chart.draw_clock(night.tick) }
 }

@@ -9,6 +9,7 @@ import ../rules/stack { Stack }
 import ../rules/units { dollars, grams_text, short_dollars }
 import ../rules/wait { knife_pace, top_pace }
 import ./figure { Figure }
+import ./price { PriceControl }
 
 pub view Morning() {
   <section class="panel" aria-label="Morning">
@@ -43,8 +44,34 @@ view Stacking() {
     <Figure name="{game.career.knife().label} shaves">
       "{knife_pace(game.career.knife())} an hour"
     </Figure>
-    <Figure name="Meat">{dollars(game.stack.cost())}</Figure>
   </dl>
+  <PriceControl/>
+  <Opening/>
+}
+
+view Opening() {
+  live cost = game.stack.cost()
+
+  <div class="last">
+    <p class="hint" role="status">
+      if @cost > game.career.cash {
+        <b class="bad">
+          "That's {dollars(@cost - game.career.cash)} more than the cash box holds."
+        </b>
+      } else if game.stack.kebabs() == 0 {
+        "Wrap some meat round the spit first."
+      } else {
+        "Gas and {short_dollars(game.street.corner.rent)} rent are due at closing."
+      }
+    </p>
+    <button
+      class="primary"
+      disabled={not game.career.can_open(game.stack)}
+      on.click={game.open_stand()}
+    >
+      "Bet {dollars(@cost)} and open"
+    </button>
+  </div>
 }
 
 view MeatButton(meat: Meat) {

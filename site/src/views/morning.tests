@@ -12,8 +12,8 @@ test "layers are weighed, priced and drawn in the order that they were wrapped" 
     tab.click("Wrap a layer")
   }
 
-  expect tab.texts(css(".figures dd"))[..5]
-    == ["1,620 g", "11 kebabs", "19 an hour", "30 an hour", "$35.64"]
+  expect tab.texts(css(".figures dd")) == ["1,620 g", "11 kebabs", "19 an hour", "30 an hour"]
+  expect tab.is_enabled("Bet $35.64 and open")
   expect [258.0, 270.0, 282.0].map(x => hex(color(tab, x, 242.0))) == ["b3323c", "e9868f", "f6cfa0"]
   tab.click("Peel a layer")
   expect figure(tab, "Weight") == "900 g" and hex(color(tab, 282.0, 242.0)) != "f6cfa0"
@@ -52,4 +52,16 @@ test "the arrow keys shape the cone" {
   tab.click("Start bare")
   for key in ["right", "right", "right", "left", "down", "right"] { tab.press_in(stage(), key) }
   expect figure(tab, "Weight") == "140 g"
+}
+
+test "the stand won't open on a bare spit, or on more meat than the cash box covers" {
+  tab = new_game()
+  tab.click("Start bare")
+  expect tab.is_disabled("Bet $0.00 and open")
+  for _ in 0..10 { tab.click("Wrap a layer") }
+  expect tab.is_disabled("Bet $234.00 and open")
+  expect tab.is_visible("That's $34.00 more than the cash box holds.")
+  tab.click("Undo")
+  tab.click("Bet $194.40 and open")
+  expect tab.texts(css(".cash b")) == ["$5.60"]
 }

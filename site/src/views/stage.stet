@@ -28,7 +28,11 @@ fn animate(canvas: HTMLCanvasElement) {
   loop {
     now = await Window.next_frame()
     frame = begin_frame(canvas, now / 1000.0) else continue
-    frame.draw_morning(game.career.street(), game.stack, hand.cursor)
+    if game.night is some(night) {
+      frame.draw_night(night)
+    } else {
+      frame.draw_morning(game.street, game.stack, hand.cursor)
+    }
   }
 }
 

@@ -1,0 +1,60 @@
+// The panel for while the stand is open.
+import icons { Icon }
+
+import ../game
+import ../rules/night { Night }
+import ../rules/units { clock_text, grams_text, wait_text }
+import ../rules/wait { cooking_pace }
+import ./burners { Burners }
+import ./figure { Figure }
+import ./price { PriceControl }
+
+pub view Service(night: Night) {
+  <section class="panel" aria-label="Service">
+    <div class="clock">
+      <h2>{clock_text(night.tick)}</h2>
+      <Speed/>
+    </div>
+    <PriceControl/>
+    <Burners flames={night.grill.flames}/>
+    <dl class="figures">
+      <Figure name="Meat left">{grams_text(night.grill.unsold())}</Figure>
+      <Figure name="The outside cooks">"{cooking_pace(night.grill)} an hour"</Figure>
+      <Figure name="In line">"{night.line.size} · {wait_text(night.quoted_wait())}"</Figure>
+    </dl>
+    <Tally night={night}/>
+  </section>
+}
+
+view Speed() {
+  <button
+    class="small"
+    class.primary={game.is_paused}
+    on.click={game.set_paused(not game.is_paused)}
+  >
+    if game.is_paused {
+      <Icon name={icons.play}/>"Resume"
+    } else {
+      <Icon name={icons.pause}/>"Pause"
+    }
+  </button>
+  <div class="segmented" role="group" aria-label="Speed">
+    for speed in [1, 2, 4] {
+      <button class="small" aria-pressed={game.speed == speed} on.click={game.set_speed(speed)}>
+        "{speed}×"
+      </button>
+    }
+  </div>
+}
+
+// What became of everyone who has come by.
+pub view Tally(night: Night) {
+  <dl class="tally">
+    <Figure name="Served" class="good">"{night.served()}"</Figure>
+    <Figure name="Too pricey">"{night.missed(:too_dear)}"</Figure>
+    <Figure name="Too slow">"{night.missed(:too_slow) + night.missed(:gave_up)}"</Figure>
+    if night.is_closed or night.missed(:no_meat) > 0 {
+      <Figure name="Too late">"{night.missed(:no_meat)}"</Figure>
+    }
+  </dl>
+}

@@ -7,9 +7,6 @@ import ./rules/meat { Meat }
 import ./rules/night { Night, Price, highest_price, lowest_price }
 import ./rules/stack { Stack }
 
-// At normal speed, a night takes two minutes and forty seconds.
-pub const ticks_a_second = 12.0
-
 pub var career = new_career()
 pub var stack = @career.suggested_stack()
 pub var price: Price = 850
@@ -29,9 +26,6 @@ pub live cash_box = if @is_open and @night is some(night) {
 
 pub var speed = 1
 pub var is_paused = false
-
-// How far the clock is toward the next tick, from 0 to 1.
-pub var part_tick = 0.0
 
 // New layers are made of this.
 pub var meat = Meat.chicken
@@ -83,26 +77,13 @@ pub fn set_speed(times: Int) {
   @is_paused = false
 }
 
-task trade {
-  run while @is_open and not @is_paused
-
-  var last_frame = await Window.next_frame()
-  loop {
-    now = await Window.next_frame()
-
-    // A hidden tab gets no frames, so a long gap counts as a short one.
-    @part_tick += min(now - last_frame, 250.0) / 1000.0 * ticks_a_second * F64(@speed)
-    last_frame = now
-    while @part_tick >= 1.0 {
-      @part_tick -= 1.0
-      play_tick()
-    }
-  }
-}
-
-fn play_tick() {
+// Returns the tier that the owner shaved, if any.
+pub fn play_tick() -> Int? {
   if edit @night is some(night) {
-    _ = night.advance()
-    if night.is_closed { @career.settle(night) }
+    shaved = night.advance()
+    @career.settle(night)
+    return shaved
   }
+
+  none
 }

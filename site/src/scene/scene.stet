@@ -10,7 +10,9 @@ import ./backdrop { Backdrop }
 import ./cone
 import ./layout { Layout, Spot }
 import ./pen { Pen }
+import ./people
 import ./stand
+import ./walkers { Walker }
 
 // `width` is in the scene's units, and `seconds` drives whatever moves by itself.
 pub data Frame { pen: Pen, width: F64, seconds: F64 }
@@ -23,10 +25,11 @@ pub fn Frame.draw_morning(self, street: Street, stack: Stack, cursor: Spot?) {
   cone.draw_stack(@pen, stack)
   if cursor is some(spot) { cone.draw_outline(@pen, layout, spot) }
   stand.draw_board(@pen, "Closed", "Open at 6")
+  people.draw_owner(@pen, none)
   stand.draw_front(@pen)
 }
 
-pub fn Frame.draw_night(self, night: Night) {
+pub fn Frame.draw_night(self, night: Night, walkers: [Walker]) {
   layout = Layout.of(night.grill)
   Backdrop { street: night.street, tick: night.tick, width: @width, seconds: @seconds }.draw(@pen)
   stand.draw_kitchen(@pen)
@@ -39,6 +42,9 @@ pub fn Frame.draw_night(self, night: Night) {
     stand.draw_board(@pen, dollars(night.price), wait_text(night.quoted_wait()))
   }
 
+  people.draw_owner(@pen, if night.line.is_empty() { none } else { (@seconds * 11.0).sin() })
   stand.draw_front(@pen)
   stand.draw_tray(@pen, night.grill.tray)
+  for walker in walkers { people.draw_walker(@pen, walker) }
+  for walker in walkers { people.draw_remark(@pen, walker) }
 }

@@ -3,6 +3,7 @@ import browser
 
 import ../game
 import ../hand
+import ../motion
 import ../scene/layout { scene_height }
 import ../scene/pen { clean_pen }
 import ../scene/scene { Frame }
@@ -25,11 +26,16 @@ pub view Stage() {
 }
 
 fn animate(canvas: HTMLCanvasElement) {
+  var last_frame = await Window.next_frame()
   loop {
     now = await Window.next_frame()
-    frame = begin_frame(canvas, now / 1000.0) else continue
-    if game.night is some(night) {
-      frame.draw_night(night)
+    frame = begin_frame(canvas, motion.seconds) else continue
+
+    // A hidden tab gets no frames, so a long gap counts as a short one.
+    motion.advance(min(now - last_frame, 250.0) / 1000.0, frame.width)
+    last_frame = now
+    if game.night is some(night) and motion.pavement is some(pavement) {
+      frame.draw_night(night, pavement.walkers)
     } else {
       frame.draw_morning(game.street, game.stack, hand.cursor)
     }

@@ -47,6 +47,7 @@ main {
   max-height: max(100dvh - 216px, 380px);
   aspect-ratio: 5 / 3;
   border-radius: 12px;
+  cursor: crosshair;
   touch-action: none;
 }
 
@@ -70,8 +71,9 @@ hgroup p, .hint { color: var(--faint); font-size: 0.85rem }
 .buttons { display: flex; gap: 6px }
 .buttons > * { flex: 1 }
 
-.figures > div { display: flex; justify-content: space-between; gap: 12px; padding: 2px 0 }
+.figures > div { display: flex; align-items: center; justify-content: space-between; gap: 12px; padding: 2px 0 }
 .figures dt { color: var(--faint); font-weight: 400 }
+.figures progress { display: block; width: 84px }
 .figures dd { font-weight: 700 }
 
 .swatch { display: inline-block; flex: none; width: 0.8em; height: 0.8em; border-radius: 3px }

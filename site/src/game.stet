@@ -70,6 +70,11 @@ pub fn set_all_flames(flame: Flame) {
   for burner in 0..(@night?.grill.flames.size else 0) { set_flame(burner, flame) }
 }
 
+// Returns whether any meat came off.
+pub fn shave(tier: Int) -> Bool {
+  if not @is_paused and edit @night is some(night) { night.shave_by_hand(tier) > 0 } else { false }
+}
+
 pub fn set_paused(pauses: Bool) { @is_paused = pauses }
 
 pub fn set_speed(times: Int) {

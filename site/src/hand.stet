@@ -1,5 +1,6 @@
-// What the pointer and the arrow keys do to the cone.
+// What the pointer and the arrow keys do to the cone: they shape it by day and shave it by night.
 import ./game
+import ./motion
 import ./rules/stack { max_layers, tiers_a_spit }
 import ./scene/layout { Layout, Spot, scene_height, spots_between }
 
@@ -36,6 +37,9 @@ pub fn follow(event: PointerEvent) {
   if event.id != held.pointer_id or spot == held.last { return }
   @cursor = spot
   @drag = Drag { ..held, last: spot }
+
+  // A knife only cuts as it moves up or down.
+  if game.night is not none and spot.tier == held.last.tier { return }
   for passed in spots_between(held.last, spot) { work_on(passed) }
 }
 
@@ -46,7 +50,14 @@ pub fn release(event: PointerEvent) {
 pub fn leave() { @cursor = none }
 
 fn work_on(spot: Spot) {
-  if game.night is not none { return }
+  if game.night is none {
+    shape(spot)
+  } else if game.shave(spot.tier) {
+    motion.show_cut(spot.tier, is_by_hand: true)
+  }
+}
+
+fn shape(spot: Spot) {
   var next = copy game.stack
   next.shape(spot.tier, spot.layers, game.meat)
   if next == game.stack { return }

@@ -1,5 +1,6 @@
 // Turns the screen's frames into the game's ticks, and moves the things that are only for show.
 import ./game
+import ./scene/effects { Cut, falling_seconds }
 import ./scene/walkers { Pavement }
 
 // At normal speed, a night takes two minutes and forty seconds.
@@ -9,6 +10,7 @@ const ticks_a_second = 12.0
 pub var seconds = 0.0
 
 pub var pavement: Pavement? = none
+pub var cuts: List<Cut> = []
 
 // How far the clock is toward the next tick, from 0 to 1.
 var part_tick = 0.0
@@ -17,15 +19,20 @@ pub fn advance(elapsed: F64, scene_width: F64) {
   passed = if game.is_open and game.is_paused { 0.0 } else { elapsed }
   ticks = passed * ticks_a_second * F64(game.speed)
   @seconds += passed
+  @cuts.retain(cut => game.is_open and @seconds - cut.seconds < falling_seconds)
   run_clock(ticks)
   move_people(ticks, min(scene_width - 50.0, 820.0))
+}
+
+pub fn show_cut(tier: Int, is_by_hand: Bool = false) {
+  @cuts.push(Cut { tier, seconds: @seconds, is_by_hand })
 }
 
 fn run_clock(ticks: F64) {
   @part_tick = if game.is_open { @part_tick + ticks } else { 0.0 }
   while game.is_open and @part_tick >= 1.0 {
     @part_tick -= 1.0
-    _ = game.play_tick()
+    if game.play_tick() is some(tier) { show_cut(tier) }
   }
 }
 

@@ -8,6 +8,7 @@ import ../rules/street { Street }
 import ../rules/units { dollars, wait_text }
 import ./backdrop { Backdrop }
 import ./cone
+import ./effects { Cut }
 import ./layout { Layout, Spot }
 import ./pen { Pen }
 import ./people
@@ -29,7 +30,7 @@ pub fn Frame.draw_morning(self, street: Street, stack: Stack, cursor: Spot?) {
   stand.draw_front(@pen)
 }
 
-pub fn Frame.draw_night(self, night: Night, walkers: [Walker]) {
+pub fn Frame.draw_night(self, night: Night, walkers: [Walker], cuts: [Cut], cursor: Spot?) {
   layout = Layout.of(night.grill)
   Backdrop { street: night.street, tick: night.tick, width: @width, seconds: @seconds }.draw(@pen)
   stand.draw_kitchen(@pen)
@@ -40,6 +41,9 @@ pub fn Frame.draw_night(self, night: Night, walkers: [Walker]) {
     stand.draw_board(@pen, "Closed", if night.is_sold_out() { "Sold out" } else { "Good night" })
   } else {
     stand.draw_board(@pen, dollars(night.price), wait_text(night.quoted_wait()))
+    effects.draw_drips_and_smoke(@pen, night.grill, @seconds)
+    effects.draw_cuts(@pen, night.grill, cuts, @seconds)
+    if cursor is some(spot) { effects.draw_knife(@pen, night.grill, spot.tier, 0.5) }
   }
 
   people.draw_owner(@pen, if night.line.is_empty() { none } else { (@seconds * 11.0).sin() })

@@ -2,7 +2,7 @@
 import icons { Icon }
 
 import ../game
-import ../rules/night { Night }
+import ../rules/night { Night, rested_arm }
 import ../rules/units { clock_text, grams_text, wait_text }
 import ../rules/wait { cooking_pace }
 import ./burners { Burners }
@@ -19,8 +19,12 @@ pub view Service(night: Night) {
     <Burners flames={night.grill.flames}/>
     <dl class="figures">
       <Figure name="Meat left">{grams_text(night.grill.unsold())}</Figure>
+      <Figure name="Shaved, in the tray">{grams_text(night.grill.tray)}</Figure>
       <Figure name="The outside cooks">"{cooking_pace(night.grill)} an hour"</Figure>
       <Figure name="In line">"{night.line.size} · {wait_text(night.quoted_wait())}"</Figure>
+      <Figure name="Your arm, for swiping down the cone">
+        <progress aria-label="Your arm" max={rested_arm} value={night.arm}></progress>
+      </Figure>
     </dl>
     <Tally night={night}/>
   </section>

@@ -1,6 +1,6 @@
 import test_tabs { BrowserTab, css, wait }
 
-import ../helpers { color, figure, hex, new_game, open_stand }
+import ../helpers { color, figure, hex, new_game, open_stand, point, stage }
 
 with test_tabs
 
@@ -45,4 +45,32 @@ test "each knob works its own burner, and the gauges show how the tiers are doin
   tab.click("Pause")
   expect [118.5, 242.5, 366.5].map(y => hex(color(tab, 100.0, y + 2.0)))
     == ["ff4b33", "8fdc8a", "24140f"]
+}
+
+fn swipe(tab: BrowserTab) {
+  point(tab, 300.0, 118.0)
+  tab.pointer_down()
+  point(tab, 300.0, 366.0)
+  tab.pointer_up()
+}
+
+test "a swipe shaves just the tiers that are cooked, and nothing while the game is paused" {
+  tab = new_game()
+  tab.type("Price of a kebab", "1600")
+  open_stand(tab)
+  tab.click("Top burner high")
+  swipe(tab)
+  expect figure(tab, "Shaved, in the tray") == "0 g"
+
+  // After 18 minutes, only the three tiers on the high flame are ready.
+  tab.click("4×")
+  wait(1500ms)
+  swipe(tab)
+  expect figure(tab, "Shaved, in the tray") == "180 g"
+  tab.click("Pause")
+  swipe(tab)
+  expect figure(tab, "Shaved, in the tray") == "180 g"
+  tab.click("Resume")
+  tab.press_in(stage(), "left")
+  expect figure(tab, "Shaved, in the tray") == "240 g"
 }

@@ -35,7 +35,7 @@ fn animate(canvas: HTMLCanvasElement) {
     motion.advance(min(now - last_frame, 250.0) / 1000.0, frame.width)
     last_frame = now
     if game.night is some(night) and motion.pavement is some(pavement) {
-      frame.draw_night(night, pavement.walkers)
+      frame.draw_night(night, pavement.walkers, motion.cuts, hand.cursor)
     } else {
       frame.draw_morning(game.street, game.stack, hand.cursor)
     }

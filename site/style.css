@@ -151,6 +151,17 @@ hgroup p, .hint { color: var(--faint); font-size: 0.85rem }
 .tally dt { color: var(--faint); font-size: 0.75rem; font-weight: 400 }
 .tally dd { font-size: 1.2rem; font-weight: 700; line-height: 1.2 }
 
+.tip { padding: 8px 10px; border-radius: var(--radius); background: #22302c; font-size: 0.9rem }
+.tip.urgent { background: #8c2113 }
+
+.figures .total { margin-top: 2px; border-top: 1px solid var(--raised); font-size: 1.1rem }
+.figures .total dt { color: var(--cream); font-weight: 700 }
+.shares { display: flex; height: 14px; margin-top: 6px; border-radius: 7px; overflow: hidden }
+.swatch-sold { background: #dc8a30 }
+.swatch-dripped { background: #ffe9a8 }
+.swatch-burnt { background: #e5432f }
+.swatch-left_over { background: #8e969e }
+
 @media (max-width: 960px) {
   .game { padding: 8px }
   main { grid-template: "stage" "panel" "forecast" / minmax(0, 1fr) }

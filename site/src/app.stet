@@ -1,5 +1,8 @@
+import widgets/dialog
+
 import ./game
 import ./rules/units { dollars }
+import ./views/closing { Closing }
 import ./views/forecast { Forecast }
 import ./views/morning { Morning }
 import ./views/service { Service }
@@ -10,9 +13,14 @@ view Page() {
     <TopBar/>
     <main>
       <Stage/>
-      if game.night is some(night) { <Service night={night}/> } else { <Morning/> }
+      match game.night {
+        none => <Morning/>
+        some(night) if night.is_closed => <Closing night={night}/>
+        some(night) => <Service night={night}/>
+      }
       <Forecast/>
     </main>
+    <dialog.ConfirmDialog/>
   </div>
 }
 

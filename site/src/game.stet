@@ -1,5 +1,6 @@
 // The game's state, and everything that changes it.
 import extra/undo
+import widgets/dialog
 
 import ./rules/career { Career }
 import ./rules/flame { Flame }
@@ -7,14 +8,19 @@ import ./rules/meat { Meat }
 import ./rules/night { Night, Price, highest_price, lowest_price }
 import ./rules/stack { Stack }
 
+const usual_price = 850
+
 pub var career = new_career()
 pub var stack = @career.suggested_stack()
-pub var price: Price = 850
+
+// A late discount doesn't carry over to the next evening.
+var opening_price: Price = usual_price
 
 // This is none in the morning. A night that has closed stays here until the player moves on.
 pub var night: Night? = none
 
 pub live is_open = @night is some(night) and not night.is_closed
+pub live price = @night?.price else @opening_price
 pub live street = @night?.street else @career.street()
 
 // The meat is paid for in the morning, and the gas and the rent at closing.
@@ -51,8 +57,8 @@ pub fn peel(spit: Int) { @history.change(edit @stack, it => it.peel(spit)) }
 pub fn undo_stacking() { @history.undo(edit @stack) }
 
 pub fn set_price(cents: Int) {
-  @price = cents.clamp(lowest_price, highest_price)
-  if edit @night is some(night) { night.price = @price }
+  allowed = cents.clamp(lowest_price, highest_price)
+  if edit @night is some(night) { night.price = allowed } else { @opening_price = allowed }
 }
 
 pub fn open_stand() {
@@ -91,4 +97,36 @@ pub fn play_tick() -> Int? {
   }
 
   none
+}
+
+pub action close_early() {
+  skip if running
+
+  was_paused = @is_paused
+  @is_paused = true
+  detail = "All the meat that's left will be thrown away."
+  is_sure = await dialog.confirm(
+    "Close for the night?",
+    detail: detail,
+    accept: "Close now",
+    decline: "Stay open",
+  )
+  @is_paused = was_paused
+  if is_sure and edit @night is some(night) {
+    night.close()
+    @career.settle(night)
+  }
+}
+
+// Yesterday's stack stays as the plan for today's.
+pub fn next_morning() {
+  if not @is_open { @night = none }
+}
+
+pub fn start_over() {
+  @career = new_career()
+  @stack = @career.suggested_stack()
+  @opening_price = usual_price
+  @night = none
+  @history.clear()
 }

@@ -36,3 +36,8 @@ pub fn figure(tab: BrowserTab, name: Str) -> Text {
 }
 
 pub fn open_stand(tab: BrowserTab) { tab.click(css("button", showing: "and open")) }
+
+pub fn close_early(tab: BrowserTab) {
+  tab.click("Close early")
+  tab.click("Close now")
+}

@@ -118,5 +118,5 @@ test "whatever the player does, every gram is accounted for" (seed: u8, moves: L
   grill = night.grill
   payments = night.visits.count(visit => visit.cents() > 0)
   expect stack.grams() == 120 * payments + grill.dripped + grill.burnt + grill.left_over
-  expect grill.unsold() == 0
+  expect grill.unsold() == 0 and payments <= stack.kebabs()
 }

@@ -29,20 +29,24 @@ pub fn wraps_grams(wraps: [Meat]) -> Int { List.filled_by(wraps.size, layer_gram
 
 pub fn Stack.grams(self) -> Int { @tiers.sum(wraps => wraps_grams(wraps)) }
 
-// Adds up each layer's grams, multiplied by a rate for its meat.
-fn Stack.weighted_grams(self, rate: fn(Meat) -> Int) -> Int {
+// Adds up an amount for each layer, given its meat and its grams.
+fn Stack.sum_layers(self, amount: fn(Meat, Int) -> Int) -> Int {
   var total = 0
   for wraps in @tiers {
-    for depth, meat in wraps { total += layer_grams(depth) * rate(meat) }
+    for depth, meat in wraps { total += amount(meat, layer_grams(depth)) }
   }
 
   total
 }
 
-pub fn Stack.cost(self) -> Int { @weighted_grams(meat => meat.cents_a_kilo) / 1000 }
+pub fn Stack.cost(self) -> Int {
+  @sum_layers((meat, grams) => grams * meat.cents_a_kilo) / 1000
+}
 
 // How many kebabs this makes if every layer is shaved as soon as it's cooked.
-pub fn Stack.kebabs(self) -> Int { @weighted_grams(meat => 100 - meat.fat) / 100 / kebab_grams }
+pub fn Stack.kebabs(self) -> Int {
+  @sum_layers((meat, grams) => grams - grams * meat.fat / 100) / kebab_grams
+}
 
 // Trims a tier from the outside, or builds it out with `meat`.
 pub fn Stack.shape(edit self, tier: Int, layers: Int, meat: Meat) {

@@ -3,7 +3,7 @@ test "a stack is weighed and priced layer by layer" {
   stack.wrap(0, :beef)
   stack.wrap(0, :lamb)
 
-  // That's 360 g of beef at $17 a kilo and 540 g of lamb at $28, of which 775 g is left to sell.
+  // That's 360 g of beef at $17 a kilo and 540 g of lamb at $28, of which 783 g is left to sell.
   expect (stack.grams(), stack.cost(), stack.kebabs()) == (900, 612 + 1512, 6)
 }
 

@@ -12,7 +12,7 @@ test "layers are weighed, priced and drawn in the order that they were wrapped" 
     tab.click("Wrap a layer")
   }
 
-  expect tab.texts(css(".figures dd")) == ["1,620 g", "11 kebabs", "19 an hour", "30 an hour"]
+  expect tab.texts(css(".figures dd")) == ["1,620 g", "12 kebabs", "19 an hour", "30 an hour"]
   expect tab.is_enabled("Bet $35.64 and open")
   expect [258.0, 270.0, 282.0].map(x => hex(color(tab, x, 242.0))) == ["b3323c", "e9868f", "f6cfa0"]
   tab.click("Peel a layer")

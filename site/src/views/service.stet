@@ -2,6 +2,7 @@
 import icons { Icon }
 
 import ../game
+import ../rules/advice { tip }
 import ../rules/night { Night, rested_arm }
 import ../rules/units { clock_text, grams_text, wait_text }
 import ../rules/wait { cooking_pace }
@@ -10,6 +11,8 @@ import ./figure { Figure }
 import ./price { PriceControl }
 
 pub view Service(night: Night) {
+  live current_tip = tip(night)
+
   <section class="panel" aria-label="Service">
     <div class="clock">
       <h2>{clock_text(night.tick)}</h2>
@@ -27,6 +30,10 @@ pub view Service(night: Night) {
       </Figure>
     </dl>
     <Tally night={night}/>
+    <p class="tip" class.urgent={@current_tip == :smoking} role="status">{@current_tip.text}</p>
+    <div class="last">
+      <button on.click={game.close_early()}>"Close early"</button>
+    </div>
   </section>
 }
 

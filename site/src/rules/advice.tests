@@ -1,0 +1,27 @@
+import ./career { Career }
+import ./flame { Flame }
+import ./night { Price }
+
+fn played(price: Price, flame: Flame, ticks: Int) -> Night {
+  career = Career(1)
+  var night = career.open(career.suggested_stack(), price) else panic("the stand didn't open")
+  for burner in 0..3 { night.set_flame(burner, flame) }
+  for _ in 0..ticks { _ = night.advance() }
+  night
+}
+
+test "the tip is about what is going wrong now" {
+  expect tip(played(800, :medium, 1)) == :warming
+  expect tip(played(800, :off, 1)) == :cold
+  expect tip(played(1600, :high, 110)) == :smoking
+  expect tip(played(1600, :low, 360)) == :dear
+  expect tip(played(300, :low, 420)) == :slow_cone
+  expect tip(played(1600, :low, Career(1).street().concert_end() - 10)) == :rush_soon
+  expect tip(played(1600, :low, 1800)) == :last_orders
+}
+
+test "the lesson is about the night's largest loss" {
+  expect lesson(played(1600, :high, closing_tick)) == :burnt
+  expect lesson(played(1600, :low, closing_tick)) == :left_over
+  expect lesson(played(300, :high, closing_tick)) == :ran_out
+}

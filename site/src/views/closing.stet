@@ -1,0 +1,84 @@
+// The panel that accounts for a night's money and meat.
+import ../game
+import ../rules/advice { lesson }
+import ../rules/grill { Grill }
+import ../rules/night { Night }
+import ../rules/units { clock_text, dollars, grams_text }
+import ./figure { Figure }
+import ./service { Tally }
+
+pub view Closing(night: Night) {
+  <section class="panel" aria-label="Closing">
+    <hgroup>
+      <h2>{headline(night)}</h2>
+      <p>
+        "{if night.is_sold_out() { "The meat ran out" } else { "You closed" }} at {clock_text(night.tick)}."
+      </p>
+    </hgroup>
+    <Tally night={night}/>
+    <Money night={night}/>
+    <Grams grill={night.grill}/>
+    <p class="tip" role="status">
+      if game.career.is_bust() { "There isn't enough in the cash box for another cone. " }
+      {lesson(night).text}
+    </p>
+    <div class="last">
+      if game.career.is_bust() {
+        <button class="primary" on.click={game.start_over()}>"Start over"</button>
+      } else {
+        <button class="primary" on.click={game.next_morning()}>"Next morning"</button>
+      }
+    </div>
+  </section>
+}
+
+fn headline(night: Night) -> Text {
+  if game.career.is_bust() { return "Out of business" }
+  if night.is_sold_out() { "Down to the spit!" } else { "Shutters down" }
+}
+
+view Money(night: Night) {
+  <dl class="figures money">
+    <Figure name="Takings">{dollars(night.takings())}</Figure>
+    <Figure name="Meat">{dollars(-night.meat_bill)}</Figure>
+    <Figure name="Gas">{dollars(-night.gas_bill())}</Figure>
+    <Figure name="Rent">{dollars(-night.street.corner.rent)}</Figure>
+    <Figure name="Profit" class="total">
+      <span class={if night.profit() < 0 { "bad" } else { "good" }}>
+        {dollars(night.profit())}
+      </span>
+    </Figure>
+  </dl>
+}
+
+table Fate  | label: Str {
+  sold      | "Sold"
+  dripped   | "Dripped away"
+  burnt     | "Discarded, burnt"
+  left_over | "Discarded at closing"
+}
+
+fn grams_of(grill: Grill, fate: Fate) -> Int {
+  match fate {
+    :sold => grill.sold
+    :dripped => grill.dripped
+    :burnt => grill.burnt
+    :left_over => grill.left_over
+  }
+}
+
+view Grams(grill: Grill) {
+  <div class="shares" aria-hidden="true">
+    for fate in Fate.all {
+      <i class="swatch-{fate.name}" style.flex-grow={grams_of(grill, fate)}></i>
+    }
+  </div>
+  <dl class="figures grams">
+    for fate in Fate.all {
+      <Figure name={fate.label}>
+        "{grams_text(grams_of(grill, fate))} "<i class="swatch swatch-{fate.name}"></i>
+      </Figure>
+    }
+    <Figure name="Stacked" class="total">{grams_text(grill.stacked)}</Figure>
+  </dl>
+}

@@ -1,0 +1,68 @@
+import test_tabs { BrowserTab, becomes_true, css, wait }
+
+import ../helpers { close_early, figure, new_game, open_stand }
+
+with test_tabs
+
+fn wrap_chicken(tab: BrowserTab, layers: Int) {
+  tab.click("Start bare")
+  for _ in 0..layers { tab.click("Wrap a layer") }
+}
+
+// A figure's digits, so that "−$1,234.50" is 123450.
+fn number(tab: BrowserTab, name: Str) -> Int {
+  digits = figure(tab, name).bytes.filter(byte => byte.is_digit())
+  digits.utf8_lossy().to_int() else panic("{name} isn't a number")
+}
+
+test "closing early loses the cone, and the bills are paid once" {
+  tab = new_game()
+  wrap_chicken(tab, 2)
+  open_stand(tab)
+  tab.click("Close early")
+  wait(1s)
+  tab.click("Stay open")
+  expect tab.is_visible("6:00 pm")
+  wait(1s)
+  close_early(tab)
+
+  // Three burners have been on for three minutes, at $1 an hour each.
+  expect tab.texts(css(".money dd")) == ["$0.00", "−$18.00", "−$0.15", "−$20.00", "−$38.15"]
+  expect tab.texts(css(".grams dd")) == ["0 g", "0 g", "0 g", "900 g", "900 g"]
+  tab.double_click("Next morning")
+  expect tab.texts(css(".top-bar p")) == ["Day 2 · Tuesday", "Cash box $161.85"]
+  expect figure(tab, "Weight") == "900 g"
+}
+
+test "a cone that sells out ends the night, and the report adds up" {
+  set_time_limit(120s)
+  tab = new_game()
+  wrap_chicken(tab, 3)
+  expect figure(tab, "Makes up to") == "12 kebabs"
+  tab.type("Price of a kebab", "700")
+  open_stand(tab)
+  tab.click("4×")
+  expect becomes_true(20s, () => tab.is_visible("Down to the spit!"))
+
+  served = number(tab, "Served")
+  expect served == 12
+  expect (number(tab, "Takings"), number(tab, "Sold")) == (700 * served, 120 * served)
+  fates = ["Sold", "Dripped away", "Discarded, burnt", "Discarded at closing"]
+  expect fates.sum(name => number(tab, name)) == 1620 and number(tab, "Stacked") == 1620
+  expect number(tab, "Profit") == 700 * served - 3240 - number(tab, "Gas") - 2000
+  expect number(tab, "Too late") > 50
+  sold_share =
+    tab.bounding_box(css(".shares .swatch-sold")).width / tab.bounding_box(css(".shares")).width
+  expect sold_share.is_near(F64(120 * served) / 1620.0, 0.01)
+}
+
+test "losing the whole cash box ends the game" {
+  tab = new_game()
+  wrap_chicken(tab, 9)
+  open_stand(tab)
+  close_early(tab)
+  expect tab.is_visible("Out of business") and tab.texts(css(".cash b")) == ["−$14.40"]
+  tab.click("Start over")
+  expect tab.texts(css(".top-bar p")) == ["Day 1 · Monday", "Cash box $200.00"]
+  expect tab.is_disabled("Undo")
+}

@@ -31,7 +31,7 @@ pub fn Chart.draw_forecast(self) {
     left = F64(slot) * @slot_width()
     var top = @floor()
     for crowd in reverse Crowd.all {
-      height = @street.forecast(crowd, slot) * scale
+      height = (@street.forecast(crowd, slot) * scale).round()
       top -= height
       box(@pen, crowd_color(crowd).css(), left + 1.5, top, @slot_width() - 3.0, height)
     }

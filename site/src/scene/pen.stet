@@ -50,6 +50,11 @@ pub fn clean_pen(canvas: HTMLCanvasElement) -> Pen? {
 
 pub fn box(pen: Pen, color: Str, x: F64, y: F64, width: F64, height: F64, radius: F64 = 0.0) {
   pen.fill_style = color
+  if radius == 0.0 {
+    pen.fill_rect(x, y, width, height)
+    return
+  }
+
   pen.begin_path()
   pen.round_rect(x, y, width, height, [radius])
   pen.fill()

@@ -13,12 +13,15 @@ const width = 572.0
 
 pub fn draw_kitchen(pen: Pen) {
   glow(pen, rgb(0xffb45e), 0.3, 380.0, 330.0, 480.0)
-  box(pen, "#c9a877", left, 50.0, width, counter_y - 50.0)
+  box(pen, "#ecd7ac", left, 50.0, width, counter_y - 50.0)
+  for column in 0..22 {
+    x = left + 26.0 * F64(column)
+    if column % 2 == 0 { box(pen, "#2f8a83", x, 338.0, 26.0, 26.0) }
+    box(pen, "#c9a877", x, 50.0, 1.0, counter_y - 50.0)
+  }
+
   for row in 0..14 {
-    for column in 0..22 {
-      color = if row == 11 and column % 2 == 0 { "#2f8a83" } else { "#ecd7ac" }
-      box(pen, color, left + 26.0 * F64(column), 52.0 + 26.0 * F64(row), 25.0, 25.0)
-    }
+    box(pen, "#c9a877", left, 52.0 + 26.0 * F64(row), width, 1.0)
   }
 }
 

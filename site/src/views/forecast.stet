@@ -3,13 +3,13 @@ import browser
 
 import ../game
 import ../rules/crowd { Crowd }
-import ../rules/units { clock_text }
+import ../rules/units { clock_text, ticks_a_minute }
 import ../scene/chart { Chart }
 import ../scene/pen { clean_pen }
 
 pub view Forecast() {
   task redraw {
-    restart on game.street, game.night?.tick
+    restart on game.street, game.night.map(night => night.tick / ticks_a_minute)
 
     loop {
       await next_draw()

@@ -2,6 +2,7 @@ import widgets/dialog
 
 import ./game
 import ./rules/units { dollars }
+import ./saving
 import ./views/closing { Closing }
 import ./views/forecast { Forecast }
 import ./views/morning { Morning }
@@ -28,6 +29,9 @@ view TopBar() {
   <header class="top-bar">
     <h1>"Down to the Spit"</h1>
     <p class="day">"Day {game.street.day} · {game.street.weekday().label}"</p>
+    if saving.has_failed {
+      <p class="bad" role="alert">"This browser isn't saving your game."</p>
+    }
     <p class="cash"><small>"Cash box "</small><b>{dollars(game.cash_box)}</b></p>
   </header>
 }

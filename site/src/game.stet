@@ -6,6 +6,7 @@ import ./rules/career { Career }
 import ./rules/flame { Flame }
 import ./rules/meat { Meat }
 import ./rules/night { Night, Price, highest_price, lowest_price }
+import ./rules/snapshot { Snapshot }
 import ./rules/stack { Stack }
 
 const usual_price = 850
@@ -128,5 +129,18 @@ pub fn start_over() {
   @stack = @career.suggested_stack()
   @opening_price = usual_price
   @night = none
+  @history.clear()
+}
+
+pub fn snapshot() -> Snapshot {
+  Snapshot { career: @career, stack: @stack, opening_price: @opening_price, night: @night }
+}
+
+pub fn restore(saved: Snapshot) {
+  @career = saved.career
+  @stack = saved.stack
+  @opening_price = saved.opening_price
+  @night = saved.night
+  @is_paused = true
   @history.clear()
 }

@@ -49,6 +49,11 @@ pub fn release(event: PointerEvent) {
 
 pub fn leave() { @cursor = none }
 
+pub fn let_go() {
+  @drag = none
+  @cursor = none
+}
+
 fn work_on(spot: Spot) {
   if game.night is none {
     shape(spot)

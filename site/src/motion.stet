@@ -24,6 +24,11 @@ pub fn advance(elapsed: F64, scene_width: F64) {
   move_people(ticks, min(scene_width - 50.0, 820.0))
 }
 
+pub fn reset() {
+  @pavement = none
+  @cuts = []
+}
+
 pub fn show_cut(tier: Int, is_by_hand: Bool = false) {
   @cuts.push(Cut { tier, seconds: @seconds, is_by_hand })
 }

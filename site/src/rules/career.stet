@@ -1,4 +1,6 @@
 // What lasts from one night to the next: the cash box, the gear and the books.
+import json { Json }
+
 import ./gear { Corner, Knife, Upgrade, prerequisite }
 import ./night { Night, Price }
 import ./stack { Stack, house_cone }
@@ -14,6 +16,7 @@ pub const least_cash = 2000
 
 // One night in the books.
 pub data Entry { day: Int, stacked: Int, served: Int, wasted: Int, profit: Int }
+pub Entry is Json
 
 pub type Career {
   seed: Int,
@@ -22,6 +25,8 @@ pub type Career {
   pub readonly books: List<Entry> = [],
 }
   claim @cash == starting_cash + @books.sum(entry => entry.profit) - @owned.sum(item => item.cost)
+
+pub Career is Json
 
 pub fn Career.new(seed: Int) -> Career { Career { seed } }
 

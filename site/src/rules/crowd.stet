@@ -1,4 +1,6 @@
 // The people who pass the stand, and what suits them.
+import json { Json }
+
 import ./meat { Meat }
 
 // Someone pays `bonus` cents more for a cone whose outside is all their favorite meat.
@@ -7,6 +9,8 @@ pub table Crowd | label: Str       | favorite: Meat | bonus: Int {
   concert       | "Concertgoers"   | :lamb          | 350
   regulars      | "Regulars"       | :beef          | 150
 }
+
+pub Crowd is Json
 
 // The least and the most that one of a crowd brings for a kebab, in cents.
 pub table budgets(crowd: Crowd) -> (Int, Int) {
@@ -25,6 +29,7 @@ pub table patience_minutes(crowd: Crowd) -> (Int, Int) {
 // `arrival` is the tick at which they reach the stand, and no two people share one. `patience` is
 // in ticks too.
 pub data Customer { arrival: Int, crowd: Crowd, budget: Int, patience: Int }
+pub Customer is Json
 
 // The most that they'll pay when this percentage of the outside is their favorite.
 pub fn Customer.top_price(self, favorite_percent: Int) -> Int {
@@ -32,6 +37,7 @@ pub fn Customer.top_price(self, favorite_percent: Int) -> Int {
 }
 
 pub type Miss = too_dear | too_slow | no_meat | gave_up
+pub Miss is Json
 
 // Why someone walks on, or none if they join the line. A `wait` of none means that their kebab
 // wouldn't be ready before closing.

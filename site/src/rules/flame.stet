@@ -1,4 +1,6 @@
 // Each spit has three burners, one above another, and each burner faces three tiers.
+import json { Json }
+
 import ./meat { Meat }
 import ./stack { tiers_a_spit }
 import ./tier { Tier, cooked_heat }
@@ -13,6 +15,8 @@ pub table Flame | label: Str | power: Int | cents_an_hour: Int {
   medium        | "Med"      | 80         | 100
   high          | "High"     | 130        | 200
 }
+
+pub Flame is Json
 
 // Heat rises, so the top tier cooks half as fast again as the bottom one.
 pub fn heat_a_tick(flame: Flame, meat: Meat, tier_index: Int) -> Int {

@@ -1,4 +1,6 @@
 // The spits, their burners and the tray of shaved meat, with an account of every gram.
+import json { Json }
+
 import ./flame { Flame, heat_gain, tiers_a_burner }
 import ./meat { Meat }
 import ./stack { Stack }
@@ -20,6 +22,8 @@ pub type Grill {
   claim @stacked == mass_of(@tiers) + @tray + @sold + @dripped + @burnt + @left_over
   claim 0 <= @tray <= tray_grams
   claim @sold >= 0 and @dripped >= 0 and @burnt >= 0 and @left_over >= 0
+
+pub Grill is Json
 
 spec fn mass_of(tiers: [Tier]) -> Int { tiers.sum(tier => tier.mass()) }
 

@@ -1,3 +1,5 @@
+import json { Json }
+
 // `speed` is how fast a meat cooks, where beef is 100. `fat` is the percentage of its weight that
 // has dripped away by the time it's cooked.
 pub table Meat | label: Str | cents_a_kilo: Int | speed: Int | fat: Int {
@@ -5,3 +7,5 @@ pub table Meat | label: Str | cents_a_kilo: Int | speed: Int | fat: Int {
   beef         | "Beef"     | 1700              | 100        | 12
   lamb         | "Lamb"     | 2800              | 90         | 15
 }
+
+pub Meat is Json

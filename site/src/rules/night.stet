@@ -1,4 +1,6 @@
 // One night's trade, a tick at a time.
+import json { Json }
+
 import ./crowd { Customer, Miss, objection }
 import ./flame { Flame }
 import ./gear { Knife }
@@ -28,10 +30,14 @@ pub type Ticket {
 }
   claim @price <= @top_price and @quoted_wait <= @customer.patience
 
+pub Ticket is Json
+
 pub type Outcome = paid(Int) | missed(Miss)
+pub Outcome is Json
 
 // How someone's visit ended, and when.
 pub data Visit { customer: Customer, tick: Int, outcome: Outcome }
+pub Visit is Json
 
 fn Visit.cents(self) -> Int {
   if @outcome is :paid(price) { price } else { 0 }
@@ -56,6 +62,8 @@ pub type Night {
   claim if @is_closed {
     @grill.stacked == @grill.sold + @grill.dripped + @grill.burnt + @grill.left_over
   }
+
+pub Night is Json
 
 pub fn Night.new(street: Street, knife: Knife, stack: Stack, price: Price) -> Night {
   claim result.grill.stacked == stack.grams() and result.meat_bill == stack.cost()

@@ -1,6 +1,8 @@
 // The morning's plan for the cone. A spit has nine tiers, one above another, and each tier is
 // wrapped in layers of meat. Tiers are numbered from the foot of the first spit, and go on from the
 // foot of the second.
+import json { Json }
+
 import ./meat { Meat }
 import ./units { kebab_grams }
 
@@ -11,6 +13,7 @@ pub const max_layers = 12
 pub type Wraps = List<Meat> where it.size <= max_layers
 
 pub data Stack { tiers: List<Wraps> }
+pub Stack is Json
 
 // A layer's depth is 0 at the spit. One that's further out has further to go round, so it weighs
 // more, and that's why a fat cone has more meat cooking at once.

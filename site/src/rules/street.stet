@@ -1,4 +1,5 @@
 // Who comes by on a given night. It all follows from a seed, so reloading can't change the luck.
+import json { Json }
 import random
 
 import ./crowd { Crowd, Customer, budgets, patience_minutes }
@@ -52,6 +53,7 @@ const bands: List<Text> = [
 
 // The first day is day 1, and a Monday.
 pub data Street { seed: Int, day: Int, corner: Corner }
+pub Street is Json
 
 // Each use of chance has numbers of its own, so that one can't disturb another.
 fn Street.dice(self, purpose: Int) -> random.Rng {

@@ -1,5 +1,7 @@
 // One tier of a cone that's on the spit. Its layers are private to this file, where every way of
 // changing them is proved to touch only the outermost.
+import json { Json }
+
 import ./meat { Meat }
 import ./stack { layer_grams, wraps_grams }
 
@@ -10,6 +12,7 @@ pub const smoking_heat = 17_000
 pub const burnt_heat = 24_000
 
 pub data Layer { meat: Meat, grams: Int }
+pub Layer is Json
 
 pub type Doneness = bare | raw | cooked | smoking
 
@@ -17,6 +20,8 @@ pub type Doneness = bare | raw | cooked | smoking
 pub type Tier { pub readonly layers: List<Layer>, pub readonly heat: Int = 0 }
   claim every layer in @layers { layer.grams > 0 }
   claim 0 <= @heat <= burnt_heat
+
+pub Tier is Json
 
 pub fn Tier.new(wraps: [Meat]) -> Tier {
   claim result.mass() == wraps_grams(wraps) and result.heat == 0

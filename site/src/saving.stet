@@ -1,0 +1,34 @@
+// Keeps the game in the browser. A night is saved as it goes, so a reload can't take back a bet.
+import storage
+
+import ./game
+import ./hand
+import ./motion
+import ./rules/snapshot { Snapshot }
+
+// That's once a second at normal speed.
+const ticks_a_save = 12
+
+live saved = storage.slot<Snapshot?>("game", none, shows_notice: false, on.outside_change: load())
+pub live has_failed = @saved.has_failed
+
+live checkpoint = game.night.map(night => (night.tick / ticks_a_save, night.grill.flames))
+
+var has_loaded = false
+
+task autosave {
+  restart on game.career, game.stack, game.price, game.is_paused, @checkpoint
+
+  if not @has_loaded { load() }
+
+  // Writing back what another tab has just saved would interrupt that tab.
+  current = game.snapshot()
+  if @saved.value != current { @saved.set(current) }
+}
+
+fn load() {
+  @has_loaded = true
+  game.restore(@saved.value else return)
+  motion.reset()
+  hand.let_go()
+}

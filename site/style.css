@@ -162,6 +162,28 @@ hgroup p, .hint { color: var(--faint); font-size: 0.85rem }
 .swatch-burnt { background: #e5432f }
 .swatch-left_over { background: #8e969e }
 
+[role="tablist"] { margin: -6px 0 0 }
+[role="tabpanel"] { display: grid; gap: 9px; margin: 0; padding: 0 }
+
+.shop { display: grid; gap: 6px; margin: 0; padding: 0 }
+
+.shop li {
+  display: grid;
+  grid-template-columns: 1fr auto;
+  align-items: center;
+  gap: 2px 10px;
+  padding: 8px 10px;
+  border-radius: var(--radius);
+  background: var(--raised);
+}
+
+.shop button { justify-self: end }
+.shop p { grid-column: 1 / -1 }
+.shop progress { width: 100% }
+
+.victory { gap: 18px }
+.victory h2 { margin-top: auto; color: var(--gold); font-family: var(--font-heading); font-size: 2rem; line-height: 1.15 }
+
 @media (max-width: 960px) {
   .game { padding: 8px }
   main { grid-template: "stage" "panel" "forecast" / minmax(0, 1fr) }

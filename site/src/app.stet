@@ -7,6 +7,7 @@ import ./views/closing { Closing }
 import ./views/forecast { Forecast }
 import ./views/morning { Morning }
 import ./views/service { Service }
+import ./views/shop { Victory }
 import ./views/stage { Stage }
 
 view Page() {
@@ -15,6 +16,7 @@ view Page() {
     <main>
       <Stage/>
       match game.night {
+        none if game.is_celebrating => <Victory/>
         none => <Morning/>
         some(night) if night.is_closed => <Closing night={night}/>
         some(night) => <Service night={night}/>

@@ -8,6 +8,7 @@ import ./rules/meat { Meat }
 import ./rules/night { Night, Price, highest_price, lowest_price }
 import ./rules/snapshot { Snapshot }
 import ./rules/stack { Stack }
+import ./rules/gear { Upgrade }
 
 const usual_price = 850
 
@@ -33,6 +34,7 @@ pub live cash_box = if @is_open and @night is some(night) {
 
 pub var speed = 1
 pub var is_paused = false
+pub var is_celebrating = false
 
 // New layers are made of this.
 pub var meat = Meat.chicken
@@ -56,6 +58,17 @@ pub fn wrap(spit: Int) { @history.change(edit @stack, it => it.wrap(spit, @meat)
 pub fn peel(spit: Int) { @history.change(edit @stack, it => it.peel(spit)) }
 
 pub fn undo_stacking() { @history.undo(edit @stack) }
+
+pub fn buy(upgrade: Upgrade) {
+  if @night is not none or not @career.buy(upgrade) { return }
+  @is_celebrating = upgrade == :restaurant
+  if upgrade == :second_spit {
+    @stack.tiers.append(Stack.bare(1).tiers)
+    @history.clear()
+  }
+}
+
+pub fn stop_celebrating() { @is_celebrating = false }
 
 pub fn set_price(cents: Int) {
   allowed = cents.clamp(lowest_price, highest_price)
@@ -125,11 +138,8 @@ pub fn next_morning() {
 }
 
 pub fn start_over() {
-  @career = new_career()
-  @stack = @career.suggested_stack()
-  @opening_price = usual_price
-  @night = none
-  @history.clear()
+  fresh = new_career()
+  restore(Snapshot { career: fresh, stack: fresh.suggested_stack(), opening_price: usual_price })
 }
 
 pub fn snapshot() -> Snapshot {
@@ -141,6 +151,7 @@ pub fn restore(saved: Snapshot) {
   @stack = saved.stack
   @opening_price = saved.opening_price
   @night = saved.night
+  @is_celebrating = false
   @is_paused = true
   @history.clear()
 }

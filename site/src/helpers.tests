@@ -1,11 +1,36 @@
 // Steps that the page tests share.
+import json
 import test_tabs { BrowserTab, TestColor, css, open_blank_tab, wait }
+
+import ./rules/career { Entry }
+import ./rules/stack { house_cone }
 
 pub fn stage() -> Text { css(".stage") }
 
 pub fn new_game() -> BrowserTab {
   tab = open_blank_tab()
   tab.set_frame_rate(4)
+  tab.visit("/")
+  tab
+}
+
+// A saved game in which these were the profits. Night n stacked 2n kg and sold 10n kebabs.
+pub fn game_with(profits: [Int]) -> BrowserTab {
+  books = List.filled_by(profits.size, at => {
+    day = at + 1
+    Entry { day, stacked: 2000 * day, served: 10 * day, wasted: 300 * day, profit: profits[at] }
+  })
+
+  saved = """
+    \{
+      "career": \{ "seed": 1, "cash": {20_000 + profits.sum()}, "books": {json.encode(books)} },
+      "stack": {json.encode(house_cone(1, 10_000, 99))},
+      "opening_price": 850
+    }
+    """
+  tab = open_blank_tab()
+  tab.set_frame_rate(4)
+  tab.store(:local, "game", saved)
   tab.visit("/")
   tab
 }

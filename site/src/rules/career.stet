@@ -86,7 +86,9 @@ pub fn Career.settle(edit self, night: Night) {
   @books.push(entry)
 }
 
-pub fn Career.is_offered(self, upgrade: Upgrade) -> Bool {
+pub fn Career.offers(self) -> List<Upgrade> { Upgrade.all.filter(upgrade => @is_offered(upgrade)) }
+
+fn Career.is_offered(self, upgrade: Upgrade) -> Bool {
   if prerequisite(upgrade) is some(first) and not @owned.has(first) { return false }
   not @owned.has(upgrade)
 }

@@ -12,15 +12,21 @@ import ./effects { Cut }
 import ./layout { Layout, Spot }
 import ./pen { Pen }
 import ./people
+import ./restaurant
 import ./stand
 import ./walkers { Walker }
 
 // `width` is in the scene's units, and `seconds` drives whatever moves by itself.
-pub data Frame { pen: Pen, width: F64, seconds: F64 }
+pub data Frame { pen: Pen, width: F64, seconds: F64, has_restaurant: Bool }
+
+fn Frame.draw_street(self, street: Street, tick: Int?) {
+  Backdrop { street, tick, width: @width, seconds: @seconds }.draw(@pen)
+  if @has_restaurant { restaurant.draw(@pen) }
+}
 
 pub fn Frame.draw_morning(self, street: Street, stack: Stack, cursor: Spot?) {
   layout = Layout { spits: stack.spits() }
-  Backdrop { street, tick: none, width: @width, seconds: @seconds }.draw(@pen)
+  @draw_street(street, none)
   stand.draw_kitchen(@pen)
   stand.draw_machines(@pen, layout, List.filled(layout.spits * burners_a_spit, Flame.off), 0.0)
   cone.draw_stack(@pen, stack)
@@ -32,7 +38,7 @@ pub fn Frame.draw_morning(self, street: Street, stack: Stack, cursor: Spot?) {
 
 pub fn Frame.draw_night(self, night: Night, walkers: [Walker], cuts: [Cut], cursor: Spot?) {
   layout = Layout.of(night.grill)
-  Backdrop { street: night.street, tick: night.tick, width: @width, seconds: @seconds }.draw(@pen)
+  @draw_street(night.street, night.tick)
   stand.draw_kitchen(@pen)
   flames = night.grill.flames.map(flame => if night.is_closed { Flame.off } else { flame })
   stand.draw_machines(@pen, layout, flames, @seconds)

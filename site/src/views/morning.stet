@@ -1,5 +1,6 @@
-// The panel in which the cone is stacked.
+// The panel for before the stand opens.
 import icons { Icon }
+import widgets/tabs
 
 import ../game
 import ../rules/crowd { Crowd }
@@ -10,10 +11,36 @@ import ../rules/units { dollars, grams_text, short_dollars }
 import ../rules/wait { knife_pace, top_pace }
 import ./figure { Figure }
 import ./price { PriceControl }
+import ./shop { Shop }
+
+type Tab = cone | shop
 
 pub view Morning() {
+  var tab = Tab.cone
+  live affordable = game.career.offers().count(upgrade => game.career.shortfall(upgrade) == 0)
+
   <section class="panel" aria-label="Morning">
-    <Stacking/>
+    <tabs.Tabs
+      id="morning"
+      aria-label="Morning jobs"
+      items={Tab.all}
+      selected={@tab}
+      on.select={@tab = value}
+    >
+      view label(item) {
+        match item {
+          :cone => "Cone"
+          :shop => if @affordable > 0 { "Shop ({@affordable})" } else { "Shop" }
+        }
+      }
+    </tabs.Tabs>
+    <tabs.Panel id="morning">
+      match @tab {
+        :cone => <Stacking/>
+        :shop => <Shop/>
+      }
+    </tabs.Panel>
+    <Opening/>
   </section>
 }
 
@@ -46,7 +73,6 @@ view Stacking() {
     </Figure>
   </dl>
   <PriceControl/>
-  <Opening/>
 }
 
 view Opening() {

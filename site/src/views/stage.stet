@@ -6,6 +6,7 @@ import ../hand
 import ../motion
 import ../scene/layout { scene_height }
 import ../scene/pen { clean_pen }
+import ../scene/restaurant { draw_confetti }
 import ../scene/scene { Frame }
 
 pub view Stage() {
@@ -39,6 +40,8 @@ fn animate(canvas: HTMLCanvasElement) {
     } else {
       frame.draw_morning(game.street, game.stack, hand.cursor)
     }
+
+    if game.is_celebrating { draw_confetti(frame.pen, frame.width, frame.seconds) }
   }
 }
 
@@ -47,5 +50,6 @@ fn begin_frame(canvas: HTMLCanvasElement, seconds: F64) -> Frame? {
   pen = try clean_pen(canvas)
   scale = F64(canvas.client_height) / scene_height
   pen.scale(scale, scale)
-  Frame { pen, width: F64(canvas.client_width) / scale, seconds }
+  has_restaurant = game.career.owned.has(:restaurant)
+  Frame { pen, width: F64(canvas.client_width) / scale, seconds, has_restaurant }
 }

@@ -184,6 +184,9 @@ hgroup p, .hint { color: var(--faint); font-size: 0.85rem }
 .victory { gap: 18px }
 .victory h2 { margin-top: auto; color: var(--gold); font-family: var(--font-heading); font-size: 2rem; line-height: 1.15 }
 
+dialog.reading { display: grid; gap: 14px; width: min(94vw, 640px); background: var(--panel) }
+dialog.reading > * { min-width: 0; margin: 0 }
+
 @media (max-width: 960px) {
   .game { padding: 8px }
   main { grid-template: "stage" "panel" "forecast" / minmax(0, 1fr) }

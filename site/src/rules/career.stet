@@ -1,4 +1,5 @@
 // What lasts from one night to the next: the cash box, the gear and the books.
+import fields
 import json { Json }
 
 import ./gear { Corner, Knife, Upgrade, prerequisite }
@@ -17,6 +18,7 @@ pub const least_cash = 2000
 // One night in the books.
 pub data Entry { day: Int, stacked: Int, served: Int, wasted: Int, profit: Int }
 pub Entry is Json
+pub Entry is fields.Fields
 
 pub type Career {
   seed: Int,

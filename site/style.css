@@ -31,6 +31,7 @@ h1, h2, h3, p, dl, dd, figure { margin: 0 }
 
 .top-bar { display: flex; flex-wrap: wrap; align-items: center; gap: 2px 14px }
 .top-bar h1 { color: var(--gold); font-size: 1.45rem; font-weight: 700 }
+.top-bar nav { display: flex; align-items: center; gap: 4px }
 .day { margin-right: auto; color: var(--faint) }
 .cash small { color: var(--faint) }
 .cash b { color: var(--good); font-size: 1.35rem }
@@ -186,6 +187,10 @@ hgroup p, .hint { color: var(--faint); font-size: 0.85rem }
 
 dialog.reading { display: grid; gap: 14px; width: min(94vw, 640px); background: var(--panel) }
 dialog.reading > * { min-width: 0; margin: 0 }
+
+.steps { display: grid; gap: 8px; padding-left: 1.3em }
+.steps b { color: var(--gold) }
+dl.shortcuts { display: block; columns: 15em; column-gap: 32px; font-size: 0.85rem }
 
 @media (max-width: 960px) {
   .game { padding: 8px }

@@ -3,25 +3,29 @@ import widgets/dialog
 import widgets/tooltips
 
 import ./game
+import ./keys
 import ./rules/units { dollars }
 import ./saving
 import ./views/books { Books }
 import ./views/closing { Closing }
 import ./views/forecast { Forecast }
+import ./views/help { Help }
 import ./views/morning { Morning }
 import ./views/service { Service }
 import ./views/shop { Victory }
 import ./views/stage { Stage }
 
-var shows_books = false
+type Reading = books | help
 
-fn open_books() {
+var reading: Reading? = none
+
+fn show(wanted: Reading) {
   game.set_paused(true)
-  @shows_books = true
+  @reading = wanted
 }
 
 view Page() {
-  <div class="game dark">
+  <div class="game dark" on.keydown={keys.press(event)}>
     <TopBar/>
     <main>
       <Stage/>
@@ -33,7 +37,8 @@ view Page() {
       }
       <Forecast/>
     </main>
-    if @shows_books { <Books on.close={@shows_books = false}/> }
+    if @reading == :books { <Books on.close={@reading = none}/> }
+    if @reading == :help { <Help on.close={@reading = none}/> }
     <dialog.ConfirmDialog/>
     <tooltips.Tooltips/>
   </div>
@@ -48,9 +53,10 @@ view TopBar() {
     }
     <p class="cash"><small>"Cash box "</small><b>{dollars(game.cash_box)}</b></p>
     <nav aria-label="Game">
-      <button class="ghost icon" aria-label="Books" data-tip="The books" on.click={open_books()}>
+      <button class="ghost icon" aria-label="Books" data-tip="The books" on.click={show(:books)}>
         <Icon name={icons.book_open}/>
       </button>
+      <button class="small" on.click={show(:help)}>"How to play"</button>
     </nav>
   </header>
 }

@@ -1,0 +1,61 @@
+// How to play, and the way to start again.
+import widgets/dialog
+import widgets/shortcuts
+
+import ../game
+import ../keys
+import ../rules/career { least_cash }
+import ../rules/gear { Upgrade }
+import ../rules/units { kebab_grams, short_dollars }
+
+pub view Help(on.close) {
+  fn ask_to_start_over() {
+    detail = "Your cash, gear and books will be lost."
+    if await dialog.confirm(
+      "Start a new game?",
+      detail: detail,
+      accept: "Start over",
+      is_destructive: true,
+    ) {
+      game.start_over()
+      await on.close()
+    }
+  }
+
+  <dialog.Dialog class="reading" aria-label="How to play" on.close={on.close()}>
+    <h2 tabindex="-1" autofocus>"How to play"</h2>
+    <ol class="steps">
+      <li>
+        <b>"Stack. "</b>
+        "The outside sells first, so put chicken there for the office crowd, with lamb under it "
+        "for the concert. Each crowd pays more while its favorite is showing. Heat rises, so a "
+        "cone that's wider at the top wears down evenly."
+      </li>
+      <li>
+        <b>"Cook. "</b>
+        "Only the outer layer cooks, and the thinner the cone, the less of it there is. High is "
+        "quick, but High and Med burn meat that nobody buys. Low never does."
+      </li>
+      <li>
+        <b>"Shave. "</b>
+        "A kebab takes {kebab_grams} g. The owner shaves for the line, and you can swipe down the "
+        "cone to help him, or to fill the tray before a rush."
+      </li>
+      <li>
+        <b>"Price. "</b>
+        "People join only if both the price and the wait on the board suit them. Charge more when "
+        "you can't keep up, and less near 2 am, when the leftovers are lost."
+      </li>
+      <li>
+        <b>"Grow. "</b>
+        "Buy the {short_dollars(Upgrade.restaurant.cost)} restaurant to win. End a night with under "
+        "{short_dollars(least_cash)}, and you're out of business."
+      </li>
+    </ol>
+    <shortcuts.Sheet commands={keys.commands}/>
+    <div class="buttons">
+      <button on.click={await ask_to_start_over()}>"New game"</button>
+      <button class="primary" on.click={on.close()}>"Done"</button>
+    </div>
+  </dialog.Dialog>
+}

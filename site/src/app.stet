@@ -6,6 +6,7 @@ import ./game
 import ./keys
 import ./rules/units { dollars }
 import ./saving
+import ./sound
 import ./views/books { Books }
 import ./views/closing { Closing }
 import ./views/forecast { Forecast }
@@ -53,6 +54,15 @@ view TopBar() {
     }
     <p class="cash"><small>"Cash box "</small><b>{dollars(game.cash_box)}</b></p>
     <nav aria-label="Game">
+      <button
+        class="ghost icon"
+        aria-label="Mute"
+        data-tip="Mute"
+        aria-pressed={sound.is_muted}
+        on.click={sound.toggle()}
+      >
+        <Icon name={if sound.is_muted { icons.volume_x } else { icons.volume_2 }}/>
+      </button>
       <button class="ghost icon" aria-label="Books" data-tip="The books" on.click={show(:books)}>
         <Icon name={icons.book_open}/>
       </button>

@@ -34,3 +34,11 @@ test "a new game has to be confirmed, and can be started in the middle of a nigh
   expect tab.texts(css(".top-bar p")) == ["Day 1 · Monday", "Cash box $200.00"]
   expect tab.count(css("dialog")) == 0 and tab.is_visible("Stack tonight's cone")
 }
+
+test "muting is remembered" {
+  tab = new_game()
+  expect tab.attribute("Mute", "aria-pressed") == "false"
+  tab.click("Mute")
+  tab.reload()
+  expect tab.attribute("Mute", "aria-pressed") == "true"
+}

@@ -2,6 +2,7 @@
 import ./game
 import ./scene/effects { Cut, falling_seconds }
 import ./scene/walkers { Pavement }
+import ./sound
 
 // At normal speed, a night takes two minutes and forty seconds.
 const ticks_a_second = 12.0
@@ -20,7 +21,9 @@ pub fn advance(elapsed: F64, scene_width: F64) {
   ticks = passed * ticks_a_second * F64(game.speed)
   @seconds += passed
   @cuts.retain(cut => game.is_open and @seconds - cut.seconds < falling_seconds)
+  served = game.night?.served()
   run_clock(ticks)
+  if game.night?.served() != served { sound.ring_till() }
   move_people(ticks, min(scene_width - 50.0, 820.0))
 }
 
@@ -31,6 +34,7 @@ pub fn reset() {
 
 pub fn show_cut(tier: Int, is_by_hand: Bool = false) {
   @cuts.push(Cut { tier, seconds: @seconds, is_by_hand })
+  if is_by_hand { sound.slice() }
 }
 
 fn run_clock(ticks: F64) {

@@ -194,7 +194,12 @@ dl.shortcuts { display: block; columns: 15em; column-gap: 32px; font-size: 0.85r
 
 @media (max-width: 960px) {
   .game { padding: 8px }
-  main { grid-template: "stage" "panel" "forecast" / minmax(0, 1fr) }
+  main { grid-template: "stage" "forecast" "panel" / minmax(0, 1fr) }
+  .cash { margin-right: auto }
+  .forecast { padding: 6px 8px }
+  .forecast figcaption { gap: 0 10px; font-size: 0.75rem }
+  .forecast b { width: 100% }
+  .forecast canvas { height: 70px }
   .panel { contain: none }
   .stage { max-height: 75dvh; aspect-ratio: 4 / 3 }
 }

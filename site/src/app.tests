@@ -1,6 +1,6 @@
 import test_tabs { css, wait }
 
-import ./helpers { game_with, new_game, open_stand }
+import ./helpers { close_early, game_with, new_game, open_stand }
 
 with test_tabs
 
@@ -41,4 +41,23 @@ test "muting is remembered" {
   tab.click("Mute")
   tab.reload()
   expect tab.attribute("Mute", "aria-pressed") == "true"
+}
+
+test "every part of the day fits a phone, with two spits" {
+  tab = game_with([100_000])
+  tab.resize(360, 740)
+  tab.click("Shop (3)")
+  tab.click("Buy Second spit for $350")
+  tab.click("Cone")
+  frames = css("html, .panel")
+  expect not tab.overflows_horizontally(frames)
+  open_stand(tab)
+  expect not tab.overflows_horizontally(frames)
+  close_early(tab)
+  expect not tab.overflows_horizontally(frames)
+}
+
+test "random play doesn't break the page" {
+  set_time_limit(180s)
+  game_with([500_000]).run_random_steps(80)
 }

@@ -93,8 +93,7 @@ fn Backdrop.draw_alley(self, pen: Pen) {
   }
 
   box(pen, @lit(0xc9b9a5), 0.0, 282.0, @width, 10.0)
-  for x in [700.0, 850.0] { box(pen, @lit(0x3a3340), x, 260.0, 8.0, 23.0) }
-  @draw_billing(pen, 780.0, 200.0)
+  @draw_billing(pen, 780.0, 216.0)
 }
 
 fn Backdrop.draw_station(self, pen: Pen) {
@@ -130,7 +129,11 @@ fn Backdrop.draw_station(self, pen: Pen) {
 }
 
 fn Backdrop.draw_arena(self, pen: Pen) {
-  oval(pen, @lit(0xd8dbe8), 840.0, 290.0, 420.0, 130.0)
+  oval(pen, @lit(0xd8dbe8), 780.0, 290.0, 420.0, 130.0)
+  for rib, across in [350.0, 280.0, 210.0, 140.0, 70.0] {
+    oval(pen, @lit(if rib % 2 == 0 { 0xb9bed6 } else { 0xd8dbe8 }), 780.0, 290.0, across, 130.0)
+  }
+
   box(pen, @lit(0x6a5f96), 0.0, 280.0, @width, 190.0)
   for gate in 0..(@width / 60.0).ceil().to_int_clamped(0, 60) {
     x = 60.0 * F64(gate)
@@ -139,11 +142,14 @@ fn Backdrop.draw_arena(self, pen: Pen) {
     box(pen, "hsl({hue} 70% 65% / 0.22)", x + 10.0, 312.0, 40.0, 158.0, radius: 4.0)
   }
 
+  box(pen, "#2a1238", 700.0, 164.0, 160.0, 40.0, radius: 8.0)
+  label(pen, "#ffc857", "A R E N A", 780.0, 184.0, 24)
   @draw_billing(pen, 780.0, 200.0)
 }
 
-// A billboard for tonight's concert.
+// A billboard for tonight's concert, if there's room for all of it.
 fn Backdrop.draw_billing(self, pen: Pen, x: F64, top: F64) {
+  if x + 112.0 > @width { return }
   glow(pen, rgb(0xff6bd6), 0.25 * @darkness(), x, top + 33.0, 170.0)
   box(pen, "#e26bd2", x - 112.0, top, 224.0, 66.0, radius: 8.0)
   box(pen, "#2a1238", x - 109.0, top + 3.0, 218.0, 60.0, radius: 6.0)

@@ -3,6 +3,7 @@
 import browser
 
 import ../rules/crowd { Crowd, Miss }
+import ../rules/night { Outcome }
 import ../rules/units { dollars }
 import ./chart { crowd_color }
 import ./layout { hatch_x }
@@ -14,7 +15,7 @@ const hairs: List<Text> = ["#241a17", "#54321c", "#a4642a", "#d9b866", "#b9b4b0"
 const dyes: List<Text> = ["#37e0c8", "#ff5a5a", "#ffe14d", "#8f7bff", "#241a17"]
 
 // How long a remark stays over someone's head.
-const remark_ticks = 20.0
+const remark_ticks = 15.0
 
 table remark(why: Miss) -> Str {
   :too_dear => "Too pricey"
@@ -98,17 +99,27 @@ fn draw_kebab(pen: Pen, x: F64, y: F64) {
   ])
 }
 
-// What someone paid, or why they didn't.
-pub fn draw_remark(pen: Pen, walker: Walker) {
-  :leaving(outcome) = walker.errand else return
-  if walker.ticks_since >= remark_ticks { return }
+// What people paid, or why they didn't. In a crush, whoever spoke first is the one who's heard.
+pub fn draw_remarks(pen: Pen, walkers: [Walker]) {
+  var taken = List<F64>()
+  for walker in walkers.sorted_by(it => -it.ticks_since) {
+    :leaving(outcome) = walker.errand else continue
+    if walker.ticks_since >= remark_ticks or taken.any(x => (x - walker.x).abs() < 86.0) {
+      continue
+    }
+
+    taken.push(walker.x)
+    draw_remark(pen, walker, outcome)
+  }
+}
+
+fn draw_remark(pen: Pen, walker: Walker, outcome: Outcome) {
   (text, color) = match outcome {
     :paid(price) => ("+{dollars(price)}", "#a8eba0")
     :missed(why) => ("{remark(why)}", if why == :too_dear { "#ffe2a0" } else { "#ffc4b8" })
   }
 
-  // People who are close together speak at different heights.
-  (x, y) = (walker.x, walker.y - 156.0 - 12.0 * F64(walker.customer.arrival % 3))
+  (x, y) = (walker.x, walker.y - 156.0)
   pen.global_alpha = min((remark_ticks - walker.ticks_since) / 4.0, 1.0)
   box(pen, color, x - 42.0, y - 12.0, 84.0, 24.0, radius: 12.0)
   polygon(pen, color, [(x - 6.0, y + 11.0), (x + 6.0, y + 11.0), (x - 2.0, y + 20.0)])

@@ -10,7 +10,7 @@ import ./backdrop { Backdrop }
 import ./cone
 import ./effects { Cut }
 import ./layout { Layout, Spot }
-import ./pen { Pen }
+import ./pen { Pen, box, cream, ink, label }
 import ./people
 import ./restaurant
 import ./stand
@@ -56,5 +56,10 @@ pub fn Frame.draw_night(self, night: Night, walkers: [Walker], cuts: [Cut], curs
   stand.draw_front(@pen)
   stand.draw_tray(@pen, night.grill.tray)
   for walker in walkers { people.draw_walker(@pen, walker) }
-  for walker in walkers { people.draw_remark(@pen, walker) }
+  people.draw_remarks(@pen, walkers)
+}
+
+pub fn Frame.draw_pause(self) {
+  box(@pen, cream, @width - 136.0, 14.0, 122.0, 38.0, radius: 19.0)
+  label(@pen, ink, "Paused", @width - 75.0, 34.0, 22)
 }

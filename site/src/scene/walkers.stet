@@ -70,7 +70,9 @@ fn Walker.advance(edit self, night: Night, ticks: F64) {
     @errand = :leaving(visit.outcome)
   }
 
-  @walk(-100.0, passing_y + F64(arrival % 3) * 3.0, step_a_tick * ticks)
+  // People leave at different speeds, so that one doesn't hide another all the way.
+  haste = if @errand is :leaving(_) { 0.85 + 0.1 * F64(arrival % 5) } else { 1.0 }
+  @walk(-100.0, passing_y + F64(arrival % 3) * 3.0, haste * step_a_tick * ticks)
 }
 
 // A long line bunches up.

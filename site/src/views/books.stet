@@ -7,7 +7,7 @@ import ../rules/units { dollars, grams_text }
 
 pub view Books(on.close) {
   live columns = [
-    column("day", "Day"),
+    column("day", "Day", width: 72),
     column("stacked", "Stacked", numeric: true),
     column("served", "Kebabs", numeric: true),
     column("wasted", "Discarded", numeric: true),
@@ -22,7 +22,6 @@ pub view Books(on.close) {
       table={@table}
       label="Nights"
       empty="Your first night will be entered here."
-      cards={false}
       style.max-height="55vh"
     >
       view cell(entry, field) {

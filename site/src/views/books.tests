@@ -27,6 +27,7 @@ test "each night is entered in the books, which sort by profit" {
     "3 360 g 0 360 g −$27.20",
   ]
   expect tab.texts(css("tbody tr", showing: "$")) == rows
+  expect not tab.overflows_horizontally(css("dialog div:has(table)"))
   tab.click("Profit")
   expect tab.texts(css("tbody tr", showing: "$")) == rows.reversed()
 }

@@ -44,7 +44,8 @@ pub view Help(on.close) {
       <li>
         <b>"Price. "</b>
         "People join only if both the price and the wait on the board suit them. Charge more when "
-        "you can't keep up, and less near 2 am, when the leftovers are lost."
+        "you can't keep up, and less near 2 am, when the leftovers are lost. Office workers are "
+        "in a hurry, regulars are patient but thrifty, and concertgoers spend the most."
       </li>
       <li>
         <b>"Grow. "</b>

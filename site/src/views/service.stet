@@ -3,6 +3,8 @@ import icons { Icon }
 
 import ../game
 import ../rules/advice { tip }
+import ../rules/grill { Grill }
+import ../rules/meat { Meat }
 import ../rules/night { Night, rested_arm }
 import ../rules/units { clock_text, grams_text, wait_text }
 import ../rules/wait { cooking_pace }
@@ -23,8 +25,9 @@ pub view Service(night: Night) {
     <dl class="figures">
       <Figure name="Meat left">{grams_text(night.grill.unsold())}</Figure>
       <Figure name="Shaved, in the tray">{grams_text(night.grill.tray)}</Figure>
+      <Figure name="The outside is">{outside_text(night.grill)}</Figure>
       <Figure name="The outside cooks">"{cooking_pace(night.grill)} an hour"</Figure>
-      <Figure name="In line">"{night.line.size} · {wait_text(night.quoted_wait())}"</Figure>
+      <Figure name="{night.line.size} in line">{wait_text(night.quoted_wait())}</Figure>
       <Figure name="Your arm, for swiping down the cone">
         <progress aria-label="Your arm" max={rested_arm} value={night.arm}></progress>
       </Figure>
@@ -35,6 +38,11 @@ pub view Service(night: Night) {
       <button on.click={game.close_early()}>"Close early"</button>
     </div>
   </section>
+}
+
+fn outside_text(grill: Grill) -> Text {
+  meat = Meat.all.max_by(it => grill.showing(it)) else panic("there are three meats")
+  if grill.showing(meat) == 0 { "bare" } else { "{grill.showing(meat)}% {meat.name}" }
 }
 
 view Speed() {

@@ -36,8 +36,8 @@ test "each knob works its own burner, and the gauges show how the tiers are doin
   tab.type("Price of a kebab", "1600")
   open_stand(tab)
   tab.click("All burners off")
-  expect figure(tab, "The outside cooks") == "0 an hour"
-    and figure(tab, "In line") == "0 · no orders"
+  expect figure(tab, "The outside cooks") == "0 an hour" and figure(tab, "0 in line") == "no orders"
+  expect figure(tab, "The outside is") == "100% chicken" and figure(tab, "Meat left") == "6,800 g"
   tab.click("Top burner high")
   tab.click("Middle burner medium")
   tab.click("4×")

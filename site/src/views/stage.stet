@@ -41,6 +41,7 @@ fn animate(canvas: HTMLCanvasElement) {
       frame.draw_morning(game.street, game.stack, hand.cursor)
     }
 
+    if game.is_open and game.is_paused { frame.draw_pause() }
     if game.is_celebrating { draw_confetti(frame.pen, frame.width, frame.seconds) }
   }
 }

@@ -81,6 +81,7 @@ hgroup p, .hint { color: var(--faint); font-size: 0.85rem }
 .swatch-chicken { background: #f6cfa0 }
 .swatch-beef { background: #b3323c }
 .swatch-lamb { background: #e9868f }
+.swatch-sales { background: var(--gold) }
 .swatch-office { background: #5fa8f5 }
 .swatch-concert { background: #e26bd2 }
 .swatch-regulars { background: #6cc47c }

@@ -6,7 +6,7 @@ import ./flame { Flame }
 import ./gear { Knife }
 import ./grill { Grill }
 import ./stack { Stack, tiers_a_spit }
-import ./street { Street }
+import ./street { Street, ticks_a_slot }
 import ./units { closing_tick, kebab_grams, ticks_a_minute, ticks_an_hour }
 import ./wait { expected_wait, ticks_a_stroke, ticks_a_wrap }
 
@@ -72,6 +72,13 @@ pub fn Night.new(street: Street, knife: Knife, stack: Stack, price: Price) -> Ni
 }
 
 pub fn Night.served(self) -> Int { @grill.sold / kebab_grams }
+
+// The kebabs that were sold to those who arrived in one of the forecast's half hours.
+pub fn Night.served_in(self, slot: Int) -> Int {
+  @visits.count(
+    visit => visit.outcome is :paid(_) and visit.customer.arrival / ticks_a_slot == slot
+  )
+}
 
 pub fn Night.missed(self, why: Miss) -> Int {
   @visits.count(visit => visit.outcome == :missed(why))

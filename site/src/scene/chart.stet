@@ -2,6 +2,7 @@
 import browser
 
 import ../rules/crowd { Crowd }
+import ../rules/night { Night }
 import ../rules/street { Street, slots, ticks_a_slot }
 import ../rules/units { clock_text, closing_tick }
 import ./pen { Color, Pen, box, label, rgb }
@@ -44,9 +45,16 @@ pub fn Chart.draw_forecast(self) {
   }
 }
 
-// Dims the hours that have gone.
-pub fn Chart.draw_clock(self, tick: Int) {
-  x = @width * F64(tick) / F64(closing_tick)
-  box(@pen, "#241b18a0", 0.0, 0.0, x, @floor())
-  box(@pen, "#ffc857", x - 1.5, 0.0, 3.0, @floor())
+// Dims the hours that have gone, and shows what was sold in them.
+pub fn Chart.draw_sales(self, night: Night) {
+  now_x = @width * F64(night.tick) / F64(closing_tick)
+  box(@pen, "#241b1870", 0.0, 0.0, now_x, @floor())
+  scale = @pixels_a_person()
+  for slot in 0..slots {
+    height = (F64(night.served_in(slot)) * scale).round()
+    left = (F64(slot) + 0.35) * @slot_width()
+    box(@pen, "#ffc857", left, @floor() - height, 0.3 * @slot_width(), height)
+  }
+
+  box(@pen, "white", now_x - 1.0, 0.0, 2.0, @floor())
 }

@@ -9,7 +9,9 @@ import ../scene/pen { clean_pen }
 
 pub view Forecast() {
   task redraw {
-    restart on game.street, game.night.map(night => night.tick / ticks_a_minute)
+    restart on game.street,
+      game.night?.served(),
+      game.night.map(night => night.tick / ticks_a_minute)
 
     loop {
       await next_draw()
@@ -32,6 +34,7 @@ pub view Forecast() {
           <i class="swatch swatch-{crowd.name}"></i>" {crowd.label} {game.street.expected(crowd)}"
         </span>
       }
+      if game.night is not none { <span><i class="swatch swatch-sales"></i>" Sold"</span> }
     </figcaption>
     <canvas
       id="chart"
@@ -47,5 +50,5 @@ fn draw() {
   (width, height) = (F64(canvas.client_width), F64(canvas.client_height))
   chart = Chart { pen, width, height, street: game.street }
   chart.draw_forecast()
-  if game.night is some(night) { chart.draw_clock(night.tick) }
+  if game.night is some(night) { chart.draw_sales(night) }
 }

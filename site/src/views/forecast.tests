@@ -1,6 +1,6 @@
 import test_tabs { BrowserTab, css, wait }
 
-import ../helpers { hex, new_game }
+import ../helpers { figure, hex, new_game, open_stand }
 
 with test_tabs
 
@@ -22,4 +22,23 @@ test "the chart has the office rush early, and its peak when the concert is said
   peak = colors_at(tab, 60.0).find("e26bd2") else panic("there's no concert")
   time = "{6 + peak / 2}:{(peak % 2 * 30).zero_pad(2)} pm"
   expect tab.name_of(css("#chart")).ends_with("lets out at {time}.")
+}
+
+test "sales are charted in their half hour, on the forecast's scale" {
+  tab = new_game()
+  tab.type("Price of a kebab", "1600")
+  open_stand(tab)
+  tab.click("4×")
+  wait(2500ms)
+  tab.type("Price of a kebab", "300")
+  wait(2500ms)
+  tab.click("Pause")
+  wait(300ms)
+
+  // The tallest bar is 69 pixels high, and stands for 16 or 17 people.
+  served = figure(tab, "Served").to_float() else panic("that isn't a number")
+  slot_width = tab.bounding_box(css("#chart")).width / 16.0
+  points = [(0.5, 2.0), (1.5, 4.0 * served - 2.0), (1.5, 4.3 * served + 2.0), (2.5, 2.0)]
+  colors = points.map(((slot, y)) => hex(tab.color_at(css("#chart"), slot * slot_width, 84.0 - y)))
+  expect served > 3.0 and colors.map(color => color == "ffc857") == [false, true, false, false]
 }

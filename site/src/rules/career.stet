@@ -61,7 +61,7 @@ pub fn Career.can_open(self, stack: Stack) -> Bool {
 
 // Bets a stack on tonight, unless it's too small to sell or the cash box won't cover it.
 pub fn Career.open(self, stack: Stack, price: Price) -> Night? {
-  claim if result is some(night) { night.meat_bill <= @cash }
+  claim if result is some(night) { stack.cost() == night.meat_bill and night.meat_bill <= @cash }
 
   if not @can_open(stack) { return none }
   Night(@street(), @knife(), stack, price)

@@ -135,6 +135,10 @@ fn Night.greet(edit self, customer: Customer) {
     and (old @quoted_wait()) is some(ticks)
     and ticks <= customer.patience
   claim @line.size == old @line.size + (if is_suited { 1 } else { 0 })
+  claim every place, ticket in old @line { @line[place] == ticket }
+  claim if is_suited {
+    @line.last()?.customer == customer and @line.last()?.price == @price
+  }
 
   (top_price, wait) = (@top_price(customer), @quoted_wait())
   if objection(@price, top_price, wait, customer.patience) is some(why) {
@@ -168,6 +172,14 @@ fn Night.carve(edit self) -> Int? {
 
 fn Night.serve(edit self) {
   require not @is_closed
+
+  // Nobody is served out of turn, or charged more than they were willing to pay.
+  claim if @visits.size > old @visits.size and (old @line).first() is some(first) {
+    @visits.last() is some(visit)
+      and visit.customer == first.customer
+      and visit.outcome == :paid(first.price)
+      and first.price <= first.top_price
+  }
 
   if @tick % ticks_a_wrap != 0 or @line.is_empty() { return }
   if not @grill.fill_kebab() { return }

@@ -1,6 +1,9 @@
 import test_tabs { BrowserTab, css, wait }
 
-import ../helpers { color, figure, hex, new_game, open_stand, point, stage }
+import ../helpers { color, figure, game_with, hex, new_game, open_stand, point, stage }
+import ../rules/night { Night }
+import ../rules/stack { house_cone }
+import ../rules/street { Street }
 
 with test_tabs
 
@@ -73,4 +76,33 @@ test "a swipe shaves just the tiers that are cooked, and nothing while the game 
   tab.click("Resume")
   tab.press_in(stage(), "left")
   expect figure(tab, "Shaved, in the tray") == "240 g"
+}
+
+test "in the office rush, the page shows the same night as the rules give without it" {
+  set_time_limit(120s)
+  stack = house_cone(1, 10_000, 99)
+  var model = Night(Street { seed: 1, day: 2, corner: :alley }, :old, stack, 700)
+  for _ in 0..384 { _ = model.advance() }
+  tab = game_with([0])
+  open_stand(tab)
+  tab.type("Price of a kebab", "700")
+  tab.click("4×")
+  wait(8s)
+  tab.click("Pause")
+
+  tally = [model.served(), model.missed(:too_dear), model.missed(:too_slow)]
+  expect Set.of(tally).size == 3 and tab.texts(css(".tally dd")) == tally.map(count => "{count}")
+  expect tab.texts(css(".cash b")) == ["${200 - 93 + 7 * model.served()}.00"]
+  ticks = model.quoted_wait() else panic("the stand should be taking orders")
+  expect model.line.size > 0
+  expect figure(tab, "{model.line.size} in line") == "{(ticks + 3) / 4} min wait"
+  grill = model.grill
+  expect figure(tab, "Meat left")
+    == "{(stack.grams() - grill.sold - grill.dripped).with_commas()} g"
+
+  // Each tier is drawn as wide as its layers. Meat is never as dark as the burner's plate.
+  for tier in [1, 4, 7] {
+    (edge, y) = (244.0 - 12.0 * F64(grill.tiers[tier].layers.size), 361.0 - 31.0 * F64(tier))
+    expect color(tab, edge + 17.0, y).g > 50 and color(tab, edge - 7.0, y).g < 40
+  }
 }

@@ -66,3 +66,21 @@ test "losing the whole cash box ends the game" {
   expect tab.texts(css(".top-bar p")) == ["Day 1 · Monday", "Cash box $200.00"]
   expect tab.is_disabled("Undo")
 }
+
+test "the stand closes by itself at two, and what nobody bought is lost" {
+  set_time_limit(180s)
+  tab = new_game()
+  wrap_chicken(tab, 2)
+  tab.type("Price of a kebab", "1600")
+  open_stand(tab)
+  tab.click("All burners low")
+  tab.click("Top burner high")
+  tab.click("4×")
+  wait(41s)
+  expect tab.is_visible("You closed at 2:00 am.")
+
+  // Six tiers drip 4 g each and stay warm. The top three drip 11 g and then 7 g, and the rest
+  // burns.
+  expect tab.texts(css(".grams dd")) == ["0 g", "78 g", "246 g", "576 g", "900 g"]
+  expect tab.texts(css(".money dd")) == ["$0.00", "−$18.00", "−$22.40", "−$20.00", "−$60.40"]
+}

@@ -24,7 +24,7 @@ These are proved:
 - **Only cooked meat is shaved.** A stroke takes nothing from a raw tier, and all that it can from a cooked one's outer layer.
 - **Layers come off from the outside in.** Heat, the knife and scraping off burnt meat change only a tier's outer layer, and a layer that they expose is raw.
 - **Grams stacked equal grams sold, dripped away and discarded,** once the stand has closed. Until then, the rest is on the spit or in the tray. Meat is discarded when it burns, or at closing. The grams sold are 120 for each person who paid.
-- **Someone who comes by joins the line if both the price and the expected wait suit them, and not otherwise.** Working out that wait, and the most that they'll pay, is only tested.
+- **Someone who comes by joins the line if both the price and the expected wait suit them, and not otherwise.** Bringing each passer-by to that choice is only tested, and so is working out the wait and the most that they'll pay.
 - **The person at the front is the one who's served,** at the price that they joined for.
 - **The cash box adds up.** Between nights it holds the first $200, plus each night's profit, less what was bought. A cone can't cost more than it holds, no night is entered twice, and no upgrade is paid for twice. Working out a cone's cost and a night's profit is only tested.
 

@@ -78,6 +78,10 @@ pub fn Grill.shave(edit self, index: Int, stroke_grams: Int) -> Int {
   require 0 <= index < @tiers.size and stroke_grams >= 0
   claim @tray == old @tray + result
   claim result == 0 or old @tiers[index].heat >= cooked_heat
+  claim if old @tiers[index].heat >= cooked_heat {
+    result == min(min(stroke_grams, tray_grams - old @tray), old @tiers[index].outer_grams())
+  }
+
   claim every at, before in old @tiers {
     if at == index { only_outside_changed(before, @tiers[at]) } else { @tiers[at] == before }
   }

@@ -4,7 +4,7 @@ import json { Json }
 import ./flame { Flame, heat_gain, tiers_a_burner }
 import ./meat { Meat }
 import ./stack { Stack }
-import ./tier { Tier, cooked_heat, only_outside_changed }
+import ./tier { Tier, cooked_heat, is_as_stacked, only_outside_changed }
 import ./units { kebab_grams }
 
 pub const tray_grams = 5 * kebab_grams
@@ -33,8 +33,20 @@ fn grams_in(tiers: [Tier]) -> Int {
   tiers.sum(tier => tier.grams())
 }
 
+// Each tier has the meats that were stacked for it, in their order.
+pub spec fn Grill.holds(self, stack: Stack) -> Bool {
+  @tiers.size == stack.tiers.size
+    and every at, tier in @tiers { is_as_stacked(stack.tiers[at], tier) }
+}
+
+pub spec fn only_outsides_changed(before: Grill, after: Grill) -> Bool {
+  after.tiers.size == before.tiers.size
+    and every at, tier in before.tiers { only_outside_changed(tier, after.tiers[at]) }
+}
+
 pub fn Grill.new(stack: Stack) -> Grill {
   claim result.stacked == stack.grams() and mass_of(result.tiers) == stack.grams()
+  claim result.holds(stack)
 
   tiers = stack.tiers.map(wraps => Tier(wraps))
   flames = List.filled(tiers.size.ceil_div(tiers_a_burner), Flame.medium)
@@ -63,6 +75,8 @@ pub fn Grill.set_flame(edit self, burner: Int, flame: Flame) { @flames[burner] =
 // Gives every tier one tick of its burner.
 pub fn Grill.roast(edit self) {
   claim @stacked == old @stacked and @tray == old @tray and @sold == old @sold
+  claim @left_over == old @left_over and @flames == old @flames
+  claim only_outsides_changed(old self, self)
 
   for index in 0..@tiers.size { @roast_tier(index) }
 }

@@ -67,6 +67,7 @@ pub Night is Json
 
 pub fn Night.new(street: Street, knife: Knife, stack: Stack, price: Price) -> Night {
   claim result.grill.stacked == stack.grams() and result.meat_bill == stack.cost()
+  claim result.grill.holds(stack)
 
   Night { street, knife, grill: Grill(stack), meat_bill: stack.cost(), price }
 }

@@ -20,11 +20,15 @@ pub type Doneness = bare | raw | cooked | smoking
 pub type Tier { pub readonly layers: List<Layer>, pub readonly heat: Int = 0 }
   claim every layer in @layers { layer.grams > 0 }
   claim 0 <= @heat <= burnt_heat
+  claim if @layers.is_empty() { @heat == 0 }
+  // A layer doesn't lose a gram while another covers it.
+  claim every depth in 0..@layers.size - 1 { @layers[depth].grams == layer_grams(depth) }
 
 pub Tier is Json
 
 pub fn Tier.new(wraps: [Meat]) -> Tier {
   claim result.mass() == wraps_grams(wraps) and result.heat == 0
+  claim is_as_stacked(wraps, result)
 
   Tier {
     layers: List.filled_by(wraps.size, at => Layer { meat: wraps[at], grams: layer_grams(at) }),
@@ -43,12 +47,41 @@ pub fn Tier.doneness(self) -> Doneness {
   if @heat >= smoking_heat { :smoking } else if @heat >= cooked_heat { :cooked } else { :raw }
 }
 
-// Whatever was under the outer layer is just as it was, and if it's now exposed, it's raw.
+// The tier has these meats in this order, and they're all whole and raw.
+pub spec fn is_as_stacked(wraps: [Meat], tier: Tier) -> Bool {
+  tier.heat == 0 and tier.layers.size == wraps.size and every depth, layer in tier.layers {
+    layer.meat == wraps[depth] and layer.grams == layer_grams(depth)
+  }
+}
+
+// Whatever was under the outer layer is just as it was, and if it's now exposed, it's raw. If the
+// outer layer is still there, it's the same meat, and no heavier or rawer.
 pub spec fn only_outside_changed(before: Tier, after: Tier) -> Bool {
   inner = max(before.layers.size - 1, 0)
   inner <= after.layers.size <= before.layers.size
     and (every depth in 0..inner { after.layers[depth] == before.layers[depth] })
-    and (after.layers.size == before.layers.size or after.heat == 0)
+    and (if after.layers.size < before.layers.size {
+      after.heat == 0
+    } else {
+      after.heat >= before.heat
+    })
+    and (if after.layers.size > inner {
+      after.layers[inner].meat == before.layers[inner].meat
+        and after.layers[inner].grams <= before.layers[inner].grams
+    })
+}
+
+// However many times its outside changes, a tier is the core of what was stacked, in that order.
+pub proof fn wears_from_the_outside_in(wraps: [Meat], history: [Tier]) {
+  require history.size > 0 and is_as_stacked(wraps, history[0])
+  require every step in 1..history.size { only_outside_changed(history[step - 1], history[step]) }
+
+  spec left = history[history.size - 1].layers
+  claim left.size <= wraps.size and every depth, layer in left { layer.meat == wraps[depth] }
+
+  if history.size > 1 {
+    wears_from_the_outside_in(wraps, history[..history.size - 1])
+  }
 }
 
 // Takes up to `limit` grams off the outer layer if it's cooked, and returns how many came off.
@@ -56,7 +89,7 @@ pub fn Tier.shave(edit self, limit: Int) -> Int {
   require limit >= 0
   claim result == if old @heat >= cooked_heat { min(limit, old @outer_grams()) } else { 0 }
   claim @mass() == old @mass() - result
-  claim only_outside_changed(old self, self)
+  claim only_outside_changed(old self, self) and @heat <= old @heat
 
   if @heat < cooked_heat { 0 } else { @lose(limit) }
 }

@@ -44,6 +44,27 @@ pub spec fn only_outsides_changed(before: Grill, after: Grill) -> Bool {
     and every at, tier in before.tiers { only_outside_changed(tier, after.tiers[at]) }
 }
 
+pub spec fn Grill.cooked_mass(self) -> Int {
+  claim result >= 0
+
+  @tiers.sum(tier => tier.cooked_mass())
+}
+
+// Every gram that the knife has cut tonight.
+pub spec fn Grill.shaved(self) -> Int { @tray + @sold }
+
+// No raw tier was touched, and the cooked outsides lost just the grams that were shaved.
+pub spec fn only_cooked_meat_shaved(before: Grill, after: Grill) -> Bool {
+  only_outsides_changed(before, after)
+    and (every at, tier in before.tiers { tier.heat >= cooked_heat or after.tiers[at] == tier })
+    and after.shaved() - before.shaved() == before.cooked_mass() - after.cooked_mass()
+    and after.dripped == before.dripped
+    and after.burnt == before.burnt
+    and after.left_over == before.left_over
+    and after.stacked == before.stacked
+    and after.flames == before.flames
+}
+
 pub fn Grill.new(stack: Stack) -> Grill {
   claim result.stacked == stack.grams() and mass_of(result.tiers) == stack.grams()
   claim result.holds(stack)
@@ -66,6 +87,14 @@ pub fn Grill.showing(self, meat: Meat) -> Int {
 
 // The cooked tier that's nearest to burning.
 pub fn Grill.most_done(self) -> Int? {
+  claim if result is some(at) {
+    0 <= at < @tiers.size
+      and @tiers[at].heat >= cooked_heat
+      and every tier in @tiers { tier.heat <= @tiers[at].heat }
+  } else {
+    every tier in @tiers { tier.heat < cooked_heat }
+  }
+
   hottest = try @tiers.map(tier => tier.heat).max()
   @tiers.find_where(tier => tier.heat == hottest and hottest >= cooked_heat)
 }
@@ -81,6 +110,13 @@ pub fn Grill.roast(edit self) {
   for index in 0..@tiers.size { @roast_tier(index) }
 }
 
+// Claims use this to name the grill as it is between the heat and the knife.
+pub fn Grill.roasted(self) -> Grill {
+  var grill = self
+  grill.roast()
+  grill
+}
+
 fn Grill.roast_tier(edit self, index: Int) {
   gain = heat_gain(@flame_at(index), @tiers[index], index)
   @dripped += @tiers[index].roast(gain)
@@ -91,6 +127,7 @@ fn Grill.roast_tier(edit self, index: Int) {
 pub fn Grill.shave(edit self, index: Int, stroke_grams: Int) -> Int {
   require 0 <= index < @tiers.size and stroke_grams >= 0
   claim @tray == old @tray + result
+  claim only_cooked_meat_shaved(old self, self)
   claim result == 0 or old @tiers[index].heat >= cooked_heat
   claim if old @tiers[index].heat >= cooked_heat {
     result == min(min(stroke_grams, tray_grams - old @tray), old @tiers[index].outer_grams())

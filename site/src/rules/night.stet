@@ -4,7 +4,7 @@ import json { Json }
 import ./crowd { Customer, Miss, objection }
 import ./flame { Flame }
 import ./gear { Knife }
-import ./grill { Grill }
+import ./grill { Grill, only_cooked_meat_shaved, only_outsides_changed, tray_grams }
 import ./stack { Stack, tiers_a_spit }
 import ./street { Street, ticks_a_slot }
 import ./units { closing_tick, kebab_grams, ticks_a_minute, ticks_an_hour }
@@ -103,10 +103,30 @@ pub fn Night.top_price(self, customer: Customer) -> Int {
   customer.top_price(@grill.showing(customer.crowd.favorite)) + @street.corner.premium
 }
 
-pub fn Night.set_flame(edit self, burner: Int, flame: Flame) { @grill.set_flame(burner, flame) }
+pub fn Night.set_flame(edit self, burner: Int, flame: Flame) {
+  claim @grill.tiers == old @grill.tiers and @grill.tray == old @grill.tray
+  claim identical(self, Night { ..old self, grill: @grill })
+
+  @grill.set_flame(burner, flame)
+}
 
 // A stroke of the player's own, on top of those that the owner makes. Returns the grams that fell.
 pub fn Night.shave_by_hand(edit self, tier: Int) -> Int {
+  claim only_cooked_meat_shaved(old @grill, @grill) and @grill.tray == old @grill.tray + result
+  claim every at, before in old @grill.tiers { at == tier or @grill.tiers[at] == before }
+  claim identical(self, Night { ..old self, grill: @grill, arm: @arm })
+
+  // It takes all that the knife, the cooked meat and the room in the tray allow.
+  claim result
+    == if @is_closed or old @arm < stroke_effort {
+      0
+    } else {
+      min(
+        min(@knife.stroke_grams, tray_grams - old @grill.tray),
+        old @grill.tiers[tier].cooked_mass(),
+      )
+    }
+
   if @is_closed or @arm < stroke_effort { return 0 }
   grams = @grill.shave(tier, @knife.stroke_grams)
   if grams > 0 { @arm -= stroke_effort }
@@ -116,6 +136,20 @@ pub fn Night.shave_by_hand(edit self, tier: Int) -> Int {
 // Plays one tick, and returns the tier that the owner shaved in it, if any.
 pub fn Night.advance(edit self) -> Int? {
   claim @grill.stacked == old @grill.stacked
+  claim if old @is_closed { identical(self, old self) } else { @tick == old @tick + 1 }
+
+  // The heat comes first, and then the knife. Closing clears the spit, so all that's claimed of
+  // the last tick is how much it shaves.
+  spec roasted = old @grill.roasted()
+  claim if not @is_closed {
+    only_outsides_changed(old @grill, @grill) and only_cooked_meat_shaved(roasted, @grill)
+  }
+
+  claim old @is_closed or @grill.shaved() - old @grill.shaved() <= roasted.cooked_mass()
+
+  // The owner makes at most one stroke a minute.
+  claim @grill.shaved() - old @grill.shaved()
+    <= (if @tick % ticks_a_stroke == 0 { @knife.stroke_grams } else { 0 })
 
   if @is_closed { return none }
   if @street.passer_by(@tick) is some(customer) { @greet(customer) }
@@ -157,6 +191,11 @@ fn Night.turn_away(edit self, customer: Customer, why: Miss) {
 // The owner shaves only what the line needs, starting with whatever is nearest to burning.
 fn Night.carve(edit self) -> Int? {
   require not @is_closed
+  claim only_cooked_meat_shaved(old @grill, @grill)
+  claim 0 <= @grill.tray - old @grill.tray <= @knife.stroke_grams
+  claim if @tick % ticks_a_stroke != 0 { @grill.tray == old @grill.tray }
+  claim @grill.sold == old @grill.sold
+  claim identical(self, Night { ..old self, grill: @grill })
 
   if @tick % ticks_a_stroke != 0 or @grill.tray >= @line.size * kebab_grams { return none }
   first = try @grill.most_done()
@@ -201,6 +240,7 @@ pub fn Ticket.ticks_left(self, now: Int) -> Int {
 // Anyone who is still in line or yet to come goes without, and the leftovers are thrown away.
 pub fn Night.close(edit self) {
   claim @is_closed and @grill.stacked == old @grill.stacked
+  claim @grill.sold == old @grill.sold and @grill.tray <= old @grill.tray and @tick == old @tick
 
   if @is_closed { return }
   while @line.pop() is some(ticket) { @turn_away(ticket.customer, :no_meat) }

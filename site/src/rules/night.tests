@@ -76,6 +76,28 @@ test "shaving by hand tires the arm, unless nothing comes off" {
   expect night.shave_by_hand(0) == 60
 }
 
+test "each knife cuts its own stroke, in the owner's hand and in the player's" {
+  (knife, grams) = each((Knife.old, 60), (Knife.sharp, 110), (Knife.electric, 200))
+  var night = Night { ..night_of(:beef, 12, 1600), knife }
+  for _ in 0..180 { night.grill.roast() }
+  night.greet(person(:regulars, 1600, 99))
+  run(edit night, 3)
+  expect night.grill.tray == 0
+  expect night.advance() == 8 and night.grill.tray + night.grill.sold == grams
+  expect night.shave_by_hand(0) == grams
+}
+
+test "the owner's stroke goes on to the next tier, and he cuts no more once the line is fed" {
+  var night = night_of(:beef, 1, 1600)
+  for burner in 0..3 { night.set_flame(burner, :low) }
+  for _ in 0..400 { night.grill.roast() }
+  night.greet(person(:regulars, 1600, 99))
+  run(edit night, 4)
+  expect night.grill.tiers[..3].map(tier => tier.grams()) == [0, 12, 36]
+  run(edit night, 40)
+  expect (night.served(), night.grill.tray) == (1, 0)
+}
+
 test "a small cone sells out early, and everyone who passes is still counted once" {
   var small = night_of(:beef, 3, 500), large = night_of(:beef, 12, 1600)
   for burner in 0..3 { large.set_flame(burner, :low) }

@@ -40,6 +40,11 @@ pub fn Tier.grams(self) -> Int { @layers.sum(layer => layer.grams) }
 // Claims weigh a tier by this, since a sum in a spec function can't overflow.
 pub spec fn Tier.mass(self) -> Int { @layers.sum(layer => layer.grams) }
 
+// All that the knife may take: the outer layer, if it's cooked.
+pub spec fn Tier.cooked_mass(self) -> Int {
+  if @heat >= cooked_heat and @layers.last() is some(outer) { outer.grams } else { 0 }
+}
+
 pub fn Tier.outer_grams(self) -> Int { @layers.last()?.grams else 0 }
 
 pub fn Tier.doneness(self) -> Doneness {
@@ -87,8 +92,8 @@ pub proof fn wears_from_the_outside_in(wraps: [Meat], history: [Tier]) {
 // Takes up to `limit` grams off the outer layer if it's cooked, and returns how many came off.
 pub fn Tier.shave(edit self, limit: Int) -> Int {
   require limit >= 0
-  claim result == if old @heat >= cooked_heat { min(limit, old @outer_grams()) } else { 0 }
-  claim @mass() == old @mass() - result
+  claim result == min(limit, old @cooked_mass())
+  claim @mass() == old @mass() - result and @cooked_mass() == old @cooked_mass() - result
   claim only_outside_changed(old self, self) and @heat <= old @heat
 
   if @heat < cooked_heat { 0 } else { @lose(limit) }

@@ -39,6 +39,10 @@ pub Outcome is Json
 pub data Visit { customer: Customer, tick: Int, outcome: Outcome }
 pub Visit is Json
 
+fn missed(customer: Customer, tick: Int, why: Miss) -> Visit {
+  Visit { customer, tick, outcome: :missed(why) }
+}
+
 fn Visit.cents(self) -> Int {
   if @outcome is :paid(price) { price } else { 0 }
 }
@@ -151,6 +155,8 @@ pub fn Night.advance(edit self) -> Int? {
   claim @grill.shaved() - old @grill.shaved()
     <= (if @tick % ticks_a_stroke == 0 { @knife.stroke_grams } else { 0 })
 
+  claim old @is_closed or every ticket in @line { not ticket.is_overdue(@tick) }
+
   if @is_closed { return none }
   if @street.passer_by(@tick) is some(customer) { @greet(customer) }
   @tick += 1
@@ -228,9 +234,22 @@ fn Night.serve(edit self) {
 }
 
 fn Night.lose_patience(edit self) {
+  claim @line == (old @line).filter(ticket => not ticket.is_overdue(@tick))
+  claim @visits
+    == old @visits + (old @line)
+      .filter(ticket => ticket.is_overdue(@tick))
+      .map(ticket => missed(ticket.customer, @tick, :gave_up))
+  claim identical(self, Night { ..old self, line: @line, visits: @visits })
+
   now = @tick
-  place = @line.find_where(ticket => ticket.ticks_left(now) < 0) else return
-  @turn_away(@line.remove(place).customer, :gave_up)
+  leaving = @line.filter(ticket => ticket.ticks_left(now) < 0)
+  @line.retain(ticket => ticket.ticks_left(now) >= 0)
+  for ticket in leaving { @turn_away(ticket.customer, :gave_up) }
+}
+
+// They've been kept for more than ten minutes past their patience.
+spec fn Ticket.is_overdue(self, now: Int) -> Bool {
+  now - @customer.arrival > @customer.patience + 10 * ticks_a_minute
 }
 
 pub fn Ticket.ticks_left(self, now: Int) -> Int {
@@ -241,6 +260,7 @@ pub fn Ticket.ticks_left(self, now: Int) -> Int {
 pub fn Night.close(edit self) {
   claim @is_closed and @grill.stacked == old @grill.stacked
   claim @grill.sold == old @grill.sold and @grill.tray <= old @grill.tray and @tick == old @tick
+  claim old @is_closed or @line.is_empty()
 
   if @is_closed { return }
   while @line.pop() is some(ticket) { @turn_away(ticket.customer, :no_meat) }

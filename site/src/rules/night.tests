@@ -58,6 +58,19 @@ test "someone who is kept waiting gives up, and pays nothing" {
   expect (night.line.size, night.missed(:gave_up), night.takings()) == (0, 1, 0)
 }
 
+test "people whose patience ends at the same moment all leave then" {
+  var night = night_of(:beef, 10, 1600)
+  for (arrival, patience) in [(-9, 148), (-5, 144), (-1, 140)] {
+    night.greet(Customer { arrival, crowd: :regulars, budget: 1600, patience })
+  }
+
+  for burner in 0..3 { night.set_flame(burner, :off) }
+  run(edit night, 179)
+  expect night.line.size == 3
+  run(edit night, 1)
+  expect (night.line.size, night.missed(:gave_up)) == (0, 3)
+}
+
 test "gas is charged by the burner and the hour" {
   var night = night_of(:beef, 10, 800)
   night.set_flame(0, :low)

@@ -25,7 +25,7 @@ pub type Grill {
 
 pub Grill is Json
 
-spec fn mass_of(tiers: [Tier]) -> Int { tiers.sum(tier => tier.mass()) }
+pub spec fn mass_of(tiers: [Tier]) -> Int { tiers.sum(tier => tier.mass()) }
 
 fn grams_in(tiers: [Tier]) -> Int {
   claim result == mass_of(tiers)
@@ -80,9 +80,17 @@ pub fn Grill.flame_at(self, tier_index: Int) -> Flame { @flames[tier_index / tie
 
 // The percentage of the outside that is this meat, by weight.
 pub fn Grill.showing(self, meat: Meat) -> Int {
+  spec part = @tiers.sum(tier => tier.outer_mass_of(meat))
+  spec whole = @tiers.sum(tier => tier.outer_grams())
+  claim result == 100 * part / max(whole, 1)
+  claim 0 <= result <= 100
+
   outside = @tiers.filter_map(tier => tier.layers.last())
-  matching = outside.filter(layer => layer.meat == meat)
-  100 * matching.sum(layer => layer.grams) / max(outside.sum(layer => layer.grams), 1)
+  matching = outside.sum(layer => if layer.meat == meat { layer.grams } else { 0 })
+  total = outside.sum(layer => layer.grams)
+  prove matching == part and total == whole
+  prove 0 <= part <= whole
+  100 * matching / max(total, 1)
 }
 
 // The cooked tier that's nearest to burning.

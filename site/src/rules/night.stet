@@ -99,11 +99,24 @@ pub fn Night.is_sold_out(self) -> Bool { @grill.unsold() + @grill.left_over < ke
 
 // The wait for someone who joins now, or none if they wouldn't be served by closing time.
 pub fn Night.quoted_wait(self) -> Int? {
+  spec expected = expected_wait(@grill, @knife, @line.size)
+  claim if result is some(wait) {
+    expected == wait and wait > 0 and @tick + wait <= closing_tick
+  }
+
+  claim if expected is some(wait) and @tick + wait <= closing_tick { result is not none }
+
   ticks = try expected_wait(@grill, @knife, @line.size)
   if @tick + ticks <= closing_tick { ticks } else { none }
 }
 
 pub fn Night.top_price(self, customer: Customer) -> Int {
+  spec usual = customer.budget + @street.corner.premium
+  claim result == usual + customer.crowd.bonus * @grill.showing(customer.crowd.favorite) / 100
+
+  // No cone puts anyone off, or gets more out of them than their crowd's bonus.
+  claim usual <= result <= usual + customer.crowd.bonus
+
   customer.top_price(@grill.showing(customer.crowd.favorite)) + @street.corner.premium
 }
 

@@ -1,4 +1,5 @@
 import ./crowd { Crowd }
+import ./gear { Corner }
 import ./meat { Meat }
 import ./stack { house_cone }
 
@@ -38,6 +39,32 @@ test "someone joins only if the price and the wait both suit them" {
 test "a concertgoer pays $3.50 more when lamb is on the outside" {
   fan = person(:concert, 700, 99)
   expect (ready(:lamb, 800).top_price(fan), ready(:beef, 800).top_price(fan)) == (1050, 700)
+}
+
+test "everyone pays $0.75 more at the station, and another $1 at the arena" {
+  (corner, cents) = each((Corner.alley, 700), (Corner.station, 775), (Corner.arena, 875))
+  var night = Night { ..ready(:beef, cents), street: Street { seed: 1, day: 1, corner } }
+  night.greet(person(:office, 699, 99))
+  night.greet(person(:office, 700, 99))
+  expect night.line.map(ticket => ticket.customer.budget) == [700]
+}
+
+test "the last order is one that will be ready at two" {
+  var night = Night { ..ready(:beef, 800), tick: closing_tick - 8 }
+  expect night.quoted_wait() == 8
+  night.tick += 1
+  night.greet(person(:regulars, 1600, 99))
+  expect night.quoted_wait() is none and (night.line.size, night.missed(:too_slow)) == (0, 1)
+}
+
+test "someone is too late if the line will eat all the meat, whatever the price" {
+  var night = night_of(:beef, 1, 800)
+  night.grill = Grill(Stack { tiers: [[:beef, :beef, :beef]] })
+  night.greet(person(:office, 700, 999))
+  night.greet(person(:office, 900, 999))
+  night.greet(person(:office, 700, 999))
+  expect night.line.size == 1
+  expect night.visits.map(visit => visit.outcome) == [:missed(:too_dear), :missed(:no_meat)]
 }
 
 test "those in line pay the price at which they joined" {

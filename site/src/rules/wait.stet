@@ -2,7 +2,7 @@
 // wrapping, the knife, and how fast the cone's surface cooks.
 import ./flame { Flame, heat_a_tick }
 import ./gear { Knife }
-import ./grill { Grill }
+import ./grill { Grill, mass_of }
 import ./stack { layer_grams }
 import ./tier { cooked_heat, rendered_fat }
 import ./units { kebab_grams, ticks_an_hour }
@@ -13,20 +13,38 @@ pub const ticks_a_wrap = 2
 // A layer that will be cooked in `ticks`, and what it will weigh by then.
 data Batch { ticks: Int, grams: Int }
 
+spec fn total_grams(coming: [Batch]) -> Int { coming.sum(batch => max(batch.grams, 0)) }
+
 // The ticks until a kebab is ready for someone who has `ahead` people in front of them, or none if
 // there won't be enough cooked meat.
 pub fn expected_wait(grill: Grill, knife: Knife, ahead: Int) -> Int? {
+  // Nobody is promised meat that isn't there, or a kebab sooner than the owner could shave and wrap
+  // it, and all those ahead of it.
+  spec wanted = (ahead + 1) * kebab_grams
+  claim if result is not none { wanted <= grill.tray + mass_of(grill.tiers) }
+  claim if result is some(ticks) { ticks >= (ahead + 1) * ticks_a_wrap }
+  claim if result is some(ticks) and wanted > grill.tray {
+    ticks * knife.stroke_grams >= (wanted - grill.tray) * ticks_a_stroke
+  }
+
+  // If the tray has enough, there's only the wrapping to wait for.
+  claim if wanted <= grill.tray { result == (ahead + 1) * ticks_a_wrap }
+
   wrapping = (ahead + 1) * ticks_a_wrap
   var needed = (ahead + 1) * kebab_grams - grill.tray
   if needed <= 0 { return wrapping }
 
   // The knife's time is counted in the grams that it could have cut, to keep it whole.
   var knife_time = 0
-  for batch in batches(grill) {
+  coming = batches(grill)
+  for at, batch in coming {
+    invariant wanted - grill.tray - needed <= total_grams(coming[..at])
+
     grams = min(batch.grams, needed)
     knife_time = max(knife_time, batch.ticks * knife.stroke_grams / ticks_a_stroke) + grams
     needed -= grams
     if needed == 0 {
+      prove total_grams(coming[..at + 1]) <= total_grams(coming)
       return max(wrapping, (knife_time * ticks_a_stroke).ceil_div(knife.stroke_grams))
     }
   }
@@ -36,10 +54,18 @@ pub fn expected_wait(grill: Grill, knife: Knife, ahead: Int) -> Int? {
 
 // Every layer that will ever be cooked, soonest first.
 fn batches(grill: Grill) -> List<Batch> {
+  claim total_grams(result) <= mass_of(grill.tiers)
+
   var found = List<Batch>()
   for index, tier in grill.tiers {
+    invariant total_grams(found) <= mass_of(grill.tiers[..index])
+
     var ticks = 0, heat = tier.heat
     for depth, layer in reverse tier.layers {
+      invariant total_grams(found)
+        <= mass_of(grill.tiers[..index]) + tier.layers[depth..].sum(outer => outer.grams)
+      invariant heat >= 0
+
       var grams = layer.grams
       if heat < cooked_heat {
         gain = heat_a_tick(grill.flame_at(index), layer.meat, index)

@@ -66,14 +66,21 @@ pub type Night {
   claim if @is_closed {
     @grill.stacked == @grill.sold + @grill.dripped + @grill.burnt + @grill.left_over
   }
+  claim if @is_closed { @line.is_empty() }
 
 pub Night is Json
 
 pub fn Night.new(street: Street, knife: Knife, stack: Stack, price: Price) -> Night {
   claim result.grill.stacked == stack.grams() and result.meat_bill == stack.cost()
   claim result.grill.holds(stack)
+  claim result.headcount() == street.yet_to_come(0)
 
   Night { street, knife, grill: Grill(stack), meat_bill: stack.cost(), price }
+}
+
+// Everyone who passes tonight has been dealt with, is in line, or is yet to come.
+spec fn Night.headcount(self) -> Int {
+  @visits.size + @line.size + (if @is_closed { 0 } else { @street.yet_to_come(@tick) })
 }
 
 pub fn Night.served(self) -> Int { @grill.sold / kebab_grams }
@@ -118,6 +125,26 @@ pub fn Night.top_price(self, customer: Customer) -> Int {
   claim usual <= result <= usual + customer.crowd.bonus
 
   customer.top_price(@grill.showing(customer.crowd.favorite)) + @street.corner.premium
+}
+
+spec fn Night.suits(self, customer: Customer) -> Bool {
+  @price <= @top_price(customer) and @quoted_wait() is some(ticks) and ticks <= customer.patience
+}
+
+// Who is waiting, and what they'll pay.
+data Order { customer: Customer, price: Int }
+
+spec fn Night.orders(self) -> [Order] {
+  @line.map(ticket => Order { customer: ticket.customer, price: ticket.price })
+}
+
+// Whoever is passing joins the back of the line, just if the price and the wait both suit them.
+spec fn Night.orders_with_passer_by(self) -> [Order] {
+  if @street.passer_by(@tick) is some(customer) and @suits(customer) {
+    @orders() + [Order { customer, price: @price }]
+  } else {
+    @orders()
+  }
 }
 
 pub fn Night.set_flame(edit self, burner: Int, flame: Flame) {
@@ -168,31 +195,56 @@ pub fn Night.advance(edit self) -> Int? {
   claim @grill.shaved() - old @grill.shaved()
     <= (if @tick % ticks_a_stroke == 0 { @knife.stroke_grams } else { 0 })
 
-  claim old @is_closed or every ticket in @line { not ticket.is_overdue(@tick) }
+  // The line keeps its order, and loses only the person who's served and those who give up.
+  spec waiting = old @orders_with_passer_by()
+  claim if not @is_closed {
+    @orders() == waiting[(if @grill.sold > old @grill.sold { 1 } else { 0 })..].filter(
+      order => not is_overdue(order.customer, @tick)
+    )
+  }
+
+  claim every ticket in @line { not is_overdue(ticket.customer, @tick) }
+  claim @headcount() == old @headcount()
+
+  // The stand closes at two, or when there isn't the meat for another kebab.
+  claim old @is_closed
+    or @is_closed
+      == (@tick >= closing_tick
+        or @grill.stacked - @grill.sold - @grill.dripped - @grill.burnt < kebab_grams)
 
   if @is_closed { return none }
   if @street.passer_by(@tick) is some(customer) { @greet(customer) }
+  prove @orders() == waiting
   @tick += 1
+  prove @headcount() == old @headcount()
   @arm = min(@arm + 1, rested_arm)
   @gas_meter += @grill.flames.sum(flame => flame.cents_an_hour)
   @grill.roast()
   shaved = @carve()
+  prove @orders() == waiting
   @serve()
+  spec unserved = @orders()
+  prove unserved == waiting[(if @grill.sold > old @grill.sold { 1 } else { 0 })..]
   @lose_patience()
+  prove @orders() == unserved.filter(order => not is_overdue(order.customer, @tick))
+  prove @headcount() == old @headcount()
   if @tick >= closing_tick or @is_sold_out() { @close() }
   shaved
 }
 
 // This is the only way into the line.
 fn Night.greet(edit self, customer: Customer) {
-  spec is_suited = old @price <= old @top_price(customer)
-    and (old @quoted_wait()) is some(ticks)
-    and ticks <= customer.patience
+  spec is_suited = old @suits(customer)
   claim @line.size == old @line.size + (if is_suited { 1 } else { 0 })
   claim every place, ticket in old @line { @line[place] == ticket }
   claim if is_suited {
     @line.last()?.customer == customer and @line.last()?.price == @price
   }
+
+  claim @orders()
+    == if is_suited { old @orders() + [Order { customer, price: @price }] } else { old @orders() }
+  claim @visits.size + @line.size == old @visits.size + old @line.size + 1
+  claim identical(self, Night { ..old self, line: @line, visits: @visits })
 
   (top_price, wait) = (@top_price(customer), @quoted_wait())
   if objection(@price, top_price, wait, customer.patience) is some(why) {
@@ -240,6 +292,16 @@ fn Night.serve(edit self) {
       and first.price <= first.top_price
   }
 
+  spec is_ready =
+    old @tick % ticks_a_wrap == 0 and old @line.size > 0 and old @grill.tray >= kebab_grams
+  claim if is_ready {
+    @line == (old @line)[1..]
+      and @visits.size == old @visits.size + 1
+      and @grill.sold == old @grill.sold + kebab_grams
+  } else {
+    identical(self, old self)
+  }
+
   if @tick % ticks_a_wrap != 0 or @line.is_empty() { return }
   if not @grill.fill_kebab() { return }
   ticket = @line.remove(0)
@@ -247,10 +309,12 @@ fn Night.serve(edit self) {
 }
 
 fn Night.lose_patience(edit self) {
-  claim @line == (old @line).filter(ticket => not ticket.is_overdue(@tick))
+  claim @line == (old @line).filter(ticket => not is_overdue(ticket.customer, @tick))
+  claim @orders() == (old @orders()).filter(order => not is_overdue(order.customer, @tick))
+  claim @visits.size + @line.size == old @visits.size + old @line.size
   claim @visits
     == old @visits + (old @line)
-      .filter(ticket => ticket.is_overdue(@tick))
+      .filter(ticket => is_overdue(ticket.customer, @tick))
       .map(ticket => missed(ticket.customer, @tick, :gave_up))
   claim identical(self, Night { ..old self, line: @line, visits: @visits })
 
@@ -261,8 +325,8 @@ fn Night.lose_patience(edit self) {
 }
 
 // They've been kept for more than ten minutes past their patience.
-spec fn Ticket.is_overdue(self, now: Int) -> Bool {
-  now - @customer.arrival > @customer.patience + 10 * ticks_a_minute
+spec fn is_overdue(customer: Customer, now: Int) -> Bool {
+  now - customer.arrival > customer.patience + 10 * ticks_a_minute
 }
 
 pub fn Ticket.ticks_left(self, now: Int) -> Int {
@@ -273,7 +337,11 @@ pub fn Ticket.ticks_left(self, now: Int) -> Int {
 pub fn Night.close(edit self) {
   claim @is_closed and @grill.stacked == old @grill.stacked
   claim @grill.sold == old @grill.sold and @grill.tray <= old @grill.tray and @tick == old @tick
-  claim old @is_closed or @line.is_empty()
+  claim @grill.dripped == old @grill.dripped and @grill.burnt == old @grill.burnt
+
+  // Nobody goes uncounted.
+  claim @headcount() == old @headcount() and @visits.starts_with(old @visits)
+  claim every ticket in old @line { @visits.has(missed(ticket.customer, @tick, :no_meat)) }
 
   if @is_closed { return }
   while @line.pop() is some(ticket) { @turn_away(ticket.customer, :no_meat) }

@@ -149,6 +149,15 @@ test "a small cone sells out early, and everyone who passes is still counted onc
   expect small.visits.size == large.visits.size
 }
 
+test "those who are in line at closing go without, and pay nothing" {
+  var night = Night { ..ready(:beef, 800), tick: closing_tick - 40 }
+  for budget in [900, 1000] { night.greet(person(:office, budget, 99)) }
+  expect night.line.size == 2
+  night.close()
+  waited = night.visits.filter(visit => visit.customer.arrival == -1)
+  expect waited.map(visit => visit.outcome) == [:missed(:no_meat), :missed(:no_meat)]
+}
+
 test "on a steady flame, nobody waits two minutes longer than they were told" {
   var night = night_of(each(Meat.chicken, Meat.lamb), 9, 600, seed: each(1, 2))
   for burner in 0..3 { night.set_flame(burner, :low) }
@@ -164,7 +173,10 @@ test "on a steady flame, nobody waits two minutes longer than they were told" {
 
 type Move = flame(u8, Flame) | price(Price) | shave(u8) | pass(u8)
 
-test "whatever the player does, every gram is accounted for" (seed: u8, moves: List<Move>) {
+test "whatever the player does, every gram and every person is accounted for" (
+  seed: u8,
+  moves: List<Move>,
+) {
   stack = house_cone(2, 20_000, 999)
   var night = Night(Street { seed, day: 5, corner: :arena }, :sharp, stack, 700)
   for move in moves {
@@ -181,4 +193,7 @@ test "whatever the player does, every gram is accounted for" (seed: u8, moves: L
   payments = night.visits.count(visit => visit.cents() > 0)
   expect stack.grams() == 120 * payments + grill.dripped + grill.burnt + grill.left_over
   expect grill.unsold() == 0 and payments <= stack.kebabs()
+  passers_by =
+    List.filled_by(closing_tick, tick => tick).filter_map(tick => night.street.passer_by(tick))
+  expect night.visits.map(visit => visit.customer).sorted_by(it => it.arrival) == passers_by
 }

@@ -107,6 +107,8 @@ fn Street.turnout(self, crowd: Crowd) -> F64 {
 
 // Whoever reaches the stand at this tick.
 pub fn Street.passer_by(self, tick: Int) -> Customer? {
+  claim if result is some(customer) { customer.arrival == tick and 0 <= tick < closing_tick }
+
   if not (0 <= tick < closing_tick) { return none }
   var dice = @dice(tick)
   flows = Crowd.all.map(crowd => @forecast(crowd, tick / ticks_a_slot) * @turnout(crowd))
@@ -122,4 +124,9 @@ pub fn Street.passer_by(self, tick: Int) -> Customer? {
     budget,
     patience: dice.between(shortest, longest) * ticks_a_minute,
   }
+}
+
+// How many people reach the stand from this tick on.
+pub spec fn Street.yet_to_come(self, from: Int) -> Int {
+  range_list(from, closing_tick).count(tick => @passer_by(tick) is not none)
 }

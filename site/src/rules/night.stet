@@ -74,6 +74,7 @@ pub fn Night.new(street: Street, knife: Knife, stack: Stack, price: Price) -> Ni
   claim result.grill.stacked == stack.grams() and result.meat_bill == stack.cost()
   claim result.grill.holds(stack)
   claim result.headcount() == street.yet_to_come(0)
+  claim result.paid_in() == 0 and result.gas_meter == 0
 
   Night { street, knife, grill: Grill(stack), meat_bill: stack.cost(), price }
 }
@@ -100,7 +101,16 @@ pub fn Night.takings(self) -> Int { @visits.sum(visit => visit.cents()) }
 
 pub fn Night.gas_bill(self) -> Int { @gas_meter / ticks_an_hour }
 
-pub fn Night.profit(self) -> Int { @takings() - @meat_bill - @gas_bill() - @street.corner.rent }
+// Claims count the takings by this, since a sum in a spec function can't overflow.
+spec fn Night.paid_in(self) -> Int {
+  @visits.sum(visit => if visit.outcome is :paid(price) { price } else { 0 })
+}
+
+pub fn Night.profit(self) -> Int {
+  claim result + @meat_bill + @gas_meter / ticks_an_hour + @street.corner.rent == @paid_in()
+
+  @takings() - @meat_bill - @gas_bill() - @street.corner.rent
+}
 
 pub fn Night.is_sold_out(self) -> Bool { @grill.unsold() + @grill.left_over < kebab_grams }
 
@@ -177,6 +187,13 @@ pub fn Night.shave_by_hand(edit self, tier: Int) -> Int {
   grams
 }
 
+spec fn Night.has_terms_of(self, other: Night) -> Bool {
+  @street == other.street
+    and @knife == other.knife
+    and @meat_bill == other.meat_bill
+    and @price == other.price
+}
+
 // Plays one tick, and returns the tier that the owner shaved in it, if any.
 pub fn Night.advance(edit self) -> Int? {
   claim @grill.stacked == old @grill.stacked
@@ -205,6 +222,13 @@ pub fn Night.advance(edit self) -> Int? {
 
   claim every ticket in @line { not is_overdue(ticket.customer, @tick) }
   claim @headcount() == old @headcount()
+
+  // The only money that comes in is the price at which the person at the front joined.
+  claim @paid_in()
+    == old @paid_in() + (if @grill.sold > old @grill.sold { waiting[0].price } else { 0 })
+  claim old @is_closed
+    or @gas_meter == old @gas_meter + (old @grill.flames).sum(flame => flame.cents_an_hour)
+  claim @has_terms_of(old self)
 
   // The stand closes at two, or when there isn't the meat for another kebab.
   claim old @is_closed
@@ -244,6 +268,7 @@ fn Night.greet(edit self, customer: Customer) {
   claim @orders()
     == if is_suited { old @orders() + [Order { customer, price: @price }] } else { old @orders() }
   claim @visits.size + @line.size == old @visits.size + old @line.size + 1
+  claim @paid_in() == old @paid_in()
   claim identical(self, Night { ..old self, line: @line, visits: @visits })
 
   (top_price, wait) = (@top_price(customer), @quoted_wait())
@@ -312,6 +337,7 @@ fn Night.lose_patience(edit self) {
   claim @line == (old @line).filter(ticket => not is_overdue(ticket.customer, @tick))
   claim @orders() == (old @orders()).filter(order => not is_overdue(order.customer, @tick))
   claim @visits.size + @line.size == old @visits.size + old @line.size
+  claim @paid_in() == old @paid_in()
   claim @visits
     == old @visits + (old @line)
       .filter(ticket => is_overdue(ticket.customer, @tick))
@@ -338,6 +364,7 @@ pub fn Night.close(edit self) {
   claim @is_closed and @grill.stacked == old @grill.stacked
   claim @grill.sold == old @grill.sold and @grill.tray <= old @grill.tray and @tick == old @tick
   claim @grill.dripped == old @grill.dripped and @grill.burnt == old @grill.burnt
+  claim @paid_in() == old @paid_in() and @gas_meter == old @gas_meter and @has_terms_of(old self)
 
   // Nobody goes uncounted.
   claim @headcount() == old @headcount() and @visits.starts_with(old @visits)

@@ -42,7 +42,14 @@ fn Stack.sum_layers(self, amount: fn(Meat, Int) -> Int) -> Int {
   total
 }
 
+// What a tier costs, in thousandths of a cent: each layer's weight at its own meat's price.
+spec fn millicents(wraps: [Meat]) -> Int {
+  range_list(0, wraps.size).sum(depth => (40 + 20 * depth) * wraps[depth].cents_a_kilo)
+}
+
 pub fn Stack.cost(self) -> Int {
+  claim result == @tiers.sum(wraps => millicents(wraps)) / 1000
+
   @sum_layers((meat, grams) => grams * meat.cents_a_kilo) / 1000
 }
 

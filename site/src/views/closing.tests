@@ -1,6 +1,6 @@
-import test_tabs { BrowserTab, becomes_true, css, wait }
+import test_tabs { BrowserTab, becomes_true, css, role, wait }
 
-import ../helpers { close_early, figure, new_game, open_stand }
+import ../helpers { close_early, figure, game_with, new_game, open_stand }
 
 with test_tabs
 
@@ -32,6 +32,23 @@ test "closing early loses the cone, and the bills are paid once" {
   tab.double_click("Next morning")
   expect tab.texts(css(".top-bar p")) == ["Day 2 · Tuesday", "Cash box $161.85"]
   expect figure(tab, "Weight") == "900 g"
+}
+
+test "the cash box pays the rent that the report shows for a better corner" {
+  tab = game_with([180_000])
+  wrap_chicken(tab, 2)
+  for (purchase, rent, profit, cash) in [
+    ("Buy Station Steps for $300", "−$60.00", "−$78.00", "$1,622.00"),
+    ("Buy Arena Gate for $600", "−$140.00", "−$158.00", "$864.00"),
+  ] {
+    tab.click(role(:tab, "Shop (3)"))
+    tab.click(purchase)
+    open_stand(tab)
+    close_early(tab)
+    expect figure(tab, "Rent") == rent and figure(tab, "Profit") == profit
+    expect tab.texts(css(".cash b")) == [cash]
+    tab.click("Next morning")
+  }
 }
 
 test "a cone that sells out ends the night, and the report adds up" {

@@ -6,6 +6,7 @@ import ./gear { Corner, Knife, Upgrade, prerequisite }
 import ./night { Night, Price }
 import ./stack { Stack, house_cone }
 import ./street { Street }
+import ./units { kebab_grams }
 
 pub const starting_cash = 20_000
 
@@ -61,7 +62,40 @@ pub fn Career.can_open(self, stack: Stack) -> Bool {
 
 // Bets a stack on tonight, unless it's too small to sell or the cash box won't cover it.
 pub fn Career.open(self, stack: Stack, price: Price) -> Night? {
+  spec spits = if @owned.has(:second_spit) { 2 } else { 1 }
+  claim (result is not none)
+    == (@cash >= least_cash
+      and stack.cost() <= @cash
+      and stack.kebabs() > 0
+      and stack.spits() == spits)
   claim if result is some(night) { stack.cost() == night.meat_bill and night.meat_bill <= @cash }
+
+  // It's the start of today's night, with the cone that was stacked and the price that was set.
+  claim if result is some(night) {
+    night.street.seed == @seed
+      and night.street.day == @books.size + 1
+      and night.tick == 0
+      and not night.is_closed
+      and night.grill.holds(stack)
+      and night.price == price
+  }
+
+  // It has the best knife and the best corner that were bought.
+  claim if result is some(night) {
+    match night.knife {
+      :old => not @owned.has(:sharp_knife) and not @owned.has(:carver)
+      :sharp => @owned.has(:sharp_knife) and not @owned.has(:carver)
+      :electric => @owned.has(:carver)
+    }
+  }
+
+  claim if result is some(night) {
+    match night.street.corner {
+      :alley => not @owned.has(:station) and not @owned.has(:arena)
+      :station => @owned.has(:station) and not @owned.has(:arena)
+      :arena => @owned.has(:arena)
+    }
+  }
 
   if not @can_open(stack) { return none }
   Night(@street(), @knife(), stack, price)
@@ -73,6 +107,16 @@ pub fn Career.settle(edit self, night: Night) {
     @cash == old @cash + night.profit() and @day() == old @day() + 1
   } else {
     identical(self, old self)
+  }
+
+  // The earlier entries stay, and the new one counts as wasted all that wasn't sold and didn't
+  // drip.
+  claim @owned == old @owned and @seed == old @seed and @books.starts_with(old @books)
+  claim if @books.size > old @books.size and @books.last() is some(last) {
+    last.day == @books.size
+      and last.stacked == night.grill.stacked
+      and last.served == night.visits.count(visit => visit.outcome is :paid(_))
+      and last.wasted == last.stacked - kebab_grams * last.served - night.grill.dripped
   }
 
   if not night.is_closed or night.street.day != @day() { return }
@@ -103,6 +147,7 @@ pub fn Career.shortfall(self, upgrade: Upgrade) -> Int {
 pub fn Career.buy(edit self, upgrade: Upgrade) -> Bool {
   claim result == (old @is_offered(upgrade) and old @cash - upgrade.cost >= meat_reserve)
   claim if result { @owned == old @owned + [upgrade] } else { identical(self, old self) }
+  claim @books == old @books and @seed == old @seed
 
   // Nobody pays twice for the same thing, or shops their way out of business.
   claim if result { not old @owned.has(upgrade) and not @is_bust() }

@@ -1,9 +1,14 @@
 import ./flame { Flame }
 import ./tier { cooked_heat }
+import ./wait { knife_pace }
 
 fn career_with(cash: Int) -> Career {
   windfall = Entry { day: 1, stacked: 0, served: 0, wasted: 0, profit: cash - starting_cash }
   Career { seed: 1, cash, books: [windfall] }
+}
+
+fn tonight(career: Career) -> Night {
+  career.open(career.suggested_stack(), 800) else panic("the stand didn't open")
 }
 
 test "a night can't open on a bare spit, or on a cone that the cash box won't cover" {
@@ -24,6 +29,41 @@ test "a night is entered once, after it closes, and a lost bet can end the game"
   career.settle(night)
   career.settle(night)
   expect (career.day(), career.cash) == (3, 5000 - 2520 - 2000) and career.is_bust()
+}
+
+test "the books count burnt meat and leftovers as discarded, but not drips" {
+  var career = Career(1), stack = Stack.bare(1)
+  for _ in 0..2 { stack.wrap(0, :chicken) }
+  var night = career.open(stack, 1600) else panic("the stand didn't open")
+  for burner, flame in [Flame.low, :low, :high] { night.set_flame(burner, flame) }
+  while not night.is_closed { _ = night.advance() }
+  career.settle(night)
+  expect career.books
+    == [Entry { day: 1, stacked: 900, served: 0, wasted: 246 + 576, profit: -6040 }]
+}
+
+test "a cash box of $20 is still in business, and has a cone that it can afford" {
+  (poor, bust) = (career_with(2000), career_with(1999))
+  stack = poor.suggested_stack()
+  expect not poor.is_bust() and poor.open(stack, 800) is not none
+  expect stack.cost() < 1999 and bust.is_bust() and bust.open(stack, 800) is none
+}
+
+test "each upgrade gives the next night what the shop promises" {
+  var career = career_with(999_999)
+  expect not career.buy(:arena)
+  var nights = [tonight(career)].list()
+  for upgrade in [Upgrade.sharp_knife, :carver, :station, :arena, :second_spit] {
+    expect career.buy(upgrade)
+    nights.push(tonight(career))
+  }
+
+  expect nights.map(night => knife_pace(night.knife)) == [30, 55, 100, 100, 100, 100]
+  expect nights.map(night => night.street.corner.premium) == [0, 0, 0, 75, 175, 175]
+  expect nights.map(night => night.street.corner.rent / 100) == [20, 20, 20, 60, 140, 140]
+  expect nights.map(night => night.street.expected(:office)) == [40, 40, 40, 91, 83, 83]
+  expect nights.map(night => night.street.expected(:concert)) == [19, 19, 19, 29, 63, 63]
+  expect nights.map(night => night.grill.tiers.size) == [9, 9, 9, 9, 9, 18]
 }
 
 test "upgrades are bought once, in order, and leave something for meat" {

@@ -73,6 +73,8 @@ pub Night is Json
 pub fn Night.new(street: Street, knife: Knife, stack: Stack, price: Price) -> Night {
   claim result.grill.stacked == stack.grams() and result.meat_bill == stack.cost()
   claim result.grill.holds(stack)
+  claim result.street == street and result.knife == knife and result.price == price
+  claim result.tick == 0 and result.line.is_empty() and not result.is_closed
   claim result.headcount() == street.yet_to_come(0)
   claim result.paid_in() == 0 and result.gas_meter == 0
 

@@ -4,6 +4,8 @@ import widgets/tooltips
 
 import ./game
 import ./keys
+import ./rules/career { Career }
+import ./rules/night { Night }
 import ./rules/units { dollars }
 import ./saving
 import ./sound
@@ -15,6 +17,13 @@ import ./views/morning { Morning }
 import ./views/service { Service }
 import ./views/shop { Victory }
 import ./views/stage { Stage }
+
+// The page gets a new night only by betting on it.
+claim never uses Night.new except [Career.open]
+
+// A night ends by the clock or by selling out, or else the player has said to throw the meat away.
+claim never uses Night.close except [Night.advance, game.close_for_the_night]
+claim before game.close_for_the_night() { dialog.confirm returned true }
 
 type Reading = books | help
 

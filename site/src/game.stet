@@ -126,7 +126,11 @@ pub action close_early() {
     decline: "Stay open",
   )
   @is_paused = was_paused
-  if is_sure and edit @night is some(night) {
+  if is_sure { close_for_the_night() }
+}
+
+pub fn close_for_the_night() {
+  if edit @night is some(night) {
     night.close()
     @career.settle(night)
   }

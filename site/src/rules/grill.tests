@@ -21,6 +21,16 @@ test "the top of the cone cooks first" {
   expect grill.shave(7, 60) == 0 and grill.shave(8, 60) == 36
 }
 
+test "a tier cooks at the speed of its outer meat, and alike on both spits" {
+  (meat, heats) = each((Meat.chicken, [119, 179]), (Meat.beef, [104, 156]), (Meat.lamb, [93, 140]))
+  var grill = Grill(Stack { tiers: List.filled_by(18, _ => [:beef, meat]) })
+  for burner in 0..6 { grill.set_flame(burner, :high) }
+  grill.roast()
+  for foot in [0, 9] {
+    expect [grill.tiers[foot].heat, grill.tiers[foot + 8].heat] == heats
+  }
+}
+
 test "a burner heats only the three tiers that it faces" {
   var grill = grill_of([:beef], :off)
   grill.set_flame(1, :medium)

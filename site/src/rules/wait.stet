@@ -34,18 +34,18 @@ pub fn expected_wait(grill: Grill, knife: Knife, ahead: Int) -> Int? {
   var needed = (ahead + 1) * kebab_grams - grill.tray
   if needed <= 0 { return wrapping }
 
-  // The knife's time is counted in the grams that it could have cut, to keep it whole.
+  // The knife's time is counted in ticks times the grams of its stroke, to keep it whole.
   var knife_time = 0
   coming = batches(grill)
   for at, batch in coming {
     invariant wanted - grill.tray - needed <= total_grams(coming[..at])
 
     grams = min(batch.grams, needed)
-    knife_time = max(knife_time, batch.ticks * knife.stroke_grams / ticks_a_stroke) + grams
+    knife_time = max(knife_time, batch.ticks * knife.stroke_grams) + grams * ticks_a_stroke
     needed -= grams
     if needed == 0 {
       prove total_grams(coming[..at + 1]) <= total_grams(coming)
-      return max(wrapping, (knife_time * ticks_a_stroke).ceil_div(knife.stroke_grams))
+      return max(wrapping, knife_time.ceil_div(knife.stroke_grams))
     }
   }
 

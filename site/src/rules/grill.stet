@@ -145,6 +145,9 @@ pub fn Grill.shave(edit self, index: Int, stroke_grams: Int) -> Int {
     if at == index { only_outside_changed(before, @tiers[at]) } else { @tiers[at] == before }
   }
 
+  // A stroke that stops short has taken all that was cooked there.
+  claim result == stroke_grams or @tray == tray_grams or @tiers[index].heat < cooked_heat
+
   grams = @tiers[index].shave(min(stroke_grams, tray_grams - @tray))
   @tray += grams
   grams

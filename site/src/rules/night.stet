@@ -7,6 +7,7 @@ import ./gear { Knife }
 import ./grill { Grill, only_cooked_meat_shaved, only_outsides_changed, tray_grams }
 import ./stack { Stack, tiers_a_spit }
 import ./street { Street, ticks_a_slot }
+import ./tier { cooked_heat }
 import ./units { closing_tick, kebab_grams, ticks_a_minute, ticks_an_hour }
 import ./wait { expected_wait, ticks_a_stroke, ticks_a_wrap }
 
@@ -290,21 +291,36 @@ fn Night.turn_away(edit self, customer: Customer, why: Miss) {
 fn Night.carve(edit self) -> Int? {
   require not @is_closed
   claim only_cooked_meat_shaved(old @grill, @grill)
-  claim 0 <= @grill.tray - old @grill.tray <= @knife.stroke_grams
-  claim if @tick % ticks_a_stroke != 0 { @grill.tray == old @grill.tray }
   claim @grill.sold == old @grill.sold
   claim identical(self, Night { ..old self, grill: @grill })
+
+  // When a stroke is due and the line is short of meat, he cuts all that he can.
+  spec is_wanted =
+    old @tick % ticks_a_stroke == 0 and old @grill.tray < old @line.size * kebab_grams
+  spec most =
+    min(min(old @knife.stroke_grams, tray_grams - old @grill.tray), old @grill.cooked_mass())
+  claim @grill.tray == old @grill.tray + (if is_wanted { most } else { 0 })
 
   if @tick % ticks_a_stroke != 0 or @grill.tray >= @line.size * kebab_grams { return none }
   first = try @grill.most_done()
 
   // A stroke that finishes off one tier goes on to the next.
   var left = @knife.stroke_grams
-  for _ in 0..@grill.tiers.size {
+  for done in 0..@grill.tiers.size {
+    invariant left >= 0 and @grill.tray + left == old @grill.tray + @knife.stroke_grams
+    invariant only_cooked_meat_shaved(old @grill, @grill)
+    invariant left == 0
+      or @grill.tray == tray_grams
+      or @grill.tiers.count(tier => tier.heat >= cooked_heat) <= @grill.tiers.size - done
+
     tier = @grill.most_done() else break
     left -= @grill.shave(tier, left)
   }
 
+  prove left == 0
+    or @grill.tray == tray_grams
+    or every tier in @grill.tiers { tier.heat < cooked_heat }
+  prove left == 0 or @grill.tray == tray_grams or @grill.cooked_mass() == 0
   first
 }
 

@@ -109,6 +109,8 @@ test "gas is charged by the burner and the hour" {
 test "shaving by hand tires the arm, unless nothing comes off" {
   var raw = night_of(:beef, 10, 1600)
   expect raw.shave_by_hand(8) == 0 and raw.arm == rested_arm
+  run(edit raw, 6)
+  expect raw.arm == rested_arm
   var night = ready(:beef, 1600)
   for tier in 0..9 { expect night.shave_by_hand(tier) == 60 }
   expect night.shave_by_hand(0) == 0

@@ -75,6 +75,13 @@ test "those in line pay the price at which they joined" {
   expect (night.served(), night.takings()) == (1, 500)
 }
 
+test "a sale is charted in the half hour when its buyer came" {
+  var night = Night { ..ready(:beef, 1600), tick: ticks_a_slot - 1 }
+  night.greet(Customer { ..person(:office, 1600, 99), arrival: night.tick })
+  run(edit night, 8)
+  expect (night.served_in(0), night.served_in(1)) == (1, 0)
+}
+
 test "someone who is kept waiting gives up, and pays nothing" {
   var night = night_of(:beef, 10, 1600)
   night.greet(person(:regulars, 1600, 120))

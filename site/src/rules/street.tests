@@ -30,3 +30,45 @@ test "rain thins the forecast" {
     expect street.expected(:office) == if street.is_rainy() { 23 } else { 33 }
   }
 }
+
+test "each crowd brings its own range of budgets and patience" {
+  people = List.filled_by(30, seed => Street { seed, day: 1, corner: :arena }).flat_map(everyone)
+  ranges = Crowd.all.map(crowd => {
+    members = people.filter(person => person.crowd == crowd)
+    (cents, ticks) = (members.map(it => it.budget), members.map(it => it.patience))
+    (cents.min() else 0, cents.max() else 0, ticks.min() else 0, ticks.max() else 0)
+  })
+
+  expect ranges == [(600, 1000, 24, 64), (650, 1100, 40, 96), (450, 850, 60, 140)]
+}
+
+test "the week has seven days, and the offices empty at its end" {
+  days = List.filled_by(8, before => Street { seed: 1, day: before + 1, corner: :alley })
+  expect days.map(street => street.weekday().label[..3]).join(" ")
+    == "Mon Tue Wed Thu Fri Sat Sun Mon"
+  expect days.filter(street => street.expected(:office) < 10).map(street => street.day) == [6, 7]
+}
+
+test "the first two nights are dry, and about one in five after that is wet" {
+  wet = [1, 2, 3].map(day => {
+    List.filled_by(500, seed => Street { seed, day, corner: :alley }).count(it => it.is_rainy())
+  })
+
+  expect wet[..2] == [0, 0] and 80 < wet[2] < 120
+}
+
+test "each night has its own luck, and so does each crowd" {
+  mondays = List.filled_by(40, week => Street { seed: 1, day: 1 + 7 * week, corner: :arena })
+  expect Set.of(mondays.map(everyone)).size == 40
+
+  // On these nights, the offices are quiet and the concert is busy.
+  uneven = List
+    .filled_by(400, seed => Street { seed, day: 1, corner: :arena })
+    .filter(street => street.turnout(:office) < 0.9 and street.turnout(:concert) > 1.1)
+  people = uneven.flat_map(everyone)
+  percents = [Crowd.office, :concert].map(crowd => {
+    100 * people.count(person => person.crowd == crowd) / uneven.sum(it => it.expected(crowd))
+  })
+
+  expect 80 <= percents[0] <= 90 and 110 <= percents[1] <= 120
+}

@@ -25,6 +25,9 @@ claim never uses Night.new except [Career.open]
 claim never uses Night.close except [Night.advance, game.close_for_the_night]
 claim before game.close_for_the_night() { dialog.confirm returned true }
 
+// Each tick is followed by a chance to enter the night in the books.
+claim never uses Night.advance except [game.play_tick]
+
 type Reading = books | help
 
 var reading: Reading? = none

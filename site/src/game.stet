@@ -21,6 +21,11 @@ var opening_price: Price = usual_price
 // This is none in the morning. A night that has closed stays here until the player moves on.
 pub var night: Night? = none
 
+// A night is in the books as soon as it has closed, and not before.
+tested claim if @night is some(night) {
+  @career.books.size == night.street.day - (if night.is_closed { 0 } else { 1 })
+}
+
 pub live is_open = @night is some(night) and not night.is_closed
 pub live price = @night?.price else @opening_price
 pub live street = @night?.street else @career.street()
@@ -104,6 +109,8 @@ pub fn set_speed(times: Int) {
 
 // Returns the tier that the owner shaved, if any.
 pub fn play_tick() -> Int? {
+  claim after Night.advance returned _ { Career.settle called }
+
   if edit @night is some(night) {
     shaved = night.advance()
     @career.settle(night)
@@ -130,6 +137,8 @@ pub action close_early() {
 }
 
 pub fn close_for_the_night() {
+  claim after Night.close returned _ { Career.settle called }
+
   if edit @night is some(night) {
     night.close()
     @career.settle(night)

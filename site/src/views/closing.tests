@@ -67,6 +67,8 @@ test "a cone that sells out ends the night, and the report adds up" {
   fates = ["Sold", "Dripped away", "Discarded, burnt", "Discarded at closing"]
   expect fates.sum(name => number(tab, name)) == 1620 and number(tab, "Stacked") == 1620
   expect number(tab, "Profit") == 700 * served - 3240 - number(tab, "Gas") - 2000
+  cash = 20_000 + number(tab, "Profit")
+  expect tab.texts(css(".cash b")) == ["${cash / 100}.{(cash % 100).zero_pad(2)}"]
   expect number(tab, "Too late") > 50
   sold_share =
     tab.bounding_box(css(".shares .swatch-sold")).width / tab.bounding_box(css(".shares")).width
@@ -100,4 +102,8 @@ test "the stand closes by itself at two, and what nobody bought is lost" {
   // burns.
   expect tab.texts(css(".grams dd")) == ["0 g", "78 g", "246 g", "576 g", "900 g"]
   expect tab.texts(css(".money dd")) == ["$0.00", "−$18.00", "−$22.40", "−$20.00", "−$60.40"]
+  tab.click("Next morning")
+  expect tab.texts(css(".top-bar p")) == ["Day 2 · Tuesday", "Cash box $139.60"]
+  tab.click("Books")
+  expect tab.texts(css("tbody tr", showing: "$")) == ["1 900 g 0 822 g −$60.40"]
 }

@@ -52,6 +52,8 @@ test "the arrow keys shape the cone" {
   tab.click("Start bare")
   for key in ["right", "right", "right", "left", "down", "right"] { tab.press_in(stage(), key) }
   expect figure(tab, "Weight") == "140 g"
+  for key in ["up", "right"] { tab.press_in(stage(), key) }
+  expect figure(tab, "Weight") == "220 g"
 }
 
 test "the stand won't open on a bare spit, or on more meat than the cash box covers" {

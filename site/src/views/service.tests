@@ -1,6 +1,6 @@
 import test_tabs { BrowserTab, css, wait }
 
-import ../helpers { color, figure, game_with, hex, new_game, open_stand, point, stage }
+import ../helpers { close_early, color, figure, game_with, hex, new_game, open_stand, point, stage }
 import ../rules/night { Night }
 import ../rules/stack { house_cone }
 import ../rules/street { Street }
@@ -32,6 +32,46 @@ test "the price stops at each end of its range" {
   tab.type("Price of a kebab", "1600")
   tab.click("Raise the price")
   expect tab.texts(css(".price b")) == ["$16.00"]
+}
+
+test "a night's last price and speed don't carry over to the next" {
+  tab = game_with([20_000])
+  open_stand(tab)
+  tab.type("Price of a kebab", "300")
+  tab.click("4×")
+  close_early(tab)
+  tab.click("Next morning")
+  wait(1s)
+  open_stand(tab)
+  wait(1s)
+  expect tab.texts(css(".price b")) == ["$8.50"] and clock(tab) == "6:03 pm"
+}
+
+test "deciding to stay open leaves a paused night paused" {
+  tab = new_game()
+  open_stand(tab)
+  for button in ["Pause", "Close early", "Stay open"] { tab.click(button) }
+  wait(1s)
+  expect clock(tab) == "6:00 pm" and tab.is_visible("Resume")
+}
+
+// A row of pixels through the price on the board, and one through the wait.
+fn board(tab: BrowserTab) -> List<List<Text>> {
+  [139.0, 169.0].map(y => List.filled_by(12, step => hex(color(tab, 500.0 + 3.0 * F64(step), y))))
+}
+
+test "the board that people read follows the price and the wait" {
+  set_time_limit(120s)
+  tab = new_game()
+  open_stand(tab)
+  tab.click("Pause")
+  usual = board(tab)
+  tab.type("Price of a kebab", "1600")
+  dear = board(tab)
+  tab.click("All burners off")
+  cold = board(tab)
+  expect dear[0] != usual[0] and dear[1] == usual[1]
+  expect cold[0] == dear[0] and cold[1] != dear[1]
 }
 
 test "each knob works its own burner, and the gauges show how the tiers are doing" {
@@ -76,6 +116,38 @@ test "a swipe shaves just the tiers that are cooked, and nothing while the game 
   tab.click("Resume")
   tab.press_in(stage(), "left")
   expect figure(tab, "Shaved, in the tray") == "240 g"
+}
+
+test "a knife that's held down doesn't cut again as it moves sideways" {
+  tab = new_game()
+  tab.type("Price of a kebab", "1600")
+  open_stand(tab)
+  tab.click("Top burner high")
+  tab.click("4×")
+  wait(1500ms)
+  point(tab, 300.0, 118.0)
+  tab.pointer_down()
+  point(tab, 340.0, 118.0)
+  tab.pointer_up()
+  expect figure(tab, "Shaved, in the tray") == "60 g"
+}
+
+test "those who give up are counted with those who wouldn't wait" {
+  set_time_limit(120s)
+  var model =
+    Night(Street { seed: 1, day: 1, corner: :alley }, :old, house_cone(1, 10_000, 99), 300)
+  for _ in 0..96 { _ = model.advance() }
+  for burner in 0..3 { model.set_flame(burner, :off) }
+  for _ in 0..144 { _ = model.advance() }
+  tab = game_with([])
+  tab.type("Price of a kebab", "300")
+  open_stand(tab)
+  tab.click("4×")
+  wait(2s)
+  tab.click("All burners off")
+  wait(3s)
+  expect model.served() == 2 and model.missed(:gave_up) > 0 and model.missed(:too_slow) > 0
+  expect tab.texts(css(".tally dd")) == ["2", "0", "{model.visits.size - 2}"]
 }
 
 test "in the office rush, the page shows the same night as the rules give without it" {

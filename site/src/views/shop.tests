@@ -39,6 +39,11 @@ test "a second spit has a cone and burners of its own, and Undo can't take it aw
   tab.pointer_down()
   tab.pointer_up()
   expect figure(tab, "Weight") == "2,160 g" and hex(color(tab, 442.5, 118.0)) == "f6cfa0"
+  tab.click("Peel right")
+  expect figure(tab, "Weight") == "1,900 g"
+  tab.click("Wrap right")
+  expect figure(tab, "Weight") == "2,480 g"
+  for _ in 0..2 { tab.click("Undo") }
 
   open_stand(tab)
   tab.click("All burners off")

@@ -123,7 +123,7 @@ pub fn play_tick() -> Int? {
 pub action close_early() {
   skip if running
 
-  was_paused = @is_paused
+  (was_paused, asked_about) = (@is_paused, @street)
   @is_paused = true
   detail = "All the meat that's left will be thrown away."
   is_sure = await dialog.confirm(
@@ -132,6 +132,9 @@ pub action close_early() {
     accept: "Close now",
     decline: "Stay open",
   )
+
+  // Meanwhile, another tab may have gone on to a new night.
+  if @street != asked_about { return }
   @is_paused = was_paused
   if is_sure { close_for_the_night() }
 }

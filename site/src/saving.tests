@@ -29,6 +29,53 @@ test "a reload pauses the night, and neither refunds the meat nor charges the bi
   expect tab.screen() == report
 }
 
+test "a reload loses under three minutes, and nothing from before a pause or a burner's turn" {
+  tab = new_game()
+  open_stand(tab)
+  wait(1750ms)
+  expect tab.is_visible("6:05 pm")
+  tab.reload()
+  expect tab.is_visible("6:03 pm")
+
+  tab.click("Resume")
+  wait(750ms)
+  tab.click("Pause")
+  paused_at = tab.texts(css(".clock h2"))
+  tab.reload()
+  expect paused_at != ["6:03 pm"] and tab.texts(css(".clock h2")) == paused_at
+
+  tab.click("Top burner high")
+  tab.reload()
+  expect tab.attribute("Top burner high", "aria-pressed") == "true"
+}
+
+test "a night that two tabs both close is paid for once" {
+  (first, second) = (new_game(), new_game())
+  first.click("Start bare")
+  first.click("Wrap a layer")
+  open_stand(first)
+  for button in ["Close early", "Close now"] {
+    for tab in [first, second] { tab.click(button) }
+  }
+
+  for tab in [first, second] { expect tab.texts(css(".cash b")) == ["$172.80"] }
+}
+
+test "a yes to closing one night doesn't close the next, which another tab has opened" {
+  set_time_limit(120s)
+  (first, second) = (new_game(), new_game())
+  first.click("Start bare")
+  first.click("Wrap a layer")
+  open_stand(first)
+  first.click("Close early")
+  close_early(second)
+  second.click("Next morning")
+  wait(1s)
+  open_stand(second)
+  first.click("Close now")
+  for tab in [first, second] { expect tab.texts(css(".cash b")) == ["$165.60"] }
+}
+
 test "two tabs share one game, and only the one that was used last runs it" {
   (first, second) = (new_game(), new_game())
   open_stand(first)

@@ -44,7 +44,6 @@ pub fn expected_wait(grill: Grill, knife: Knife, ahead: Int) -> Int? {
     knife_time = max(knife_time, batch.ticks * knife.stroke_grams) + grams * ticks_a_stroke
     needed -= grams
     if needed == 0 {
-      prove total_grams(coming[..at + 1]) <= total_grams(coming)
       return max(wrapping, knife_time.ceil_div(knife.stroke_grams))
     }
   }

@@ -19,21 +19,28 @@ It works with a mouse, a finger or the keyboard. With the focus on the cone, Up 
 
 ## The rules that it keeps
 
-These are proved:
+These are proved, of the functions that the page calls to open a night, play a tick, swipe, close and buy:
 
-- **Only cooked meat is shaved.** A stroke takes nothing from a raw tier, and all that it can from a cooked one's outer layer.
-- **Layers come off from the outside in.** Heat, the knife and scraping off burnt meat change only a tier's outer layer, and a layer that they expose is raw.
-- **Grams stacked equal grams sold, dripped away and discarded,** once the stand has closed. Until then, the rest is on the spit or in the tray. Meat is discarded when it burns, or at closing. The grams sold are 120 for each person who paid.
-- **Someone who comes by joins the line if both the price and the expected wait suit them, and not otherwise.** Bringing each passer-by to that choice is only tested, and so is working out the wait and the most that they'll pay.
-- **The person at the front is the one who's served,** at the price that they joined for.
-- **The cash box adds up.** Between nights it holds the first $200, plus each night's profit, less what was bought. A cone can't cost more than it holds, no night is entered twice, and no upgrade is paid for twice. Working out a cone's cost and a night's profit is only tested.
+- **Only cooked meat is shaved.** Neither the owner's stroke nor the player's touches a raw tier. Each takes all that the knife, the cooked meat and the room in the tray allow. The owner makes one a minute, while the line is short of meat. How fast meat cooks, and the player's arm tires, is only tested.
+- **Layers come off from the outside in.** A night starts with the meats that were stacked, in their order. Until closing clears the spit, a tick or a swipe changes only a tier's outer layer. That stays the same meat and never grows, and a layer that it exposes is whole and raw.
+- **Grams stacked equal grams sold, dripped away and discarded,** once the stand has closed. Until then, the rest is on the spit or in the tray. The grams sold are 120 for each person who paid. How much of the loss is drips, and how much is burnt, is only tested.
+- **Someone who comes by joins the line if both the price and the expected wait suit them, and not otherwise.** The most that they'll pay is their budget, the corner's premium, and their bonus for the share of the outside that's their favorite.
+- **No quoted wait runs past 2 am,** promises more meat than is left, or is shorter than the owner needs to shave and wrap it. The wait's exact length, which depends on the cooking, is only tested, against a slow version that plays it out.
+- **The person at the front is the one who's served,** at the price that they joined for. The rest keep their order, and before closing they leave just when they've been kept ten minutes past their patience.
+- **The stand closes at 2 am, or when there isn't the meat for a kebab,** and otherwise only after the player says yes. By then it has counted as many people as pass that night. That they're the same people, and the reason why each walked on, is only tested.
+- **The cash box adds up.** Between nights it holds the first $200, plus each night's profit, less what was bought. Profit is what the customers paid, less each layer at its meat's price, the gas that was burnt and the corner's rent. A cone can't cost more than the box holds, no night is entered twice, and no upgrade is paid for twice. The books count as discarded all that wasn't sold and didn't drip.
+- **A night has the best knife and the best corner that were bought.**
 
-These are only tested: that a fat cone serves faster than a thin one; cooking times and drips; the forecast; people giving up; the game's balance, by a scripted owner; the controls; saving; and the figures, the cone and the chart that the page shows. The scenery, the people and the words on the canvas were checked by eye. Nobody has listened to the sound.
+The proofs take the tables of prices, rents and strokes as they are, and say nothing about a call that panics. Those about the page's handlers rest on Stet's experimental model of a page. That the page passes the rules the right values is only tested. So is its rule that a night is in the books once it has closed, which every page test checks after each event.
+
+These are only tested too: that a fat cone serves faster than a thin one; that upgrades give the figures that the shop promises; how many kebabs a cone makes; the forecast, and who comes by; the game's balance, by a scripted owner; the controls; saving, and sharing a game between tabs; and the figures, the cone and the chart that the page shows. A test sees the board change with the price and the wait, but the words on the canvas, the scenery and the people were checked by eye. Nobody has listened to the sound.
+
+One thing is checked at run time: a saved game whose cash or grams don't add up, or that has meat missing from under the outside, is refused, and a new game starts.
 
 ## Choices that the brief left open
 
 - A cone has nine tiers, each of up to twelve layers, and a burner faces three tiers.
-- The expected wait assumes that the burners stay as they are. Someone who is kept ten minutes past their patience leaves without paying.
+- The expected wait assumes that the burners stay as they are, and that cooked meat doesn't drip or burn while it waits. So on Med or High, a rush can take several minutes longer than was quoted. Someone who is kept ten minutes past their patience leaves without paying.
 - Customers judge the meat by what's on the outside when they arrive. It's all mixed in the tray.
 - Meat is paid for in the morning, and gas and rent at closing, so the last night can end in debt.
 - Two tabs share one game, which runs in the one that was used last.

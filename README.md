@@ -21,7 +21,7 @@ It works with a mouse, a finger or the keyboard. With the focus on the cone, Up 
 
 These are proved, of the functions that the page calls to open a night, play a tick, swipe, close and buy:
 
-- **Only cooked meat is shaved.** Neither the owner's stroke nor the player's touches a raw tier. Each takes all that the knife, the cooked meat and the room in the tray allow. The owner makes one a minute, while the line is short of meat. How fast meat cooks, and the player's arm tires, is only tested.
+- **Only cooked meat is shaved.** Neither the owner's stroke nor the player's touches a raw tier. Each takes all that the knife, the cooked meat and the room in the tray allow. The owner makes one a minute while the line is short of meat, and the player can unless their arm is tired. How fast meat cooks, and how fast the arm tires, is only tested.
 - **Layers come off from the outside in.** A night starts with the meats that were stacked, in their order. Until closing clears the spit, a tick or a swipe changes only a tier's outer layer. That stays the same meat and never grows, and a layer that it exposes is whole and raw.
 - **Grams stacked equal grams sold, dripped away and discarded,** once the stand has closed. Until then, the rest is on the spit or in the tray. The grams sold are 120 for each person who paid. How much of the loss is drips, and how much is burnt, is only tested.
 - **Someone who comes by joins the line if both the price and the expected wait suit them, and not otherwise.** The most that they'll pay is their budget, the corner's premium, and their bonus for the share of the outside that's their favorite.

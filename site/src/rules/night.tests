@@ -180,6 +180,18 @@ test "on a steady flame, nobody waits two minutes longer than they were told" {
   expect night.served() > 25
 }
 
+test "nobody joins the line for meat that will burn before the owner gets to it" {
+  var night = night_of(:beef, 10, 1600)
+  night.grill = Grill(Stack { tiers: [List.filled(10, Meat.beef)] })
+
+  // The only cooked layer is one tick from burnt, and the next takes 39 minutes to cook.
+  for _ in 0..374 { night.grill.roast() }
+  night.greet(person(:office, 1600, 24))
+  run(edit night, 80)
+  expect night.visits.filter(visit => visit.customer.arrival == -1).map(visit => visit.outcome)
+    == [:missed(:too_slow)]
+}
+
 type Move = flame(u8, Flame) | price(Price) | shave(u8) | pass(u8)
 
 test "whatever the player does, every gram and every person is accounted for" (

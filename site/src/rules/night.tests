@@ -194,21 +194,22 @@ test "nobody joins the line for meat that will burn before the owner gets to it"
 
 type Move = flame(u8, Flame) | price(Price) | shave(u8) | pass(u8)
 
+fn make(edit night: Night, move: Move) {
+  match move {
+    :flame(burner, flame) => night.set_flame(burner % 6, flame)
+    :price(price) => night.price = price
+    :shave(tier) => _ = night.shave_by_hand(tier % 18)
+    :pass(ticks) => run(edit night, ticks)
+  }
+}
+
 test "whatever the player does, every gram and every person is accounted for" (
   seed: u8,
   moves: List<Move>,
 ) {
   stack = house_cone(2, 20_000, 999)
   var night = Night(Street { seed, day: 5, corner: :arena }, :sharp, stack, 700)
-  for move in moves {
-    match move {
-      :flame(burner, flame) => night.set_flame(burner % 6, flame)
-      :price(price) => night.price = price
-      :shave(tier) => _ = night.shave_by_hand(tier % 18)
-      :pass(ticks) => run(edit night, ticks)
-    }
-  }
-
+  for move in moves { make(edit night, move) }
   night.close()
   grill = night.grill
   payments = night.visits.count(visit => visit.cents() > 0)
@@ -217,4 +218,40 @@ test "whatever the player does, every gram and every person is accounted for" (
   passers_by =
     List.filled_by(closing_tick, tick => tick).filter_map(tick => night.street.passer_by(tick))
   expect night.visits.map(visit => visit.customer).sorted_by(it => it.arrival) == passers_by
+}
+
+// How long someone who joined now would really stand there, if the player touched nothing and
+// nobody in line gave up. It's none if the stand would close first.
+fn real_wait(take night: Night) -> Int? {
+  (start, their_turn) = (night.tick, night.served() + night.line.size + 1)
+  patient = Ticket {
+    customer: person(:regulars, 300, 9999),
+    price: 300,
+    top_price: 300,
+    quoted_wait: 0,
+  }
+
+  night.line = List.filled(night.line.size + 1, patient)
+  while night.served() < their_turn {
+    if night.is_closed { return none }
+    _ = night.advance()
+  }
+
+  night.tick - start
+}
+
+test "the wait on the board is the wait that someone really has" (
+  seed: u8,
+  kebabs: u8,
+  knife: Knife,
+  moves: List<Move>,
+) {
+  stack = house_cone(2, 99_999, 1 + Int(kebabs))
+  opened = Night(Street { seed, day: 5, corner: :arena }, knife, stack, 700)
+  var night = Night { ..opened, tick: each(0, closing_tick - 301) }
+  for move in moves {
+    make(edit night, move)
+    if night.is_closed { break }
+    expect night.quoted_wait() == real_wait(night)
+  }
 }

@@ -25,7 +25,7 @@ These are proved, of the functions that the page calls to open a night, play a t
 - **Layers come off from the outside in.** A night starts with the meats that were stacked, in their order. Until closing clears the spit, a tick or a swipe changes only a tier's outer layer. That stays the same meat and never grows, and a layer that it exposes is whole and raw.
 - **Grams stacked equal grams sold, dripped away and discarded,** once the stand has closed. Until then, the rest is on the spit or in the tray. The grams sold are 120 for each person who paid. How much of the loss is drips, and how much is burnt, is only tested.
 - **Someone who comes by joins the line if both the price and the expected wait suit them, and not otherwise.** The most that they'll pay is their budget, the corner's premium, and their bonus for the share of the outside that's their favorite.
-- **No quoted wait runs past 2 am,** promises more meat than is left, or is shorter than the owner needs to shave and wrap it. The wait's exact length, which depends on the cooking, is only tested, against a slow version that plays it out.
+- **No quoted wait runs past 2 am,** promises more meat than is left, or is shorter than the owner needs to shave and wrap it. That it's the wait that someone then really has, and that "no orders" means that they couldn't be served, is only tested.
 - **The person at the front is the one who's served,** at the price that they joined for. The rest keep their order, and before closing they leave just when they've been kept ten minutes past their patience.
 - **The stand closes at 2 am, or when there isn't the meat for a kebab,** and otherwise only after the player says yes. By then it has counted as many people as pass that night. That they're the same people, and the reason why each walked on, is only tested.
 - **The cash box adds up.** Between nights it holds the first $200, plus each night's profit, less what was bought. Profit is what the customers paid, less each layer at its meat's price, the gas that was burnt and the corner's rent. A cone can't cost more than the box holds, no night is entered twice, and no upgrade is paid for twice. The books count as discarded all that wasn't sold and didn't drip.
@@ -40,7 +40,7 @@ One thing is checked at run time: a saved game whose cash or grams don't add up,
 ## Choices that the brief left open
 
 - A cone has nine tiers, each of up to twelve layers, and a burner faces three tiers.
-- The expected wait assumes that the burners stay as they are, and that cooked meat doesn't drip or burn while it waits. So on Med or High, a rush can take several minutes longer than was quoted. Someone who is kept ten minutes past their patience leaves without paying.
+- The expected wait is exact unless the player turns a burner or swipes, or someone ahead gives up. Someone who is kept ten minutes past their patience leaves without paying.
 - Customers judge the meat by what's on the outside when they arrive. It's all mixed in the tray.
 - Meat is paid for in the morning, and gas and rent at closing, so the last night can end in debt.
 - Two tabs share one game, which runs in the one that was used last.

@@ -30,6 +30,9 @@ pub live is_open = @night is some(night) and not night.is_closed
 pub live price = @night?.price else @opening_price
 pub live street = @night?.street else @career.street()
 
+// This can take milliseconds, so it's worked out when the night changes, and not for each frame.
+pub live quoted_wait: Int? = @night?.quoted_wait()
+
 // The meat is paid for in the morning, and the gas and the rent at closing.
 pub live cash_box = if @is_open and @night is some(night) {
   @career.cash - night.meat_bill + night.takings()

@@ -25,7 +25,11 @@ pub type Grill {
 
 pub Grill is Json
 
-pub spec fn mass_of(tiers: [Tier]) -> Int { tiers.sum(tier => tier.mass()) }
+pub spec fn mass_of(tiers: [Tier]) -> Int {
+  claim result >= 0
+
+  tiers.sum(tier => tier.mass())
+}
 
 fn grams_in(tiers: [Tier]) -> Int {
   claim result == mass_of(tiers)
@@ -150,6 +154,31 @@ pub fn Grill.shave(edit self, index: Int, stroke_grams: Int) -> Int {
   grams = @tiers[index].shave(min(stroke_grams, tray_grams - @tray))
   @tray += grams
   grams
+}
+
+// The owner's stroke starts on the tier that's nearest to burning, which it returns. If it finishes
+// that one off, it goes on to the next.
+pub fn Grill.carve(edit self, stroke_grams: Int) -> Int? {
+  require stroke_grams >= 0
+  claim only_cooked_meat_shaved(old self, self) and @sold == old @sold
+  claim @tray == old @tray + min(min(stroke_grams, tray_grams - old @tray), old @cooked_mass())
+
+  first = try @most_done()
+  var left = stroke_grams
+  for done in 0..@tiers.size {
+    invariant left >= 0 and @tray + left == old @tray + stroke_grams
+    invariant only_cooked_meat_shaved(old self, self)
+    invariant left == 0
+      or @tray == tray_grams
+      or @tiers.count(tier => tier.heat >= cooked_heat) <= @tiers.size - done
+
+    tier = @most_done() else break
+    left -= @shave(tier, left)
+  }
+
+  prove left == 0 or @tray == tray_grams or every tier in @tiers { tier.heat < cooked_heat }
+  prove left == 0 or @tray == tray_grams or @cooked_mass() == 0
+  first
 }
 
 // Fills a kebab from the tray, or returns false if there isn't enough in it.

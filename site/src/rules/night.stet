@@ -7,7 +7,6 @@ import ./gear { Knife }
 import ./grill { Grill, only_cooked_meat_shaved, only_outsides_changed, tray_grams }
 import ./stack { Stack, tiers_a_spit }
 import ./street { Street, ticks_a_slot }
-import ./tier { cooked_heat }
 import ./units { closing_tick, kebab_grams, ticks_a_minute, ticks_an_hour }
 import ./wait { expected_wait, ticks_a_stroke, ticks_a_wrap }
 
@@ -119,15 +118,10 @@ pub fn Night.is_sold_out(self) -> Bool { @grill.unsold() + @grill.left_over < ke
 
 // The wait for someone who joins now, or none if they wouldn't be served by closing time.
 pub fn Night.quoted_wait(self) -> Int? {
-  spec expected = expected_wait(@grill, @knife, @line.size)
-  claim if result is some(wait) {
-    expected == wait and wait > 0 and @tick + wait <= closing_tick
-  }
+  claim result == expected_wait(@grill, @knife, @line.size, @tick)
+  claim if result is some(wait) { wait > 0 and @tick + wait <= closing_tick }
 
-  claim if expected is some(wait) and @tick + wait <= closing_tick { result is not none }
-
-  ticks = try expected_wait(@grill, @knife, @line.size)
-  if @tick + ticks <= closing_tick { ticks } else { none }
+  expected_wait(@grill, @knife, @line.size, @tick)
 }
 
 pub fn Night.top_price(self, customer: Customer) -> Int {
@@ -287,7 +281,7 @@ fn Night.turn_away(edit self, customer: Customer, why: Miss) {
   @visits.push(Visit { customer, tick: @tick, outcome: :missed(why) })
 }
 
-// The owner shaves only what the line needs, starting with whatever is nearest to burning.
+// The owner shaves only what the line needs.
 fn Night.carve(edit self) -> Int? {
   require not @is_closed
   claim only_cooked_meat_shaved(old @grill, @grill)
@@ -302,26 +296,7 @@ fn Night.carve(edit self) -> Int? {
   claim @grill.tray == old @grill.tray + (if is_wanted { most } else { 0 })
 
   if @tick % ticks_a_stroke != 0 or @grill.tray >= @line.size * kebab_grams { return none }
-  first = try @grill.most_done()
-
-  // A stroke that finishes off one tier goes on to the next.
-  var left = @knife.stroke_grams
-  for done in 0..@grill.tiers.size {
-    invariant left >= 0 and @grill.tray + left == old @grill.tray + @knife.stroke_grams
-    invariant only_cooked_meat_shaved(old @grill, @grill)
-    invariant left == 0
-      or @grill.tray == tray_grams
-      or @grill.tiers.count(tier => tier.heat >= cooked_heat) <= @grill.tiers.size - done
-
-    tier = @grill.most_done() else break
-    left -= @grill.shave(tier, left)
-  }
-
-  prove left == 0
-    or @grill.tray == tray_grams
-    or every tier in @grill.tiers { tier.heat < cooked_heat }
-  prove left == 0 or @grill.tray == tray_grams or @grill.cooked_mass() == 0
-  first
+  @grill.carve(@knife.stroke_grams)
 }
 
 fn Night.serve(edit self) {

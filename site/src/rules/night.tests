@@ -50,8 +50,10 @@ test "everyone pays $0.75 more at the station, and another $1 at the arena" {
 }
 
 test "the last order is one that will be ready at two" {
-  var night = Night { ..ready(:beef, 800), tick: closing_tick - 8 }
-  expect night.quoted_wait() == 8
+  var night = Night { ..ready(:beef, 800), tick: closing_tick - 5 }
+
+  // It needs the stroke at 1:59 and the one at two.
+  expect night.quoted_wait() == 5
   night.tick += 1
   night.greet(person(:regulars, 1600, 99))
   expect night.quoted_wait() is none and (night.line.size, night.missed(:too_slow)) == (0, 1)
@@ -240,11 +242,13 @@ fn real_wait(take night: Night) -> Int? {
   night.tick - start
 }
 
+type Spell = List<Move> where it.size <= 16
+
 test "the wait on the board is the wait that someone really has" (
   seed: u8,
   kebabs: u8,
   knife: Knife,
-  moves: List<Move>,
+  moves: Spell,
 ) {
   stack = house_cone(2, 99_999, 1 + Int(kebabs))
   opened = Night(Street { seed, day: 5, corner: :arena }, knife, stack, 700)

@@ -1,85 +1,59 @@
-// How long a kebab will take, if the burners stay as they are. Three things can hold it up: the
+// How long a kebab will take, if the player changes nothing. Three things can hold it up: the
 // wrapping, the knife, and how fast the cone's surface cooks.
 import ./flame { Flame, heat_a_tick }
 import ./gear { Knife }
 import ./grill { Grill, mass_of }
 import ./stack { layer_grams }
-import ./tier { cooked_heat, rendered_fat }
-import ./units { kebab_grams, ticks_an_hour }
+import ./tier { cooked_heat }
+import ./units { closing_tick, kebab_grams, ticks_an_hour }
 
 pub const ticks_a_stroke = 4
 pub const ticks_a_wrap = 2
 
-// A layer that will be cooked in `ticks`, and what it will weigh by then.
-data Batch { ticks: Int, grams: Int }
+// How often something that's done every `period` ticks is done after `from`, up to and at `to`.
+spec fn times_between(from: Int, to: Int, period: Int) -> Int {
+  to.floor_div(period) - from.floor_div(period)
+}
 
-spec fn total_grams(coming: [Batch]) -> Int { coming.sum(batch => max(batch.grams, 0)) }
+// The ticks from `now` until someone who has `ahead` people in front of them is served, or none if
+// they wouldn't be by closing time. It plays the grill forward, since cooked meat drips and burns
+// while it waits for the knife, and what's under it doesn't cook.
+pub fn expected_wait(grill: Grill, knife: Knife, ahead: Int, now: Int) -> Int? {
+  require ahead >= 0
+  claim if result is some(ticks) { now < now + ticks <= closing_tick }
 
-// The ticks until a kebab is ready for someone who has `ahead` people in front of them, or none if
-// there won't be enough cooked meat.
-pub fn expected_wait(grill: Grill, knife: Knife, ahead: Int) -> Int? {
   // Nobody is promised meat that isn't there, or a kebab sooner than the owner could shave and wrap
   // it, and all those ahead of it.
   spec wanted = (ahead + 1) * kebab_grams
-  claim if result is not none { wanted <= grill.tray + mass_of(grill.tiers) }
-  claim if result is some(ticks) { ticks >= (ahead + 1) * ticks_a_wrap }
-  claim if result is some(ticks) and wanted > grill.tray {
-    ticks * knife.stroke_grams >= (wanted - grill.tray) * ticks_a_stroke
+  claim if result is some(ticks) {
+    wanted <= grill.tray + mass_of(grill.tiers)
+      and wanted
+        <= grill.tray + times_between(now, now + ticks, ticks_a_stroke) * knife.stroke_grams
+      and ahead < times_between(now, now + ticks, ticks_a_wrap)
   }
 
   // If the tray has enough, there's only the wrapping to wait for.
-  claim if wanted <= grill.tray { result == (ahead + 1) * ticks_a_wrap }
+  spec wrapping = (ahead + 1) * ticks_a_wrap - now.floor_mod(ticks_a_wrap)
+  claim if wanted <= grill.tray and now + wrapping <= closing_tick { result == wrapping }
 
-  wrapping = (ahead + 1) * ticks_a_wrap
-  var needed = (ahead + 1) * kebab_grams - grill.tray
-  if needed <= 0 { return wrapping }
+  var later = copy grill, unserved = ahead + 1
+  for tick in now + 1..=closing_tick {
+    invariant unserved > 0 and later.sold - grill.sold == wanted - unserved * kebab_grams
+    invariant later.shaved() + mass_of(later.tiers) <= grill.shaved() + mass_of(grill.tiers)
+    invariant 0
+      <= later.shaved() - grill.shaved()
+      <= times_between(now, tick - 1, ticks_a_stroke) * knife.stroke_grams
+    invariant ahead + 1 - unserved <= times_between(now, tick - 1, ticks_a_wrap)
+    invariant wanted > grill.tray
+      or ahead + 1 - unserved == times_between(now, tick - 1, ticks_a_wrap)
 
-  // The knife's time is counted in ticks times the grams of its stroke, to keep it whole.
-  var knife_time = 0
-  coming = batches(grill)
-  for at, batch in coming {
-    invariant wanted - grill.tray - needed <= total_grams(coming[..at])
-
-    grams = min(batch.grams, needed)
-    knife_time = max(knife_time, batch.ticks * knife.stroke_grams) + grams * ticks_a_stroke
-    needed -= grams
-    if needed == 0 {
-      return max(wrapping, knife_time.ceil_div(knife.stroke_grams))
-    }
+    later.roast()
+    if tick % ticks_a_stroke == 0 { _ = later.carve(knife.stroke_grams) }
+    if tick % ticks_a_wrap == 0 and later.fill_kebab() { unserved -= 1 }
+    if unserved == 0 { return tick - now }
   }
 
   none
-}
-
-// Every layer that will ever be cooked, soonest first.
-fn batches(grill: Grill) -> List<Batch> {
-  claim total_grams(result) <= mass_of(grill.tiers)
-
-  var found = List<Batch>()
-  for index, tier in grill.tiers {
-    invariant total_grams(found) <= mass_of(grill.tiers[..index])
-
-    var ticks = 0, heat = tier.heat
-    for depth, layer in reverse tier.layers {
-      invariant total_grams(found)
-        <= mass_of(grill.tiers[..index]) + tier.layers[depth..].sum(outer => outer.grams)
-      invariant heat >= 0
-
-      var grams = layer.grams
-      if heat < cooked_heat {
-        gain = heat_a_tick(grill.flame_at(index), layer.meat, index)
-        if gain == 0 { break }
-        ticks += (cooked_heat - heat).ceil_div(gain)
-        grams -= rendered_fat(layer.meat, depth, cooked_heat)
-          - rendered_fat(layer.meat, depth, heat)
-      }
-
-      found.push(Batch { ticks, grams })
-      heat = 0
-    }
-  }
-
-  found.sorted_by(batch => batch.ticks)
 }
 
 // The kebabs an hour that the outside is cooking, at its present size.

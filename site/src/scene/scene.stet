@@ -36,7 +36,14 @@ pub fn Frame.draw_morning(self, street: Street, stack: Stack, cursor: Spot?) {
   stand.draw_front(@pen)
 }
 
-pub fn Frame.draw_night(self, night: Night, walkers: [Walker], cuts: [Cut], cursor: Spot?) {
+pub fn Frame.draw_night(
+  self,
+  night: Night,
+  wait: Int?,
+  walkers: [Walker],
+  cuts: [Cut],
+  cursor: Spot?,
+) {
   layout = Layout.of(night.grill)
   @draw_street(night.street, night.tick)
   stand.draw_kitchen(@pen)
@@ -46,7 +53,7 @@ pub fn Frame.draw_night(self, night: Night, walkers: [Walker], cuts: [Cut], curs
   if night.is_closed {
     stand.draw_board(@pen, "Closed", if night.is_sold_out() { "Sold out" } else { "Good night" })
   } else {
-    stand.draw_board(@pen, dollars(night.price), wait_text(night.quoted_wait()))
+    stand.draw_board(@pen, dollars(night.price), wait_text(wait))
     effects.draw_drips_and_smoke(@pen, night.grill, @seconds)
     effects.draw_cuts(@pen, night.grill, cuts, @seconds)
     if cursor is some(spot) { effects.draw_knife(@pen, night.grill, spot.tier, 0.5) }

@@ -27,7 +27,7 @@ pub view Service(night: Night) {
       <Figure name="Shaved, in the tray">{grams_text(night.grill.tray)}</Figure>
       <Figure name="The outside is">{outside_text(night.grill)}</Figure>
       <Figure name="The outside cooks">"{cooking_pace(night.grill)} an hour"</Figure>
-      <Figure name="{night.line.size} in line">{wait_text(night.quoted_wait())}</Figure>
+      <Figure name="{night.line.size} in line">{wait_text(game.quoted_wait)}</Figure>
       <Figure name="Your arm, for swiping down the cone">
         <progress aria-label="Your arm" max={rested_arm} value={night.arm}></progress>
       </Figure>

@@ -36,7 +36,7 @@ fn animate(canvas: HTMLCanvasElement) {
     motion.advance(min(now - last_frame, 250.0) / 1000.0, frame.width)
     last_frame = now
     if game.night is some(night) and motion.pavement is some(pavement) {
-      frame.draw_night(night, pavement.walkers, motion.cuts, hand.cursor)
+      frame.draw_night(night, game.quoted_wait, pavement.walkers, motion.cuts, hand.cursor)
     } else {
       frame.draw_morning(game.street, game.stack, hand.cursor)
     }

@@ -26,7 +26,7 @@ These are proved, of the functions that the page calls to open a night, play a t
 - **Grams stacked equal grams sold, dripped away and discarded,** once the stand has closed. Until then, the rest is on the spit or in the tray. The grams sold are 120 for each person who paid. How much of the loss is drips, and how much is burnt, is only tested.
 - **Someone who comes by joins the line if both the price and the expected wait suit them, and not otherwise.** The most that they'll pay is their budget, the corner's premium, and their bonus for the share of the outside that's their favorite.
 - **No quoted wait runs past 2 am,** promises more meat than is left, or is shorter than the owner needs to shave and wrap it. That it's the wait that someone then really has, and that "no orders" means that they couldn't be served, is only tested.
-- **The person at the front is the one who's served,** at the price that they joined for. The rest keep their order, and before closing they leave just when they've been kept ten minutes past their patience.
+- **The person at the front is the one who's served,** at the first half minute when the tray has enough, and at the price that they joined for. The rest keep their order, and before closing they leave just when they've been kept ten minutes past their patience.
 - **The stand closes at 2 am, or when there isn't the meat for a kebab,** and otherwise only after the player says yes. By then it has counted as many people as pass that night. That they're the same people, and the reason why each walked on, is only tested.
 - **The cash box adds up.** Between nights it holds the first $200, plus each night's profit, less what was bought. Profit is what the customers paid, less each layer at its meat's price, the gas that was burnt and the corner's rent. A cone can't cost more than the box holds, no night is entered twice, and no upgrade is paid for twice. The books count as discarded all that wasn't sold and didn't drip.
 - **A night has the best knife and the best corner that were bought.**

@@ -196,21 +196,31 @@ pub fn Night.advance(edit self) -> Int? {
   claim @grill.stacked == old @grill.stacked
   claim if old @is_closed { identical(self, old self) } else { @tick == old @tick + 1 }
 
-  // The heat comes first, and then the knife. Closing clears the spit, so all that's claimed of
-  // the last tick is how much it shaves.
+  // The heat comes first, and then the knife. Closing clears the spit and the tray, so the last
+  // tick's stroke shows only in what's sold.
   spec roasted = old @grill.roasted()
   claim if not @is_closed {
     only_outsides_changed(old @grill, @grill) and only_cooked_meat_shaved(roasted, @grill)
   }
 
-  claim old @is_closed or @grill.shaved() - old @grill.shaved() <= roasted.cooked_mass()
+  // Once a minute, if the line is short of meat, the owner cuts all that he can.
+  spec waiting = old @orders_with_passer_by()
+  spec cut = if (old @tick + 1) % ticks_a_stroke == 0
+      and old @grill.tray < waiting.size * kebab_grams {
+    min(min(old @knife.stroke_grams, tray_grams - old @grill.tray), roasted.cooked_mass())
+  } else {
+    0
+  }
 
-  // The owner makes at most one stroke a minute.
-  claim @grill.shaved() - old @grill.shaved()
-    <= (if @tick % ticks_a_stroke == 0 { @knife.stroke_grams } else { 0 })
+  claim @is_closed or @grill.shaved() == old @grill.shaved() + cut
+
+  // Twice a minute he wraps a kebab, if someone is waiting and the tray has enough.
+  spec is_ready = (old @tick + 1) % ticks_a_wrap == 0
+    and waiting.size > 0
+    and old @grill.tray + cut >= kebab_grams
+  claim old @is_closed or @grill.sold == old @grill.sold + (if is_ready { kebab_grams } else { 0 })
 
   // The line keeps its order, and loses only the person who's served and those who give up.
-  spec waiting = old @orders_with_passer_by()
   claim if not @is_closed {
     @orders() == waiting[(if @grill.sold > old @grill.sold { 1 } else { 0 })..].filter(
       order => not is_overdue(order.customer, @tick)

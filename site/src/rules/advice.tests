@@ -1,6 +1,7 @@
 import ./career { Career }
 import ./flame { Flame }
 import ./night { Price }
+import ./stack { house_cone }
 
 fn played(price: Price, flame: Flame, ticks: Int) -> Night {
   career = Career(1)
@@ -24,4 +25,11 @@ test "the lesson is about the night's largest loss" {
   expect lesson(played(1600, :high, closing_tick)) == :burnt
   expect lesson(played(1600, :low, closing_tick)) == :left_over
   expect lesson(played(300, :high, closing_tick)) == :ran_out
+}
+
+test "a small cone that's all thrown away wasn't well judged" {
+  var night = Career(1).open(house_cone(1, 9999, 4), 1600) else panic("the stand didn't open")
+  for _ in 0..each(0, closing_tick) { _ = night.advance() }
+  night.close()
+  expect night.served() == 0 and lesson(night) != :well_judged
 }

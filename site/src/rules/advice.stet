@@ -56,6 +56,16 @@ pub table Lesson | text: Str {
 
 // Whatever cost the most kebabs. Only about half of those who were missed would have bought one.
 pub fn lesson(night: Night) -> Lesson {
+  // A night is praised only if it sold over twice what it threw away, and fed most who wanted it.
+  spec wasted = night.grill.burnt + night.grill.left_over
+  spec hungry = night.missed(:too_slow) + night.missed(:gave_up) + night.missed(:no_meat)
+  claim if result == :well_judged { night.grill.sold > 2 * wasted and night.served() > hungry }
+
+  // A busy night with small losses always is.
+  claim if night.served() >= 25 and wasted <= 4 * kebab_grams and hungry <= 8 {
+    result == :well_judged
+  }
+
   losses = [
     (Lesson.well_judged, 4 + night.served() / 20),
     (Lesson.burnt, night.grill.burnt / kebab_grams),

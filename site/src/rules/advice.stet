@@ -54,7 +54,7 @@ pub table Lesson | text: Str {
   well_judged    | "That was well judged: little was wasted, and few went hungry."
 }
 
-// Whatever cost the most kebabs. Only about half of those who were missed would have bought one.
+// Whatever cost the most grams. Only about half of those who were missed would have bought a kebab.
 pub fn lesson(night: Night) -> Lesson {
   // A night is praised only if it sold over twice what it threw away, and fed most who wanted it.
   spec wasted = night.grill.burnt + night.grill.left_over
@@ -66,15 +66,17 @@ pub fn lesson(night: Night) -> Lesson {
     result == :well_judged
   }
 
+  slow = night.missed(:too_slow) + night.missed(:gave_up)
+
+  // After an early closing, the leftovers could have fed some of those who came too late.
+  shortage = night.missed(:no_meat) * kebab_grams / 2 - night.grill.left_over
   losses = [
-    (Lesson.well_judged, 4 + night.served() / 20),
-    (Lesson.burnt, night.grill.burnt / kebab_grams),
-    (Lesson.left_over, night.grill.left_over / kebab_grams),
-    (Lesson.slow, (night.missed(:too_slow) + night.missed(:gave_up)) / 2),
-    (
-      Lesson.ran_out,
-      if night.is_sold_out() and night.served() > 0 { night.missed(:no_meat) / 2 } else { 0 },
-    ),
+    (Lesson.burnt, night.grill.burnt),
+    (Lesson.left_over, night.grill.left_over),
+    (Lesson.slow, slow * kebab_grams / 2),
+    (Lesson.ran_out, if night.served() > 0 { shortage } else { 0 }),
   ]
-  losses.max_by(loss => loss.1).map(loss => loss.0) else :well_judged
+  (worst, grams) = losses.max_by(loss => loss.1) else panic("there are four losses")
+  forgivable = min(5 * kebab_grams + night.grill.sold / 20, night.grill.sold / 6)
+  if grams < forgivable { :well_judged } else { worst }
 }

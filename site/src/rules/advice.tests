@@ -33,3 +33,11 @@ test "a small cone that's all thrown away wasn't well judged" {
   night.close()
   expect night.served() == 0 and lesson(night) != :well_judged
 }
+
+test "closing early is blamed on the leftovers, unless there was hardly any meat left" {
+  (grams_left, expected) = each((6000, Lesson.left_over), (400, Lesson.ran_out))
+  var night = played(300, :high, 0)
+  while night.grill.unsold() > grams_left { _ = night.advance() }
+  night.close()
+  expect night.served() > 0 and not night.is_sold_out() and lesson(night) == expected
+}

@@ -3,7 +3,9 @@ import widgets/dialog
 import widgets/tooltips
 
 import ./game
+import ./hand
 import ./keys
+import ./motion
 import ./rules/career { Career }
 import ./rules/night { Night }
 import ./rules/units { dollars }
@@ -27,6 +29,9 @@ claim before game.close_for_the_night() { dialog.confirm returned true }
 
 // Each tick is followed by a chance to enter the night in the books.
 claim never uses Night.advance except [game.play_tick]
+
+// When one game replaces another, nothing goes on pointing at the old one's tiers or people.
+claim before game.restore(_) { hand.let_go called and motion.reset called }
 
 type Reading = books | help
 

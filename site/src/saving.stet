@@ -28,7 +28,11 @@ task autosave {
 
 fn load() {
   @has_loaded = true
-  game.restore(@saved.value else return)
+  switch_to(@saved.value else return)
+}
+
+fn switch_to(snapshot: Snapshot) {
   motion.reset()
   hand.let_go()
+  game.restore(snapshot)
 }

@@ -156,9 +156,9 @@ pub fn next_morning() {
   if not @is_open { @night = none }
 }
 
-pub fn start_over() {
+pub fn fresh_start() -> Snapshot {
   fresh = new_career()
-  restore(Snapshot { career: fresh, stack: fresh.suggested_stack(), opening_price: usual_price })
+  Snapshot { career: fresh, stack: fresh.suggested_stack(), opening_price: usual_price }
 }
 
 pub fn snapshot() -> Snapshot {

@@ -31,6 +31,8 @@ fn load() {
   switch_to(@saved.value else return)
 }
 
+pub fn start_over() { switch_to(game.fresh_start()) }
+
 fn switch_to(snapshot: Snapshot) {
   motion.reset()
   hand.let_go()

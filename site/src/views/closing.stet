@@ -4,6 +4,7 @@ import ../rules/advice { lesson }
 import ../rules/grill { Grill }
 import ../rules/night { Night }
 import ../rules/units { clock_text, dollars, grams_text }
+import ../saving
 import ./figure { Figure }
 import ./service { Tally }
 
@@ -24,7 +25,7 @@ pub view Closing(night: Night) {
     </p>
     <div class="last">
       if game.career.is_bust() {
-        <button class="primary" on.click={game.start_over()}>"Start over"</button>
+        <button class="primary" on.click={saving.start_over()}>"Start over"</button>
       } else {
         <button class="primary" on.click={game.next_morning()}>"Next morning"</button>
       }

@@ -7,6 +7,7 @@ import ../keys
 import ../rules/career { least_cash }
 import ../rules/gear { Upgrade }
 import ../rules/units { kebab_grams, short_dollars }
+import ../saving
 
 pub view Help(on.close) {
   fn ask_to_start_over() {
@@ -17,7 +18,7 @@ pub view Help(on.close) {
       accept: "Start over",
       is_destructive: true,
     ) {
-      game.start_over()
+      saving.start_over()
       await on.close()
     }
   }

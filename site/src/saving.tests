@@ -86,6 +86,16 @@ test "two tabs share one game, and only the one that was used last runs it" {
   expect first.is_visible("Resume") and second.is_visible("Pause") and first.is_visible("6:18 pm")
 }
 
+test "Resume takes the night over from another window that's running it" {
+  set_time_limit(120s)
+  (first, second) = (new_game(), new_game())
+  open_stand(first)
+  wait(500ms)
+  second.click("Resume")
+  wait(1s)
+  expect first.is_visible("Resume") and second.is_visible("Pause")
+}
+
 test "a save that can't be read, or whose books don't add up, starts a new game" {
   tab = new_game()
   tab.click("Start bare")

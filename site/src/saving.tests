@@ -96,6 +96,22 @@ test "Resume takes the night over from another window that's running it" {
   expect first.is_visible("Resume") and second.is_visible("Pause")
 }
 
+test "whatever their speeds, the night runs in just the window that was last told to run it" {
+  set_time_limit(180s)
+  tabs = [new_game(), new_game()]
+  open_stand(tabs[1])
+
+  // Each speed takes over from each, at a different point between two saves.
+  for turn, speed in [1, 2, 2, 4, 4, 1, 4, 2, 1] {
+    (used, other) = (tabs[turn % 2], tabs[1 - turn % 2])
+    used.click("{speed}×")
+    for _ in 0..=turn % 3 {
+      wait(250ms)
+      expect used.is_visible("Pause") and other.is_visible("Resume")
+    }
+  }
+}
+
 test "a save that can't be read, or whose books don't add up, starts a new game" {
   tab = new_game()
   tab.click("Start bare")

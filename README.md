@@ -44,7 +44,7 @@ One thing is checked at run time: a saved game whose cash or grams don't add up,
 - The expected wait is exact unless the player turns a burner or swipes, or someone ahead gives up. Someone who is kept ten minutes past their patience leaves without paying.
 - Customers judge the meat by what's on the outside when they arrive. It's all mixed in the tray.
 - Meat is paid for in the morning, and gas and rent at closing, so the last night can end in debt.
-- Two tabs share one game, which runs in the one that was used last.
+- Two tabs share one game, which runs in the one where it was last opened or resumed. A change made in the other pauses it.
 
 ## The code
 

@@ -26,6 +26,15 @@ task autosave {
   if @saved.value != current { @saved.set(current) }
 }
 
+// A tab that resumes the night has nothing new to save yet, so it stops the others by this.
+live takeovers = storage.slot("takeovers", 0, shows_notice: false, on.outside_change: load())
+
+task take_over {
+  run while game.is_open and not game.is_paused
+
+  @takeovers.change(it => it += 1)
+}
+
 fn load() {
   @has_loaded = true
   switch_to(@saved.value else return)

@@ -1,6 +1,6 @@
 import test_tabs { css, role, wait }
 
-import ./helpers { close_early, game_with, open_stand, point }
+import ./helpers { close_early, figure, game_with, new_game, open_stand, point, stage }
 
 with test_tabs
 
@@ -15,4 +15,14 @@ test "a new game can be played with the pointer resting where the old one's seco
   tab.press_in(css("button", showing: "and open"), "enter")
   wait(2s)
   expect tab.texts(css(".clock h2")) == ["6:06 pm"]
+}
+
+test "the browser's own shortcuts, such as Alt+Left for Back, leave the cone alone" {
+  tab = new_game()
+  for key in ["left", "right"] {
+    for modifier in ["alt", "ctrl", "meta"] {
+      tab.press_in(stage(), "{modifier}+{key}")
+      expect figure(tab, "Weight") == "6,800 g"
+    }
+  }
 }

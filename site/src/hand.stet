@@ -72,6 +72,7 @@ fn shape(spot: Spot) {
 
 // Up and Down choose a tier, and Left and Right work on it.
 pub fn press_key(event: KeyEvent) {
+  if event.alt or event.ctrl or event.meta { return }
   (rise, growth) = match event.key {
     "ArrowUp" => (1, 0)
     "ArrowDown" => (-1, 0)

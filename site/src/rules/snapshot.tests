@@ -16,3 +16,7 @@ test "a save is refused if meat is missing from under the outside" {
     first_version.replace(`"grams": 40`, `"grams": 39`).replace(`"dripped": 44`, `"dripped": 47`)
   expect json.try_decode<Snapshot>(hollow) is none
 }
+
+test "a save is refused if a burner is missing" {
+  expect json.try_decode<Snapshot>(first_version.replace(`["medium", `, "[")) is none
+}

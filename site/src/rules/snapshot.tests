@@ -20,3 +20,15 @@ test "a save is refused if meat is missing from under the outside" {
 test "a save is refused if a burner is missing" {
   expect json.try_decode<Snapshot>(first_version.replace(`["medium", `, "[")) is none
 }
+
+test "a saved night is accepted just if it's today's, on this stand's grill, and within its hours" {
+  (day, tiers, burners) = (each(0, 1, 2), each(9, 10, 18), each(0, 2, 3, 4, 6))
+  tick = each(-1, 124, 1919, 1920)
+  text = first_version
+    .replace(`"day": 1`, `"day": ` + "{day}")
+    .replace(`"tick": 124`, `"tick": ` + "{tick}")
+    .replace(`"medium", "medium", "medium"`, List<Text>.filled(burners, `"medium"`).join(","))
+    .replace(`      "tiers": [`, `"tiers": [` + `{"layers": []},`.repeat(tiers - 9))
+  expect (json.try_decode<Snapshot>(text) is not none)
+    == ((day, tiers, burners) == (1, 9, 3) and 0 <= tick < 1920)
+}

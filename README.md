@@ -36,7 +36,7 @@ The proofs take the tables of prices, rents and strokes as they are, and say not
 
 These are only tested too: that a fat cone serves faster than a thin one; that upgrades give the figures that the shop promises; how many kebabs a cone makes; the forecast, and who comes by; the game's balance, by a scripted owner; the controls; saving, and sharing a game between tabs; and the figures, the cone and the chart that the page shows. A test sees the board change with the price and the wait, but the words on the canvas, the scenery and the people were checked by eye. Nobody has listened to the sound.
 
-One thing is checked at run time: a saved game whose cash or grams don't add up, or that has meat missing from under the outside, is refused, and a new game starts.
+One thing is checked at run time: a saved game whose cash or grams don't add up, that has meat missing from under the outside, or whose night doesn't fit its day or its spits, is refused. A new game then starts with no notice, and the old text stays in the browser's storage as `game.unread`.
 
 ## Choices that the brief left open
 

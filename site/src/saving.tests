@@ -116,10 +116,11 @@ test "a save that can't be read, or whose books don't add up, starts a new game"
   tab = new_game()
   tab.click("Start bare")
   text = tab.stored(:local, "game") else panic("nothing was saved")
-  for damaged in [text[..40], text.replace(`"cash":20000`, `"cash":99999`)] {
+  for at, damaged in [text[..40], text.replace(`"cash":20000`, `"cash":99999`)] {
     tab.store(:local, "game", damaged, is_heard: false)
     tab.reload()
     expect tab.texts(css(".cash b")) == ["$200.00"] and figure(tab, "Weight") == "6,800 g"
+    expect tab.stored(:local, ["game.unread", "game.unread.2"][at]) == damaged
   }
 }
 

@@ -2,10 +2,24 @@
 import json { Json }
 
 import ./career { Career }
+import ./flame { burners_a_spit }
 import ./night { Night, Price }
 import ./stack { Stack, tiers_a_spit }
+import ./units { closing_tick }
 
 pub data Snapshot { career: Career, stack: Stack, opening_price: Price, night: Night? = none }
-  where stack.tiers.size == career.spits() * tiers_a_spit
+  where stack.tiers.size == career.spits() * tiers_a_spit and fits(night, career)
 
 pub Snapshot is Json
+
+// A night is on this stand's grill, and is either the last in the books or today's.
+fn fits(saved: Night?, career: Career) -> Bool {
+  night = saved else return true
+  night.grill.tiers.size == career.spits() * tiers_a_spit
+    and night.grill.flames.size == career.spits() * burners_a_spit
+    and if night.is_closed {
+      night.street.day == career.books.size
+    } else {
+      night.street.day == career.day() and 0 <= night.tick < closing_tick
+    }
+}

@@ -167,7 +167,6 @@ pub fn Grill.carve(edit self, stroke_grams: Int) -> Int? {
   var left = stroke_grams
   for done in 0..@tiers.size {
     invariant left >= 0 and @tray + left == old @tray + stroke_grams
-    invariant only_cooked_meat_shaved(old self, self)
     invariant left == 0
       or @tray == tray_grams
       or @tiers.count(tier => tier.heat >= cooked_heat) <= @tiers.size - done

@@ -42,7 +42,8 @@ One thing is checked at run time: a saved game whose cash or grams don't add up,
 
 - A cone has nine tiers, each of up to twelve layers, and a burner faces three tiers.
 - The expected wait is exact unless the player turns a burner or swipes, or someone ahead gives up. Someone who is kept ten minutes past their patience leaves without paying.
-- Customers judge the meat by what's on the outside when they arrive. It's all mixed in the tray.
+- Customers judge the meat by what's on the outside when they arrive, even if it's raw. It's all mixed in the tray.
+- Meat never cools, on the spit or in the tray.
 - Meat is paid for in the morning, and gas and rent at closing, so the last night can end in debt.
 - Two tabs share one game, which runs in the one where it was last opened or resumed. A change made in the other pauses it.
 

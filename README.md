@@ -45,7 +45,7 @@ One thing is checked at run time: a saved game whose cash or grams don't add up,
 - Customers judge the meat by what's on the outside when they arrive, even if it's raw. It's all mixed in the tray.
 - Meat never cools, on the spit or in the tray.
 - Meat is paid for in the morning, and gas and rent at closing, so the last night can end in debt.
-- Two tabs share one game, which runs in the one where it was last opened or resumed. A change made in the other pauses it.
+- Two tabs share one game, and a night runs in the one that last started or resumed it. A change made in the other pauses it.
 
 ## The code
 

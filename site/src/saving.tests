@@ -1,6 +1,6 @@
-import test_tabs { css, wait }
+import test_tabs { BrowserTab, css, role, wait }
 
-import ./helpers { close_early, figure, new_game, open_stand }
+import ./helpers { close_early, figure, game_with, new_game, open_stand }
 
 with test_tabs
 
@@ -122,6 +122,26 @@ test "a save that can't be read, or whose books don't add up, starts a new game"
     expect tab.texts(css(".cash b")) == ["$200.00"] and figure(tab, "Weight") == "6,800 g"
     expect tab.stored(:local, ["game.unread", "game.unread.2"][at]) == damaged
   }
+}
+
+const refusal = "Your saved game couldn't be read, so a new one has started."
+
+fn has_notice(tab: BrowserTab) -> Bool { tab.texts(role(:alert)).has(refusal) }
+
+test "a refused save is announced until OK is pressed, and play goes on meanwhile" {
+  tab = game_with([40_000, 40_000, 40_000])
+  text = tab.stored(:local, "game") else panic("nothing was saved")
+  tab.store(:local, "game", text[..40], is_heard: false)
+  tab.reload()
+  expect tab.texts(css(".top-bar p")) == ["Day 1 · Monday", "Cash box $200.00"]
+  expect has_notice(tab) and tab.stored(:local, "game.unread") == text[..40]
+  tab.click("Wrap a layer")
+  wait(10s)
+  expect figure(tab, "Weight") == "8,460 g" and has_notice(tab)
+  tab.click("OK")
+  expect not has_notice(tab)
+  tab.reload()
+  expect not has_notice(tab)
 }
 
 test "the game goes on if it can't be saved, and says so" {

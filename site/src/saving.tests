@@ -144,6 +144,88 @@ test "a refused save is announced until OK is pressed, and play goes on meanwhil
   expect not has_notice(tab)
 }
 
+test "whatever was saved, the page opens with a notice just if it has replaced the game" {
+  set_time_limit(180s)
+  tab = game_with([40_000, 40_000, 40_000])
+  open_stand(tab)
+  text = tab.stored(:local, "game") else panic("nothing was saved")
+  good: List<Text> = [text, " {text}\n", text.replace(`"career":`, `"newer":1,"career":`)]
+  damaged: List<Text> = [
+    text[..text.size - 1],
+    text + "x",
+    text.replace(`"cash":140000`, `"cash":99999`),
+    text.replace(`"burnt":0`, `"burnt":1`),
+    text.replace(`["medium",`, "["),
+    text.replace("lamb", "goat"),
+    text.replace(`"profit":40000`, `"profit":` + "{Int.max_value()}"),
+    "",
+    "null",
+    "0",
+    "[]",
+    `{}`,
+  ]
+  for saved in good + damaged {
+    tab.store(:local, "game", saved, is_heard: false)
+    tab.reload()
+    is_replaced = tab.texts(css(".day")) != ["Day 4 · Thursday"]
+    expect is_replaced == damaged.has(saved) and has_notice(tab) == is_replaced
+  }
+}
+
+// The cash in a new game's save no longer matches its books.
+fn reload_with_forged_cash(tab: BrowserTab) {
+  text = tab.stored(:local, "game") else panic("nothing was saved")
+  tab.store(:local, "game", text.replace(`"cash":20000`, `"cash":99999`), is_heard: false)
+  tab.reload()
+}
+
+test "there's no notice on a first visit, after a good save loads, or after starting over" {
+  set_time_limit(120s)
+  tab = new_game()
+  expect not has_notice(tab)
+  reload_with_forged_cash(tab)
+  expect has_notice(tab)
+  if each(true, false) {
+    tab.reload()
+    expect not has_notice(tab)
+  }
+
+  for button in ["How to play", "New game", "Start over"] { tab.click(button) }
+  expect not has_notice(tab)
+}
+
+test "a game that's open when its save is damaged goes on with no notice" {
+  tab = game_with([40_000, 40_000, 40_000])
+  top_bar: List<Text> = ["Day 4 · Thursday", "Cash box $1,400.00"]
+  tab.store(:local, "game", "junk")
+  expect tab.texts(css(".top-bar p")) == top_bar and not has_notice(tab)
+  tab.click("Raise the price")
+  tab.reload()
+  expect tab.texts(css(".top-bar p")) == top_bar and not has_notice(tab)
+}
+
+test "the notice stays in the tab that refused the save, while another plays the new game" {
+  first = new_game()
+  reload_with_forged_cash(first)
+  second = new_game()
+  open_stand(second)
+  wait(1s)
+  expect first.is_visible("Resume") and has_notice(first) and not has_notice(second)
+}
+
+test "the notice is in view on a phone, however far the page is scrolled" {
+  tab = new_game()
+  tab.resize(390, 800)
+  reload_with_forged_cash(tab)
+  for distance in [0.0, 2000.0] {
+    tab.scroll_by(css(".forecast"), 0.0, distance)
+    notice = tab.bounding_box(css(".refusal"))
+    expect 0.0 <= notice.y <= 800.0 - notice.height and 0.0 <= notice.x <= 390.0 - notice.width
+  }
+
+  expect tab.bounding_box(css(".top-bar")).y < 0.0
+}
+
 test "the game goes on if it can't be saved, and says so" {
   tab = new_game()
   tab.set_storage_full(true)

@@ -36,7 +36,7 @@ The proofs take the tables of prices, rents and strokes as they are, and say not
 
 These are only tested too: that a fat cone serves faster than a thin one; that upgrades give the figures that the shop promises; how many kebabs a cone makes; the forecast, and who comes by; the game's balance, by a scripted owner; the controls; saving, and sharing a game between tabs; and the figures, the cone and the chart that the page shows. A test sees the board change with the price and the wait, but the words on the canvas, the scenery and the people were checked by eye. Nobody has listened to the sound.
 
-One thing is checked at run time: a saved game whose cash or grams don't add up, that has meat missing from under the outside, or whose night doesn't fit its day or its spits, is refused. A new game then starts with no notice, and the old text stays in the browser's storage as `game.unread`.
+One thing is checked at run time: a saved game whose cash or grams don't add up, that has meat missing from under the outside, or whose night doesn't fit its day or its spits, is refused. So is any other text that isn't a game. If the page opens on one, a new game starts, with a notice that says so, and the old text stays in the browser's storage as `game.unread`, unless it was just `null`. A game that's already open goes on with no notice. The notice is only tested.
 
 ## Choices that the brief left open
 
@@ -45,6 +45,7 @@ One thing is checked at run time: a saved game whose cash or grams don't add up,
 - Customers judge the meat by what's on the outside when they arrive, even if it's raw. It's all mixed in the tray.
 - Meat never cools, on the spit or in the tray.
 - Meat is paid for in the morning, and gas and rent at closing, so the last night can end in debt.
+- The notice of a refused save stays until OK is pressed, the page is reloaded or the player starts over.
 - Two tabs share one game, and a night runs in the one that last started or resumed it. A change made in the other pauses it.
 
 ## The code
@@ -55,4 +56,4 @@ It's in site/src.
 - game.stet has the state. hand.stet and keys.stet take the input, motion.stet runs the clock, and saving.stet saves.
 - scene/ draws on the canvases, and views/ has the panels.
 
-It uses Stet's look, icons, dialog, tabs, tooltips, shortcuts, data_table and undo. It leaves out sortable, since layers are wrapped and peeled and never reordered, and toasts, since advice has to stay for as long as it applies.
+It uses Stet's look, icons, dialog, tabs, tooltips, shortcuts, data_table and undo. It leaves out sortable, since layers are wrapped and peeled and never reordered, and toasts, since advice has to stay for as long as it applies. The notice of a refused save isn't a toast either, since one would cover a phone's controls, and Escape would close it.

@@ -14,20 +14,37 @@
   --gold: #ffc857;
   --good: #8fdc8a;
   --bad: #ff8f7a;
+  --alarm: #8c2113;
 }
 
 body, .game { background: var(--night); color: var(--cream) }
 h1, h2, h3, p, dl, dd, figure { margin: 0 }
 
 .game {
-  display: grid;
-  grid-template: auto minmax(0, 1fr) / minmax(0, 1fr);
+  display: flex;
+  flex-direction: column;
   gap: 10px;
   max-width: 1720px;
   margin: 0 auto;
   padding: 10px 14px 14px;
   font-variant-numeric: tabular-nums;
 }
+
+/* It sticks, since a reload may leave the page scrolled. */
+.refusal {
+  position: sticky;
+  top: 4px;
+  z-index: 1;
+  display: flex;
+  align-items: center;
+  justify-content: space-between;
+  gap: 12px;
+  padding: 6px 8px 6px 14px;
+  border-radius: var(--radius);
+  background: var(--alarm);
+}
+
+.refusal button { flex: none }
 
 .top-bar { display: flex; flex-wrap: wrap; align-items: center; gap: 2px 14px }
 .top-bar h1 { color: var(--gold); font-size: 1.45rem; font-weight: 700 }
@@ -154,7 +171,7 @@ hgroup p, .hint { color: var(--faint); font-size: 0.85rem }
 .tally dd { font-size: 1.2rem; font-weight: 700; line-height: 1.2 }
 
 .tip { padding: 8px 10px; border-radius: var(--radius); background: #22302c; font-size: 0.9rem }
-.tip.urgent { background: #8c2113 }
+.tip.urgent { background: var(--alarm) }
 
 .figures .total { margin-top: 2px; border-top: 1px solid var(--raised); font-size: 1.1rem }
 .figures .total dt { color: var(--cream); font-weight: 700 }

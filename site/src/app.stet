@@ -44,6 +44,7 @@ fn show(wanted: Reading) {
 
 view Page() {
   <div class="game dark" on.keydown={keys.press(event)}>
+    if saving.has_refusal { <Refusal/> }
     <TopBar/>
     <main>
       <Stage/>
@@ -59,6 +60,13 @@ view Page() {
     if @reading == :help { <Help on.close={@reading = none}/> }
     <dialog.ConfirmDialog/>
     <tooltips.Tooltips/>
+  </div>
+}
+
+view Refusal() {
+  <div class="refusal">
+    <p role="alert">"Your saved game couldn't be read, so a new one has started."</p>
+    <button on.click={saving.dismiss_refusal()}>"OK"</button>
   </div>
 }
 

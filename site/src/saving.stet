@@ -16,6 +16,9 @@ live checkpoint = game.night.map(night => (night.tick / ticks_a_save, night.gril
 
 var has_loaded = false
 
+// The page opened on a save that it couldn't use, and the player has yet to acknowledge that.
+pub var has_refusal = false
+
 task autosave {
   restart on game.career, game.stack, game.price, game.is_paused, @checkpoint
 
@@ -36,11 +39,21 @@ task take_over {
 }
 
 fn load() {
+  // The slot's `is_unreadable` would miss the text "null", which it reads as no game at all.
+  if not @has_loaded {
+    @has_refusal = @saved.value is none and Storage.get(:local, "game") is not none
+  }
+
   @has_loaded = true
   switch_to(@saved.value else return)
 }
 
-pub fn start_over() { switch_to(game.fresh_start()) }
+pub fn dismiss_refusal() { @has_refusal = false }
+
+pub fn start_over() {
+  dismiss_refusal()
+  switch_to(game.fresh_start())
+}
 
 fn switch_to(snapshot: Snapshot) {
   motion.reset()

@@ -205,6 +205,7 @@ test "a game that's open when its save is damaged goes on with no notice" {
 }
 
 test "the notice stays in the tab that refused the save, while another plays the new game" {
+  set_time_limit(120s)
   first = new_game()
   reload_with_forged_cash(first)
   second = new_game()

@@ -1,6 +1,6 @@
 import test_tabs { BrowserTab, becomes_true, css, role, wait }
 
-import ../helpers { close_early, figure, game_with, new_game, open_stand }
+import ../helpers { close_early, color, figure, game_with, hex, new_game, open_stand, point }
 
 with test_tabs
 
@@ -73,6 +73,61 @@ test "a cone that sells out ends the night, and the report adds up" {
   sold_share =
     tab.bounding_box(css(".shares .swatch-sold")).width / tab.bounding_box(css(".shares")).width
   expect sold_share.is_near(F64(120 * served) / 1620.0, 0.01)
+}
+
+fn play_until_meat_runs_out(tab: BrowserTab, price: Str, flame: Str) {
+  tab.type("Price of a kebab", price)
+  open_stand(tab)
+  tab.click("All burners {flame}")
+  tab.click("4×")
+  expect becomes_true(20s, () => tab.has_text(css("hgroup"), "The meat ran out at"))
+}
+
+test "a cone that burns away goes up in smoke" {
+  tab = new_game()
+  wrap_chicken(tab, 1)
+  play_until_meat_runs_out(tab, "1600", "high")
+  expect tab.texts(css(".grams dd")) == ["0 g", "61 g", "198 g", "101 g", "360 g"]
+  expect tab.texts(css("hgroup > *")) == ["Up in smoke", "The meat ran out at 6:42 pm."]
+}
+
+test "a cone that drips away, with nothing sold and nothing burnt, goes up in smoke" {
+  tab = new_game()
+  tab.click("Start bare")
+  tab.click(css(".meat", showing: "Lamb"))
+  point(tab, 264.0, 366.5)
+  tab.pointer_down()
+  point(tab, 264.0, 273.5)
+  tab.pointer_up()
+  play_until_meat_runs_out(tab, "1600", "medium")
+  expect tab.texts(css(".grams dd")) == ["0 g", "41 g", "0 g", "119 g", "160 g"]
+  expect tab.texts(css("hgroup > *")) == ["Up in smoke", "The meat ran out at 7:11 pm."]
+}
+
+// A row of pixels through the words under "Closed".
+fn sign(tab: BrowserTab) -> List<Text> {
+  List.filled_by(8, step => hex(color(tab, 497.0 + 3.0 * F64(step), 169.0)))
+}
+
+test "the sign tells selling out from going up in smoke, even on the way out of business" {
+  set_time_limit(120s)
+  tab = game_with([-10_000])
+  var signs = List<List<Text>>()
+  for (price, flame, headline, sold, burnt) in [
+    ("300", "low", "Down to the spit!", 240, 0),
+    ("1600", "high", "Up in smoke", 0, 198),
+    ("1600", "high", "Out of business", 0, 198),
+  ] {
+    if not signs.is_empty() { tab.click("Next morning") }
+    wait(1s)
+    wrap_chicken(tab, 1)
+    play_until_meat_runs_out(tab, price, flame)
+    expect (number(tab, "Sold"), number(tab, "Discarded, burnt")) == (sold, burnt)
+    expect tab.texts(css("hgroup h2")) == [headline]
+    signs.push(sign(tab))
+  }
+
+  expect signs[0] != signs[1] and signs[1] == signs[2]
 }
 
 test "losing the whole cash box ends the game" {

@@ -1,6 +1,7 @@
 // Puts the parts of the picture together, from back to front.
 import browser
 
+import ../rules/ending { ending }
 import ../rules/flame { Flame, burners_a_spit }
 import ../rules/night { Night }
 import ../rules/stack { Stack }
@@ -51,7 +52,7 @@ pub fn Frame.draw_night(
   stand.draw_machines(@pen, layout, flames, @seconds)
   cone.draw_roast(@pen, night.grill, @seconds)
   if night.is_closed {
-    stand.draw_board(@pen, "Closed", if night.is_sold_out() { "Sold out" } else { "Good night" })
+    stand.draw_board(@pen, "Closed", ending(night).sign)
   } else {
     stand.draw_board(@pen, dollars(night.price), wait_text(wait))
     effects.draw_drips_and_smoke(@pen, night.grill, @seconds)

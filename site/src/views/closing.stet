@@ -1,6 +1,7 @@
 // The panel that accounts for a night's money and meat.
 import ../game
 import ../rules/advice { lesson }
+import ../rules/ending { ending }
 import ../rules/grill { Grill }
 import ../rules/night { Night }
 import ../rules/units { clock_text, dollars, grams_text }
@@ -34,8 +35,7 @@ pub view Closing(night: Night) {
 }
 
 fn headline(night: Night) -> Text {
-  if game.career.is_bust() { return "Out of business" }
-  if night.is_sold_out() { "Down to the spit!" } else { "Shutters down" }
+  if game.career.is_bust() { "Out of business" } else { ending(night).headline }
 }
 
 view Money(night: Night) {

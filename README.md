@@ -30,6 +30,7 @@ These are proved, of the functions that the page calls to open a night, play a t
 - **The stand closes at 2 am, or when there isn't the meat for a kebab,** and otherwise only after the player says yes. By then it has counted as many people as pass that night. That they're the same people, and the reason why each walked on, is only tested.
 - **The cash box adds up.** Between nights it holds the first $200, plus each night's profit, less what was bought. Profit is what the customers paid, less each layer at its meat's price, the gas that was burnt and the corner's rent. A cone can't cost more than the box holds, no night is entered twice, and no upgrade is paid for twice. The books count as discarded all that wasn't sold and didn't drip.
 - **A night has the best knife and the best corner that were bought.**
+- **A night is called sold out if the meat ran out and more of it was sold than burnt, and not otherwise.** Any other night whose meat ran out, a tie included, went "Up in smoke". That the sign and the headline show this, and that "Out of business" replaces the headline, is only tested.
 - **A night is called "well judged" only if it sold over twice what it threw away,** and served more people than it lost to the wait or for want of meat. The rest of the advice is only tested.
 
 The proofs take the tables of prices, rents and strokes as they are, and say nothing about a call that panics. Those about the page's handlers rest on Stet's experimental model of a page. That the page passes the rules the right values is only tested. So is its rule that a night is in the books once it has closed, which every page test checks after each event.

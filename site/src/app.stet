@@ -23,7 +23,7 @@ import ./views/stage { Stage }
 // The page gets a new night only by betting on it.
 claim never uses Night.new except [Career.open]
 
-// A night ends by the clock or by selling out, or else the player has said to throw the meat away.
+// A night ends by the clock or for want of meat, or else the player has said to throw it away.
 claim never uses Night.close except [Night.advance, game.close_for_the_night]
 claim before game.close_for_the_night() { dialog.confirm returned true }
 

@@ -39,5 +39,5 @@ test "closing early is blamed on the leftovers, unless there was hardly any meat
   var night = played(300, :high, 0)
   while night.grill.unsold() > grams_left { _ = night.advance() }
   night.close()
-  expect night.served() > 0 and not night.is_sold_out() and lesson(night) == expected
+  expect night.served() > 0 and not night.is_out_of_meat() and lesson(night) == expected
 }

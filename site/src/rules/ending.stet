@@ -5,6 +5,7 @@ import ./units { kebab_grams }
 pub table Ending | sign: Str    | headline: Str {
   meat_left      | "Good night" | "Shutters down"
   sold_out       | "Sold out"   | "Down to the spit!"
+  up_in_smoke    | "No meat"    | "Up in smoke"
 }
 
 pub fn ending(night: Night) -> Ending {
@@ -16,5 +17,6 @@ pub fn ending(night: Night) -> Ending {
   // A night on which nobody paid is never celebrated.
   claim if result == :sold_out { night.visits.count(visit => visit.outcome is :paid(_)) > 0 }
 
-  if night.is_sold_out() { :sold_out } else { :meat_left }
+  if not night.is_out_of_meat() { return :meat_left }
+  if night.grill.sold > night.grill.burnt { :sold_out } else { :up_in_smoke }
 }

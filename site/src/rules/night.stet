@@ -114,7 +114,7 @@ pub fn Night.profit(self) -> Int {
   @takings() - @meat_bill - @gas_bill() - @street.corner.rent
 }
 
-pub fn Night.is_sold_out(self) -> Bool { @grill.unsold() + @grill.left_over < kebab_grams }
+pub fn Night.is_out_of_meat(self) -> Bool { @grill.unsold() + @grill.left_over < kebab_grams }
 
 // The wait for someone who joins now, or none if they wouldn't be served by closing time.
 pub fn Night.quoted_wait(self) -> Int? {
@@ -259,7 +259,7 @@ pub fn Night.advance(edit self) -> Int? {
   @lose_patience()
   prove @orders() == unserved.filter(order => not is_overdue(order.customer, @tick))
   prove @headcount() == old @headcount()
-  if @tick >= closing_tick or @is_sold_out() { @close() }
+  if @tick >= closing_tick or @is_out_of_meat() { @close() }
   shaved
 }
 

@@ -155,8 +155,8 @@ test "a small cone sells out early, and everyone who passes is still counted onc
   run(edit small, closing_tick)
   run(edit large, closing_tick)
   small.close()
-  expect small.is_sold_out() and small.tick < closing_tick / 2
-  expect large.is_closed and not large.is_sold_out()
+  expect small.is_out_of_meat() and small.tick < closing_tick / 2
+  expect large.is_closed and not large.is_out_of_meat()
   expect small.visits.size == large.visits.size
 }
 

@@ -14,7 +14,7 @@ pub view Closing(night: Night) {
     <hgroup>
       <h2>{headline(night)}</h2>
       <p>
-        "{if night.is_sold_out() { "The meat ran out" } else { "You closed" }} at {clock_text(night.tick)}."
+        "{if night.is_out_of_meat() { "The meat ran out" } else { "You closed" }} at {clock_text(night.tick)}."
       </p>
     </hgroup>
     <Tally night={night}/>

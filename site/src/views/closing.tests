@@ -136,7 +136,9 @@ test "losing the whole cash box ends the game" {
   open_stand(tab)
   close_early(tab)
   expect tab.is_visible("Out of business") and tab.texts(css(".cash b")) == ["−$14.40"]
+  expect tab.texts(css(".bad")) == ["−$14.40", "−$214.40"]
   tab.click("Start over")
+  expect tab.texts(css(".cash .good")) == ["$200.00"]
   expect tab.texts(css(".top-bar p")) == ["Day 1 · Monday", "Cash box $200.00"]
   expect tab.is_disabled("Undo")
 }

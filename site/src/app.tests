@@ -9,6 +9,18 @@ test "a new owner starts on Monday with $200" {
   expect tab.texts(css(".top-bar p")) == ["Day 1 · Monday", "Cash box $200.00"]
 }
 
+test "the cash box and a profit are marked as a loss just when they're below zero" {
+  set_time_limit(120s)
+  cash = each(-100_000, -1, 0, 1, 19_999, 20_000)
+  profit = cash - 20_000
+  tab = game_with([profit])
+  tab.click("Books")
+  for (place, cents) in [(".cash", cash), ("tbody", profit)] {
+    marks = (tab.count(css("{place} .bad")), tab.count(css("{place} .good")))
+    expect marks == if cents < 0 { (1, 0) } else { (0, 1) }
+  }
+}
+
 test "keys set the price and the burners, and pause the night" {
   tab = new_game()
   open_stand(tab)

@@ -51,7 +51,7 @@ h1, h2, h3, p, dl, dd, figure { margin: 0 }
 .top-bar nav { display: flex; align-items: center; gap: 4px }
 .day { margin-right: auto; color: var(--faint) }
 .cash small { color: var(--faint) }
-.cash b { color: var(--good); font-size: 1.35rem }
+.cash b { font-size: 1.35rem }
 
 main {
   display: grid;

@@ -8,9 +8,9 @@ import ./keys
 import ./motion
 import ./rules/career { Career }
 import ./rules/night { Night }
-import ./rules/units { dollars }
 import ./saving
 import ./sound
+import ./views/balance { Balance }
 import ./views/books { Books }
 import ./views/closing { Closing }
 import ./views/forecast { Forecast }
@@ -77,7 +77,7 @@ view TopBar() {
     if saving.has_failed {
       <p class="bad" role="alert">"This browser isn't saving your game."</p>
     }
-    <p class="cash"><small>"Cash box "</small><b>{dollars(game.cash_box)}</b></p>
+    <p class="cash"><small>"Cash box "</small><Balance cents={game.cash_box}/></p>
     <nav aria-label="Game">
       <button
         class="ghost icon"

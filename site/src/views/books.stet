@@ -3,7 +3,8 @@ import extra/data_table { column }
 import widgets/dialog
 
 import ../game
-import ../rules/units { dollars, grams_text }
+import ../rules/units { grams_text }
+import ./balance { Balance }
 
 pub view Books(on.close) {
   live columns = [
@@ -28,9 +29,7 @@ pub view Books(on.close) {
         match field {
           "stacked" => "{grams_text(entry.stacked)}"
           "wasted" => "{grams_text(entry.wasted)}"
-          "profit" => <b class={if entry.profit < 0 { "bad" } else { "good" }}>
-            {dollars(entry.profit)}
-          </b>
+          "profit" => <Balance cents={entry.profit}/>
           else => "{@table.cell_text(entry, field)}"
         }
       }

@@ -6,6 +6,7 @@ import ../rules/grill { Grill }
 import ../rules/night { Night }
 import ../rules/units { clock_text, dollars, grams_text }
 import ../saving
+import ./balance { Balance }
 import ./figure { Figure }
 import ./service { Tally }
 
@@ -44,11 +45,7 @@ view Money(night: Night) {
     <Figure name="Meat">{dollars(-night.meat_bill)}</Figure>
     <Figure name="Gas">{dollars(-night.gas_bill())}</Figure>
     <Figure name="Rent">{dollars(-night.street.corner.rent)}</Figure>
-    <Figure name="Profit" class="total">
-      <span class={if night.profit() < 0 { "bad" } else { "good" }}>
-        {dollars(night.profit())}
-      </span>
-    </Figure>
+    <Figure name="Profit" class="total"><Balance cents={night.profit()}/></Figure>
   </dl>
 }
 

@@ -90,6 +90,30 @@ test "each knob works its own burner, and the gauges show how the tiers are doin
     == ["ff4b33", "8fdc8a", "24140f"]
 }
 
+test "a phone shows the whole cone and the warning of burning at once, and no control moves" {
+  set_time_limit(120s)
+  (width, height) = each((390, 800), (360, 640), (320, 568), (800, 390))
+  tab = new_game()
+  tab.resize(width, height)
+  tab.type("Price of a kebab", "1600")
+  open_stand(tab)
+  tab.press("3")
+  tab.scroll_by(css(".forecast"), 0.0, -2000.0)
+  wait(500ms)
+  expect clock(tab) == "6:01 pm"
+  (controls, warning) = (css("button, input, canvas"), css("p", showing: "It's about to burn!"))
+  places = tab.bounding_boxes(controls)
+  wait(9500ms)
+  expect clock(tab) == "6:30 pm" and tab.bounding_boxes(controls) == places
+
+  // The cone and the tray end 424 units down the scene.
+  (scene, shown) = (tab.bounding_box(stage()), tab.bounding_box(warning))
+  expect scene.y >= 0.0 and scene.y + scene.height <= F64(height)
+  expect shown.y + shown.height <= F64(height) and shown.y >= scene.y + scene.height * 424.0 / 560.0
+  tab.press("1")
+  expect tab.count(warning) == 0 and tab.bounding_boxes(controls) == places
+}
+
 fn swipe(tab: BrowserTab) {
   point(tab, 300.0, 118.0)
   tab.pointer_down()

@@ -212,7 +212,7 @@ dl.shortcuts { display: block; columns: 15em; column-gap: 32px; font-size: 0.85r
 
 @media (max-width: 960px) {
   .game { padding: 8px }
-  main { grid-template: "stage" "forecast" "panel" / minmax(0, 1fr) }
+  main { position: relative; grid-template: "stage" "forecast" "panel" / minmax(0, 1fr) }
   .cash { margin-right: auto }
   .forecast { padding: 6px 8px }
   .forecast figcaption { gap: 0 10px; font-size: 0.75rem }
@@ -220,4 +220,18 @@ dl.shortcuts { display: block; columns: 15em; column-gap: 32px; font-size: 0.85r
   .forecast canvas { height: 70px }
   .panel { contain: none }
   .stage { max-height: 75dvh; aspect-ratio: 4 / 3 }
+
+  /* Down here a warning would be out of sight, so it goes on the front of the stand, clear of the
+     tray and the line. Its space in the panel stays, so that no control moves. */
+  .tip-space { height: 5.4rem; overflow-y: auto }
+
+  .tip.urgent {
+    position: absolute;
+    grid-area: stage;
+    inset: auto auto 4px 4px;
+    width: min(68%, 68dvh);
+    padding: 3px 8px;
+    font-size: min(0.9rem, 3.3vw);
+    line-height: 1.25;
+  }
 }

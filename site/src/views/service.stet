@@ -33,7 +33,9 @@ pub view Service(night: Night) {
       </Figure>
     </dl>
     <Tally night={night}/>
-    <p class="tip" class.urgent={@current_tip == :smoking} role="status">{@current_tip.text}</p>
+    <div class="tip-space">
+      <p class="tip" class.urgent={@current_tip == :smoking} role="status">{@current_tip.text}</p>
+    </div>
     <div class="last">
       <button on.click={game.close_early()}>"Close early"</button>
     </div>

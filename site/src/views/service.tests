@@ -81,6 +81,7 @@ test "each knob works its own burner, and the gauges show how the tiers are doin
   tab.click("All burners off")
   expect figure(tab, "The outside cooks") == "0 an hour" and figure(tab, "0 in line") == "no orders"
   expect figure(tab, "The outside is") == "100% chicken" and figure(tab, "Meat left") == "6,800 g"
+  expect tab.texts(css(".burners span")) == ["Top", "Middle", "Bottom"]
   tab.click("Top burner high")
   tab.click("Middle burner medium")
   tab.click("4×")
@@ -88,6 +89,19 @@ test "each knob works its own burner, and the gauges show how the tiers are doin
   tab.click("Pause")
   expect [118.5, 242.5, 366.5].map(y => hex(color(tab, 100.0, y + 2.0)))
     == ["ff4b33", "8fdc8a", "24140f"]
+}
+
+test "with two spits, each column of burners has its side's name over it" {
+  tab = game_with([100_000])
+  tab.click("Shop (3)")
+  tab.click("Buy Second spit for $350")
+  open_stand(tab)
+  for side in ["Left", "Right"] {
+    heading = tab.bounding_box(css(".burners span", text: side))
+    first = tab.bounding_box("Top {side.lower_ascii()} burner off")
+    last = tab.bounding_box("Top {side.lower_ascii()} burner high")
+    expect first.x < heading.x + heading.width / 2.0 < last.x and heading.y < first.y
+  }
 }
 
 test "a phone shows the whole cone and the warning of burning at once, and no control moves" {

@@ -157,6 +157,7 @@ hgroup p, .hint { color: var(--faint); font-size: 0.85rem }
 .burners > div:first-child { margin-bottom: 4px }
 .burners > div > :first-child { width: 4em }
 .burners span { color: var(--faint) }
+.sides > span + span { flex: 1; line-height: 1; text-align: center }
 .knob { display: flex; flex: 1; border-radius: var(--radius); background: var(--raised) }
 .knob button { flex: 1; height: 31px; padding: 0; border-radius: var(--radius); font-size: 0.75rem; text-align: center }
 .knob [aria-pressed="true"] { background: var(--flame); color: var(--night); font-weight: 700 }

@@ -13,6 +13,9 @@ pub view Burners(flames: List<Flame>) {
       <b>"Burners"</b>
       <Knob name="All burners" chosen={@shared} on.turn={game.set_all_flames(value)}/>
     </div>
+    if @sides.size > 1 {
+      <div class="sides"><span></span><span>"Left"</span><span>"Right"</span></div>
+    }
     for level in [2, 1, 0] {
       <div>
         <span>{heights[level]}</span>

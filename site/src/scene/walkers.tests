@@ -1,4 +1,6 @@
 import ../rules/career { Career }
+import ../rules/stack { house_cone }
+import ../rules/street { Street }
 
 test "everyone in line is shown waiting, and leaves as their visit ended" {
   career = Career(each(1, 2))
@@ -21,4 +23,24 @@ test "everyone in line is shown waiting, and leaves as their visit ended" {
     expect visit.customer.arrival >= night.tick
       or shown.get(visit.customer.arrival) == visit.outcome
   }
+}
+
+test "on a Saturday at the arena, nobody who walks on is ever in front of someone in line" {
+  // The people decide sooner on a wide screen, and move further in a frame at 4×.
+  (board_x, ticks_a_frame) = (each(697.0, 820.0), each(1, 4))
+  street = Street { seed: 1, day: 6, corner: :arena }
+  var night = Night(street, :old, house_cone(2, 100_000, 999), 1000)
+  var pavement = Pavement(night), longest = 0
+  while not night.is_closed {
+    for _ in 0..ticks_a_frame { _ = night.advance() }
+    pavement.advance(night, F64(ticks_a_frame), board_x)
+    longest = max(longest, night.line.size)
+    for depth, walker in pavement.walkers {
+      if walker.errand != :waiting { continue }
+      in_front = pavement.walkers[depth..].filter(it => (it.x - walker.x).abs() < 50.0)
+      expect in_front.all(it => it.errand == :waiting)
+    }
+  }
+
+  expect longest >= 4
 }

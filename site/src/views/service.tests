@@ -216,3 +216,28 @@ test "in the office rush, the page shows the same night as the rules give withou
     expect color(tab, edge + 17.0, y).g > 50 and color(tab, edge - 7.0, y).g < 40
   }
 }
+
+test "nothing covers the tray's label in a Saturday rush at the arena" {
+  set_time_limit(180s)
+  tab = game_with([100_000, 100_000, 0, 0, 0])
+  tab.click("Shop (3)")
+  for purchase in ["Buy Station Steps for $300", "Buy Arena Gate for $600"] {
+    tab.click(purchase)
+    wait(1s)
+  }
+
+  open_stand(tab)
+  tab.click("All burners low")
+  tab.click("4×")
+  wait(26s)
+  expect clock(tab) == "11:12 pm"
+
+  // This row of the label is just above its letters.
+  scale = tab.bounding_box(stage()).height / 560.0
+  for _ in 0..6 {
+    wait(250ms)
+    for x in 218..=278 by 5 {
+      expect hex(tab.color_at(stage(), F64(x) * scale, 407.0 * scale)) == "dde2e6"
+    }
+  }
+}

@@ -46,6 +46,7 @@ One thing is checked at run time: a saved game whose cash or grams don't add up,
 - Customers judge the meat by what's on the outside when they arrive, even if it's raw. It's all mixed in the tray.
 - Meat never cools, on the spit or in the tray.
 - Meat is paid for in the morning, and gas and rent at closing, so the last night can end in debt.
+- Those in line have a bright outline, and everyone else passes behind them.
 - On a narrow screen, the warning of burning is shown just under the cone. Other advice stays in the panel.
 - The notice of a refused save stays until OK is pressed, the page is reloaded or the player starts over.
 - Two tabs share one game, and a night runs in the one that last started or resumed it. A change made in the other pauses it.

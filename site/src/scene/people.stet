@@ -38,7 +38,9 @@ pub fn draw_walker(pen: Pen, walker: Walker) {
   pen.translate(walker.x, walker.y)
   pen.scale(size, size)
   oval(pen, "#00000045", 0.0, 2.0, 20.0, 4.5)
-  for foot in [-4.0 + 11.0 * swing, 5.0 - 11.0 * swing] {
+  feet = [-4.0 + 11.0 * swing, 5.0 - 11.0 * swing]
+  if walker.errand == :waiting { draw_rim(pen, feet) }
+  for foot in feet {
     line(pen, "#272638", 9.0, [(foot / 3.0, -42.0), (foot, -4.0)])
     oval(pen, "#eee6da", foot - 3.0, -1.5, 8.0, 3.5)
   }
@@ -53,6 +55,13 @@ pub fn draw_walker(pen: Pen, walker: Walker) {
   if has_kebab { draw_kebab(pen, -25.0, -72.0) }
   disc(pen, pick(skins, person, 3), hand.0, hand.1, 4.5)
   pen.restore()
+}
+
+// A bright edge sets those in line apart from a crowd in the same coats.
+fn draw_rim(pen: Pen, feet: [F64]) {
+  for foot in feet { line(pen, cream, 17.0, [(foot / 3.0, -42.0), (foot, -5.0)]) }
+  box(pen, cream, -21.0, -95.0, 42.0, 64.0, radius: 16.0)
+  oval(pen, cream, 1.0, -108.0, 22.0, 23.0)
 }
 
 fn draw_head(pen: Pen, person: Int, crowd: Crowd, is_cross: Bool) {

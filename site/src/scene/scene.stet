@@ -65,6 +65,7 @@ pub fn Frame.draw_night(
   stand.draw_tray(@pen, night.grill.tray)
   for walker in walkers { people.draw_walker(@pen, walker) }
   people.draw_remarks(@pen, walkers)
+  stand.draw_tray_label(@pen, night.grill.tray)
 }
 
 pub fn Frame.draw_pause(self) {

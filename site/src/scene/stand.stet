@@ -112,7 +112,9 @@ pub fn draw_tray(pen: Pen, grams: Int) {
       turn: noise(curl, 8) - 0.5,
     )
   }
+}
 
+pub fn draw_tray_label(pen: Pen, grams: Int) {
   box(pen, "#dde2e6", tray_x - 88.0, counter_y - 12.0, 176.0, 20.0, radius: 5.0)
   contents = if grams == tray_grams { "FULL" } else { "{grams} g" }
   label(pen, ink, "TRAY {contents}", tray_x, counter_y - 1.0, 12)

@@ -7,8 +7,10 @@ import ./layout { hatch_x }
 const lead_ticks = 60
 const step_a_tick = 11.0
 
-const line_y = 516.0
-const passing_y = 548.0
+// People pass behind the line, and then come forward to get round the counter.
+const line_y = 553.0
+const behind_line_y = 506.0
+const past_counter_y = 548.0
 
 pub type Errand = approaching | waiting | leaving(Outcome)
 
@@ -17,7 +19,7 @@ pub type Errand = approaching | waiting | leaving(Outcome)
 pub data Walker {
   customer: Customer,
   x: F64,
-  y: F64 = passing_y,
+  y: F64 = behind_line_y,
   errand: Errand = :approaching,
   stride: F64 = 0.0,
   ticks_since: F64 = 0.0,
@@ -47,7 +49,7 @@ pub fn Pavement.advance(edit self, night: Night, ticks: F64, board_x: F64) {
 
   for edit walker in @walkers { walker.advance(night, ticks) }
   @walkers.retain(walker => walker.x > -40.0)
-  @walkers.sort_by(walker => walker.y.to_int_clamped())
+  @walkers.sort_by(walker => (walker.errand == :waiting, walker.y.to_int_clamped()))
 }
 
 fn Walker.advance(edit self, night: Night, ticks: F64) {
@@ -72,7 +74,8 @@ fn Walker.advance(edit self, night: Night, ticks: F64) {
 
   // People leave at different speeds, so that one doesn't hide another all the way.
   haste = if @errand is :leaving(_) { 0.85 + 0.1 * F64(arrival % 5) } else { 1.0 }
-  @walk(-100.0, passing_y + F64(arrival % 3) * 3.0, haste * step_a_tick * ticks)
+  lane = if @x < hatch_x or @errand is :leaving(:paid(_)) { past_counter_y } else { behind_line_y }
+  @walk(-100.0, lane + F64(arrival % 3) * 3.0, haste * step_a_tick * ticks)
 }
 
 // A long line bunches up.

@@ -1,6 +1,7 @@
 import test_tabs { BrowserTab, css, wait }
 
-import ../helpers { figure, hex, new_game, open_stand }
+import ../helpers { figure, game_with, hex, new_game, open_stand }
+import ../rules/street { Street }
 
 with test_tabs
 
@@ -41,4 +42,28 @@ test "sales are charted in their half hour, on the forecast's scale" {
   points = [(0.5, 2.0), (1.5, 4.0 * served - 2.0), (1.5, 4.3 * served + 2.0), (2.5, 2.0)]
   colors = points.map(((slot, y)) => hex(tab.color_at(css("#chart"), slot * slot_width, 84.0 - y)))
   expect served > 3.0 and colors.map(color => color == "ffc857") == [false, true, false, false]
+}
+
+test "the time line never strikes through the number over its bar" {
+  set_time_limit(120s)
+  street = Street { seed: 1, day: 1, corner: :alley }
+  totals = List.filled_by(16, slot => Crowd.all.sum(crowd => street.forecast(crowd, slot)))
+  most = totals.max() else panic("there are no bars")
+  tab = game_with([])
+  tab.resize(each(1280, 390), 800)
+  open_stand(tab)
+  tab.click("4×")
+  chart = tab.bounding_box(css("#chart"))
+  floor = chart.height - 16.0
+
+  // The office rush has short bars and tall ones. Each is looked at halfway through its half hour.
+  for slot, total in totals[..4] {
+    wait(1250ms)
+    x = (F64(slot) + 0.5) * chart.width / 16.0
+    top = floor - (floor - 15.0) * total / most
+    rows = [top - 10.0, top - 7.0, top - 4.0, top + 3.0]
+    is_line = rows.map(y => hex(tab.color_at(css("#chart"), x, y)) == "ffffff")
+    expect is_line == [false, false, false, true]
+    wait(1250ms)
+  }
 }

@@ -13,6 +13,8 @@ pub table crowd_color(crowd: Crowd) -> Color {
   :regulars => rgb(0x6cc47c)
 }
 
+const number_height = 14.0
+
 pub data Chart { pen: Pen, width: F64, height: F64, street: Street }
 
 fn Chart.floor(self) -> F64 { @height - 16.0 }
@@ -26,18 +28,26 @@ fn Chart.pixels_a_person(self) -> F64 {
   (@floor() - 15.0) / (List.filled_by(slots, slot => @total(slot)).max() else 1.0)
 }
 
+fn Chart.bar_height(self, crowd: Crowd, slot: Int, scale: F64) -> F64 {
+  (@street.forecast(crowd, slot) * scale).round()
+}
+
+// The middle of the number over a bar.
+fn Chart.number_y(self, slot: Int, scale: F64) -> F64 {
+  @floor() - Crowd.all.sum(crowd => @bar_height(crowd, slot, scale)) - number_height / 2.0
+}
+
 pub fn Chart.draw_forecast(self) {
   scale = @pixels_a_person()
   for slot in 0..slots {
     left = F64(slot) * @slot_width()
     var top = @floor()
     for crowd in reverse Crowd.all {
-      height = (@street.forecast(crowd, slot) * scale).round()
+      height = @bar_height(crowd, slot, scale)
       top -= height
       box(@pen, crowd_color(crowd).css(), left + 1.5, top, @slot_width() - 3.0, height)
     }
 
-    label(@pen, "#bfae9c", @total(slot).to_fixed(0), left + @slot_width() / 2.0, top - 7.0, 11)
     if slot % 2 == 0 {
       hour = clock_text(slot * ticks_a_slot).replace(":00", "")
       label(@pen, "#bfae9c", hour, left + 17.0, @height - 6.0, 11)
@@ -56,5 +66,18 @@ pub fn Chart.draw_sales(self, night: Night) {
     box(@pen, "#ffc857", left, @floor() - height, 0.3 * @slot_width(), height)
   }
 
-  box(@pen, "white", now_x - 1.0, 0.0, 2.0, @floor())
+  // The time line has a gap where it would cross the number.
+  gap_top = @number_y(min(night.tick / ticks_a_slot, slots - 1), scale) - number_height / 2.0
+  gap_foot = gap_top + number_height
+  box(@pen, "white", now_x - 1.0, 0.0, 2.0, gap_top)
+  box(@pen, "white", now_x - 1.0, gap_foot, 2.0, @floor() - gap_foot)
+}
+
+// These go on last, with a dark edge, so that neither the dimming nor the sales can hide them.
+pub fn Chart.draw_numbers(self) {
+  scale = @pixels_a_person()
+  for slot in 0..slots {
+    (x, y) = ((F64(slot) + 0.5) * @slot_width(), @number_y(slot, scale))
+    label(@pen, "#bfae9c", @total(slot).to_fixed(0), x, y, 11, edge: "#241b18")
+  }
 }

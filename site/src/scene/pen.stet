@@ -104,10 +104,16 @@ pub fn glow(pen: Pen, color: Color, strength: F64, x: F64, y: F64, radius: F64) 
 }
 
 // Writes text that's centered on a point.
-pub fn label(pen: Pen, color: Str, text: Str, x: F64, y: F64, size: Int) {
+pub fn label(pen: Pen, color: Str, text: Str, x: F64, y: F64, size: Int, edge: Str? = none) {
   pen.font = "700 {size}px 'Trebuchet MS', 'Liberation Sans', sans-serif"
   pen.text_align = :center
   pen.text_baseline = :middle
+  if edge is some(edge_color) {
+    pen.stroke_style = edge_color
+    pen.line_width = 3
+    pen.stroke_text(text, x, y)
+  }
+
   pen.fill_style = color
   pen.fill_text(text, x, y)
 }

@@ -51,4 +51,5 @@ fn draw() {
   chart = Chart { pen, width, height, street: game.street }
   chart.draw_forecast()
   if game.night is some(night) { chart.draw_sales(night) }
+  chart.draw_numbers()
 }

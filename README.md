@@ -35,7 +35,7 @@ These are proved, of the functions that the page calls to open a night, play a t
 
 The proofs take the tables of prices, rents and strokes as they are, and say nothing about a call that panics. Those about the page's handlers rest on Stet's experimental model of a page. That the page passes the rules the right values is only tested. So is its rule that a night is in the books once it has closed, which every page test checks after each event.
 
-These are only tested too: that a fat cone serves faster than a thin one; that upgrades give the figures that the shop promises; how many kebabs a cone makes; the forecast, and who comes by; the game's balance, by a scripted owner; the controls; saving, and sharing a game between tabs; and the figures, the cone and the chart that the page shows. A test sees the board change with the price and the wait, but the words on the canvas, the scenery and the people were checked by eye. Nobody has listened to the sound.
+These are only tested too: that a fat cone serves faster than a thin one; that upgrades give the figures that the shop promises; how many kebabs a cone makes; the forecast, and who comes by; the game's balance, by a scripted owner; the controls; saving, and sharing a game between tabs; and the figures, the cone and the chart that the page shows. Tests see the board change with the price, the wait and the night's ending, that a loss is marked as one, and that a crowd doesn't cover the line or the tray's label. But the words on the canvas, the color of a loss, the scenery and the people's looks were checked by eye. Nobody has listened to the sound.
 
 One thing is checked at run time: a saved game whose cash or grams don't add up, that has meat missing from under the outside, or whose night doesn't fit its day or its spits, is refused. So is any other text that isn't a game. If the page opens on one, a new game starts, with a notice that says so, and the old text stays in the browser's storage as `game.unread`, unless it was just `null`. A game that's already open goes on with no notice. The notice is only tested.
 

@@ -1,0 +1,21 @@
+import ./career { Career }
+import ./flame { Flame }
+import ./meat { Meat }
+import ./stack { Stack }
+import ./units { closing_tick }
+
+test "the sign's words follow what became of a cone of one layer" {
+  (meat, tiers, price, flame, ticks, sign) = each(
+    (Meat.chicken, 9, 1600, Flame.high, closing_tick, "No meat"),
+    (Meat.lamb, 4, 1600, Flame.medium, closing_tick, "No meat"),
+    (Meat.chicken, 9, 300, Flame.low, closing_tick, "Sold out"),
+    (Meat.chicken, 9, 300, Flame.low, 0, "Good night"),
+  )
+  var stack = Stack.bare(1)
+  for tier in 0..tiers { stack.shape(tier, 1, meat) }
+  var night = Career(1).open(stack, price) else panic("the stand didn't open")
+  for burner in 0..3 { night.set_flame(burner, flame) }
+  for _ in 0..ticks { _ = night.advance() }
+  night.close()
+  expect ending(night).sign == sign
+}

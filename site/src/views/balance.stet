@@ -2,5 +2,7 @@
 import ../rules/units { dollars }
 
 pub view Balance(cents: Int) {
-  <b class={if cents < 0 { "bad" } else { "good" }}>{dollars(cents)}</b>
+  <b class={if cents < 0 { "bad" } else { "good" }}>
+    {dollars(cents)}
+  </b>
 }

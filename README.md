@@ -17,6 +17,16 @@ It's written in Stet, whose pages are experimental. It has been tried only in Ch
 
 It works with a mouse, a finger or the keyboard. With the focus on the cone, Up and Down choose a tier, and Left and Right shape or shave it. "How to play" lists the other keys. The game is saved in the browser, and a reload loses at most the last three minutes on its clock.
 
+## Favorites, tips and stars
+
+- **The tray** holds 600 g, and shaved meat keeps its kind.
+- **A kebab** takes as much of its buyer's favorite as the tray has, up to 120 g. The rest is beef, then chicken, then lamb. Nobody waits for a favorite.
+- **A tip** is left for 60 g or more of the favorite: $1 by an office worker for chicken, $3 by a concertgoer for lamb, and $0.50 by a regular for beef. It goes into the cash box at once, and counts as profit.
+- **Stars.** Each crowd gives the stand one to five, starting at three. Each above three adds $0.50 to the most that its people will pay, and each below takes $0.50 off, at any corner.
+- **At closing,** each crowd counts those who were served, too slow or too late. The share of them who tipped is its rating: 1 under 20%, and one more for each 20%, up to 5. Its stars move one step toward that, unless fewer than five were counted.
+- **"Swap meat"** makes a press or a drag turn layers into the chosen meat, and keeps the cone's shape. It's off each morning.
+- **A save from before tips** opens with three stars all round. Its tray is beef, those already served didn't tip, and a night that it had closed moves no stars.
+
 ## The rules that it keeps
 
 These are proved, of the functions that the page calls to open a night, play a tick, swipe, close and buy:
@@ -43,7 +53,7 @@ One thing is checked at run time: a saved game whose cash or grams don't add up,
 
 - A cone has nine tiers, each of up to twelve layers, and a burner faces three tiers.
 - The expected wait is exact unless the player turns a burner or swipes, or someone ahead gives up. Someone who is kept ten minutes past their patience leaves without paying.
-- Customers judge the meat by what's on the outside when they arrive, even if it's raw. It's all mixed in the tray.
+- Customers judge the meat by what's on the outside when they arrive, even if it's raw.
 - Meat never cools, on the spit or in the tray.
 - Meat is paid for in the morning, and gas and rent at closing, so the last night can end in debt.
 - Those in line have a bright outline, and everyone else passes behind them.

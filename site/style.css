@@ -93,6 +93,8 @@ hgroup p, .hint { color: var(--faint); font-size: 0.85rem }
 .figures dt { color: var(--faint); font-weight: 400 }
 .figures progress { display: block; width: 84px }
 .figures dd { font-weight: 700 }
+.figures > .in-tray { display: inline-block; width: 33.3%; padding: 0 0 4px; font-size: 0.85rem; text-align: center }
+.in-tray dt { font-size: 0.75rem }
 
 .swatch { display: inline-block; flex: none; width: 0.8em; height: 0.8em; border-radius: 3px }
 .swatch-chicken { background: #f6cfa0 }

@@ -28,6 +28,10 @@ pub fn game_with(profits: [Int]) -> BrowserTab {
       "opening_price": 850
     }
     """
+  saved_game(saved)
+}
+
+pub fn saved_game(saved: Str) -> BrowserTab {
   tab = open_blank_tab()
   tab.set_frame_rate(4)
   tab.store(:local, "game", saved)
@@ -59,6 +63,8 @@ pub fn figure(tab: BrowserTab, name: Str) -> Text {
   place = tab.texts(css("dl dt")).find(name) else panic("there's no figure called {name}")
   tab.texts(css("dl dd"))[place]
 }
+
+pub fn tray(tab: BrowserTab) -> List<Text> { tab.texts(css(".in-tray")) }
 
 pub fn open_stand(tab: BrowserTab) { tab.click(css("button", showing: "and open")) }
 

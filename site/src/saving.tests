@@ -1,6 +1,6 @@
 import test_tabs { BrowserTab, css, role, wait }
 
-import ./helpers { close_early, figure, game_with, new_game, open_stand }
+import ./helpers { close_early, figure, game_with, new_game, open_stand, saved_game, tray }
 
 with test_tabs
 
@@ -233,4 +233,14 @@ test "the game goes on if it can't be saved, and says so" {
   open_stand(tab)
   wait(2s)
   expect tab.is_visible("This browser isn't saving your game.") and tab.is_visible("6:06 pm")
+}
+
+// The version before tips saved this at 10:43 pm. It has sold 13 kebabs at $6, its tray has 300 g,
+// and a regular is at the front of the line.
+const open_before_tips: Str = embed "rules/samples/before_tips_open.json"
+
+test "a night from before tips opens with a tray of beef" {
+  tab = saved_game(open_before_tips)
+  expect not has_notice(tab) and tab.texts(css(".cash b")) == ["$120.32"]
+  expect tray(tab) == ["Chicken 0 g", "Beef 300 g", "Lamb 0 g"]
 }

@@ -5,25 +5,48 @@ import ./flame { Flame, heat_gain, tiers_a_burner }
 import ./meat { Meat }
 import ./stack { Stack }
 import ./tier { Tier, cooked_heat, is_as_stacked, only_outside_changed }
+import ./tray { Mix, tray_grams }
 import ./units { kebab_grams }
-
-pub const tray_grams = 5 * kebab_grams
 
 pub type Grill {
   pub readonly tiers: List<Tier>,
   pub readonly flames: List<Flame>,
   pub readonly stacked: Int,
-  pub readonly tray: Int = 0,
+  pub readonly tray: Mix = Mix {},
   pub readonly sold: Int = 0,
   pub readonly dripped: Int = 0,
   pub readonly burnt: Int = 0,
   pub readonly left_over: Int = 0,
 }
+  claim @stacked == mass_of(@tiers) + @tray.grams() + @sold + @dripped + @burnt + @left_over
+  claim @tray.grams() <= tray_grams
+  claim @sold >= 0 and @dripped >= 0 and @burnt >= 0 and @left_over >= 0
+
+pub Grill is Json {
+  version = 2
+
+  fn upgrade(take old: GrillV1) -> Grill {
+    GrillV1 { tiers, flames, stacked, tray, sold, dripped, burnt, left_over } = take old
+    Grill { tiers, flames, stacked, tray: Mix { beef: tray }, sold, dripped, burnt, left_over }
+  }
+}
+
+// A grill as it was saved before the tray's meat kept its kind.
+type GrillV1 {
+  tiers: List<Tier>,
+  flames: List<Flame>,
+  stacked: Int,
+  tray: Int = 0,
+  sold: Int = 0,
+  dripped: Int = 0,
+  burnt: Int = 0,
+  left_over: Int = 0,
+}
   claim @stacked == mass_of(@tiers) + @tray + @sold + @dripped + @burnt + @left_over
   claim 0 <= @tray <= tray_grams
   claim @sold >= 0 and @dripped >= 0 and @burnt >= 0 and @left_over >= 0
 
-pub Grill is Json
+pub GrillV1 is Json
 
 pub spec fn mass_of(tiers: [Tier]) -> Int {
   claim result >= 0
@@ -55,7 +78,7 @@ pub spec fn Grill.cooked_mass(self) -> Int {
 }
 
 // Every gram that the knife has cut tonight.
-pub spec fn Grill.shaved(self) -> Int { @tray + @sold }
+pub spec fn Grill.shaved(self) -> Int { @tray.grams() + @sold }
 
 // No raw tier was touched, and the cooked outsides lost just the grams that were shaved.
 pub spec fn only_cooked_meat_shaved(before: Grill, after: Grill) -> Bool {
@@ -78,7 +101,7 @@ pub fn Grill.new(stack: Stack) -> Grill {
   Grill { stacked: grams_in(tiers), tiers, flames }
 }
 
-pub fn Grill.unsold(self) -> Int { grams_in(@tiers) + @tray }
+pub fn Grill.unsold(self) -> Int { grams_in(@tiers) + @tray.grams() }
 
 pub fn Grill.flame_at(self, tier_index: Int) -> Flame { @flames[tier_index / tiers_a_burner] }
 
@@ -137,11 +160,12 @@ fn Grill.roast_tier(edit self, index: Int) {
 // Makes one stroke of the knife, which is the only way into the tray. Returns the grams that fell.
 pub fn Grill.shave(edit self, index: Int, stroke_grams: Int) -> Int {
   require 0 <= index < @tiers.size and stroke_grams >= 0
-  claim @tray == old @tray + result
+  claim @tray.grams() == old @tray.grams() + result
   claim only_cooked_meat_shaved(old self, self)
   claim result == 0 or old @tiers[index].heat >= cooked_heat
   claim if old @tiers[index].heat >= cooked_heat {
-    result == min(min(stroke_grams, tray_grams - old @tray), old @tiers[index].outer_grams())
+    result
+      == min(min(stroke_grams, tray_grams - old @tray.grams()), old @tiers[index].outer_grams())
   }
 
   claim every at, before in old @tiers {
@@ -149,10 +173,11 @@ pub fn Grill.shave(edit self, index: Int, stroke_grams: Int) -> Int {
   }
 
   // A stroke that stops short has taken all that was cooked there.
-  claim result == stroke_grams or @tray == tray_grams or @tiers[index].heat < cooked_heat
+  claim result == stroke_grams or @tray.grams() == tray_grams or @tiers[index].heat < cooked_heat
 
-  grams = @tiers[index].shave(min(stroke_grams, tray_grams - @tray))
-  @tray += grams
+  meat = @tiers[index].layers.last()?.meat else return 0
+  grams = @tiers[index].shave(min(stroke_grams, tray_grams - @tray.grams()))
+  @tray.add(meat, grams)
   grams
 }
 
@@ -161,35 +186,36 @@ pub fn Grill.shave(edit self, index: Int, stroke_grams: Int) -> Int {
 pub fn Grill.carve(edit self, stroke_grams: Int) -> Int? {
   require stroke_grams >= 0
   claim only_cooked_meat_shaved(old self, self) and @sold == old @sold
-  claim @tray == old @tray + min(min(stroke_grams, tray_grams - old @tray), old @cooked_mass())
+  claim @tray.grams()
+    == old @tray.grams()
+      + min(min(stroke_grams, tray_grams - old @tray.grams()), old @cooked_mass())
 
   first = try @most_done()
   var left = stroke_grams
   for done in 0..@tiers.size {
-    invariant left >= 0 and @tray + left == old @tray + stroke_grams
+    invariant left >= 0 and @tray.grams() + left == old @tray.grams() + stroke_grams
     invariant left == 0
-      or @tray == tray_grams
+      or @tray.grams() == tray_grams
       or @tiers.count(tier => tier.heat >= cooked_heat) <= @tiers.size - done
 
     tier = @most_done() else break
     left -= @shave(tier, left)
   }
 
-  prove left == 0 or @tray == tray_grams or every tier in @tiers { tier.heat < cooked_heat }
-  prove left == 0 or @tray == tray_grams or @cooked_mass() == 0
+  prove left == 0 or @tray.grams() == tray_grams or every tier in @tiers { tier.heat < cooked_heat }
+  prove left == 0 or @tray.grams() == tray_grams or @cooked_mass() == 0
   first
 }
 
-// Fills a kebab from the tray, or returns false if there isn't enough in it.
-pub fn Grill.fill_kebab(edit self) -> Bool {
-  claim result == (old @tray >= kebab_grams)
-  claim @sold == old @sold + (if result { kebab_grams } else { 0 })
-  claim @sold + @tray == old @sold + old @tray
+// Fills a kebab from the tray, or returns none if there isn't enough in it.
+pub fn Grill.fill_kebab(edit self, favorite: Meat) -> Mix? {
+  claim (result is not none) == (old @tray.grams() >= kebab_grams)
+  claim @sold == old @sold + (if result is not none { kebab_grams } else { 0 })
+  claim @sold + @tray.grams() == old @sold + old @tray.grams()
 
-  if @tray < kebab_grams { return false }
-  @tray -= kebab_grams
+  kebab = try @tray.take_kebab(favorite)
   @sold += kebab_grams
-  true
+  kebab
 }
 
 pub fn Grill.discard_leftovers(edit self) {
@@ -198,7 +224,7 @@ pub fn Grill.discard_leftovers(edit self) {
 
   @left_over += @unsold()
   @tiers = @tiers.map(_ => Tier([]))
-  @tray = 0
+  @tray = Mix {}
 }
 
 // Grams stacked equal grams sold, dripped away and discarded.

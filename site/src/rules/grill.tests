@@ -50,10 +50,10 @@ test "the knife stops when the tray is full, and what's in the tray is lost at c
   var grill = grill_of([:beef, :beef, :beef, :beef], :low)
   roast_for(edit grill, 400)
   for index in 0..9 { _ = grill.shave(index, 500) }
-  expect grill.tray == 600 and grill.fill_kebab()
+  expect grill.tray.grams() == 600 and grill.fill_kebab(:beef) is not none
   grill.discard_leftovers()
   expect (grill.stacked, grill.sold, grill.dripped, grill.left_over) == (2520, 120, 108, 2292)
-  expect not grill.fill_kebab()
+  expect grill.fill_kebab(:beef) is none
 }
 
 test "only the outside shows" {
@@ -64,4 +64,12 @@ test "only the outside shows" {
 
   // There's 120 g of lamb beside 318 g of beef.
   expect (grill.showing(:beef), grill.showing(:lamb)) == (72, 27)
+}
+
+test "a stroke that crosses tiers puts each one's own meat in the tray" {
+  var grill = Grill(Stack { tiers: [[:beef], [:lamb], [:beef, :chicken]] })
+  grill.set_flame(0, :low)
+  roast_for(edit grill, 400)
+  _ = grill.carve(200)
+  expect grill.tray == Mix { beef: 36, lamb: 34, chicken: 56 }
 }

@@ -4,9 +4,10 @@ import json { Json }
 import ./crowd { Customer, Miss, objection }
 import ./flame { Flame }
 import ./gear { Knife }
-import ./grill { Grill, only_cooked_meat_shaved, only_outsides_changed, tray_grams }
+import ./grill { Grill, only_cooked_meat_shaved, only_outsides_changed }
 import ./stack { Stack, tiers_a_spit }
 import ./street { Street, ticks_a_slot }
+import ./tray { tray_grams }
 import ./units { closing_tick, kebab_grams, ticks_a_minute, ticks_an_hour }
 import ./wait { expected_wait, ticks_a_stroke, ticks_a_wrap }
 
@@ -163,7 +164,8 @@ pub fn Night.set_flame(edit self, burner: Int, flame: Flame) {
 
 // A stroke of the player's own, on top of those that the owner makes. Returns the grams that fell.
 pub fn Night.shave_by_hand(edit self, tier: Int) -> Int {
-  claim only_cooked_meat_shaved(old @grill, @grill) and @grill.tray == old @grill.tray + result
+  claim only_cooked_meat_shaved(old @grill, @grill)
+    and @grill.tray.grams() == old @grill.tray.grams() + result
   claim every at, before in old @grill.tiers { at == tier or @grill.tiers[at] == before }
   claim identical(self, Night { ..old self, grill: @grill, arm: @arm })
 
@@ -173,7 +175,7 @@ pub fn Night.shave_by_hand(edit self, tier: Int) -> Int {
       0
     } else {
       min(
-        min(@knife.stroke_grams, tray_grams - old @grill.tray),
+        min(@knife.stroke_grams, tray_grams - old @grill.tray.grams()),
         old @grill.tiers[tier].cooked_mass(),
       )
     }
@@ -206,8 +208,8 @@ pub fn Night.advance(edit self) -> Int? {
   // Once a minute, if the line is short of meat, the owner cuts all that he can.
   spec waiting = old @orders_with_passer_by()
   spec cut = if (old @tick + 1) % ticks_a_stroke == 0
-      and old @grill.tray < waiting.size * kebab_grams {
-    min(min(old @knife.stroke_grams, tray_grams - old @grill.tray), roasted.cooked_mass())
+      and old @grill.tray.grams() < waiting.size * kebab_grams {
+    min(min(old @knife.stroke_grams, tray_grams - old @grill.tray.grams()), roasted.cooked_mass())
   } else {
     0
   }
@@ -217,7 +219,7 @@ pub fn Night.advance(edit self) -> Int? {
   // Twice a minute he wraps a kebab, if someone is waiting and the tray has enough.
   spec is_ready = (old @tick + 1) % ticks_a_wrap == 0
     and waiting.size > 0
-    and old @grill.tray + cut >= kebab_grams
+    and old @grill.tray.grams() + cut >= kebab_grams
   claim old @is_closed or @grill.sold == old @grill.sold + (if is_ready { kebab_grams } else { 0 })
 
   // The line keeps its order, and loses only the person who's served and those who give up.
@@ -300,12 +302,14 @@ fn Night.carve(edit self) -> Int? {
 
   // When a stroke is due and the line is short of meat, he cuts all that he can.
   spec is_wanted =
-    old @tick % ticks_a_stroke == 0 and old @grill.tray < old @line.size * kebab_grams
-  spec most =
-    min(min(old @knife.stroke_grams, tray_grams - old @grill.tray), old @grill.cooked_mass())
-  claim @grill.tray == old @grill.tray + (if is_wanted { most } else { 0 })
+    old @tick % ticks_a_stroke == 0 and old @grill.tray.grams() < old @line.size * kebab_grams
+  spec most = min(
+    min(old @knife.stroke_grams, tray_grams - old @grill.tray.grams()),
+    old @grill.cooked_mass(),
+  )
+  claim @grill.tray.grams() == old @grill.tray.grams() + (if is_wanted { most } else { 0 })
 
-  if @tick % ticks_a_stroke != 0 or @grill.tray >= @line.size * kebab_grams { return none }
+  if @tick % ticks_a_stroke != 0 or @grill.tray.grams() >= @line.size * kebab_grams { return none }
   @grill.carve(@knife.stroke_grams)
 }
 
@@ -321,7 +325,7 @@ fn Night.serve(edit self) {
   }
 
   spec is_ready =
-    old @tick % ticks_a_wrap == 0 and old @line.size > 0 and old @grill.tray >= kebab_grams
+    old @tick % ticks_a_wrap == 0 and old @line.size > 0 and old @grill.tray.grams() >= kebab_grams
   claim if is_ready {
     @line == (old @line)[1..]
       and @visits.size == old @visits.size + 1
@@ -331,7 +335,7 @@ fn Night.serve(edit self) {
   }
 
   if @tick % ticks_a_wrap != 0 or @line.is_empty() { return }
-  if not @grill.fill_kebab() { return }
+  if @grill.fill_kebab(@line[0].customer.crowd.favorite) is none { return }
   ticket = @line.remove(0)
   @visits.push(Visit { customer: ticket.customer, tick: @tick, outcome: :paid(ticket.price) })
 }
@@ -365,7 +369,9 @@ pub fn Ticket.ticks_left(self, now: Int) -> Int {
 // Anyone who is still in line or yet to come goes without, and the leftovers are thrown away.
 pub fn Night.close(edit self) {
   claim @is_closed and @grill.stacked == old @grill.stacked
-  claim @grill.sold == old @grill.sold and @grill.tray <= old @grill.tray and @tick == old @tick
+  claim @grill.sold == old @grill.sold
+    and @grill.tray.grams() <= old @grill.tray.grams()
+    and @tick == old @tick
   claim @grill.dripped == old @grill.dripped and @grill.burnt == old @grill.burnt
   claim @paid_in() == old @paid_in() and @gas_meter == old @gas_meter and @has_terms_of(old self)
 

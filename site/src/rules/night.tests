@@ -133,8 +133,8 @@ test "each knife cuts its own stroke, in the owner's hand and in the player's" {
   for _ in 0..180 { night.grill.roast() }
   night.greet(person(:regulars, 1600, 99))
   run(edit night, 3)
-  expect night.grill.tray == 0
-  expect night.advance() == 8 and night.grill.tray + night.grill.sold == grams
+  expect night.grill.tray.grams() == 0
+  expect night.advance() == 8 and night.grill.tray.grams() + night.grill.sold == grams
   expect night.shave_by_hand(0) == grams
 }
 
@@ -146,7 +146,7 @@ test "the owner's stroke goes on to the next tier, and he cuts no more once the 
   run(edit night, 4)
   expect night.grill.tiers[..3].map(tier => tier.grams()) == [0, 12, 36]
   run(edit night, 40)
-  expect (night.served(), night.grill.tray) == (1, 0)
+  expect (night.served(), night.grill.tray.grams()) == (1, 0)
 }
 
 test "a small cone sells out early, and everyone who passes is still counted once" {

@@ -10,7 +10,7 @@ import ./units { closing_tick }
 pub data Snapshot { career: Career, stack: Stack, opening_price: Price, night: Night? = none }
   where stack.tiers.size == career.spits() * tiers_a_spit and fits(night, career)
 
-pub Snapshot is Json
+pub Snapshot is Json { is_saved = true }
 
 // A night is on this stand's grill, and is either the last in the books or today's.
 fn fits(saved: Night?, career: Career) -> Bool {

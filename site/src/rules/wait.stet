@@ -26,15 +26,15 @@ pub fn expected_wait(grill: Grill, knife: Knife, ahead: Int, now: Int) -> Int? {
   // it, and all those ahead of it.
   spec wanted = (ahead + 1) * kebab_grams
   claim if result is some(ticks) {
-    wanted <= grill.tray + mass_of(grill.tiers)
+    wanted <= grill.tray.grams() + mass_of(grill.tiers)
       and wanted
-        <= grill.tray + times_between(now, now + ticks, ticks_a_stroke) * knife.stroke_grams
+        <= grill.tray.grams() + times_between(now, now + ticks, ticks_a_stroke) * knife.stroke_grams
       and ahead < times_between(now, now + ticks, ticks_a_wrap)
   }
 
   // If the tray has enough, there's only the wrapping to wait for.
   spec wrapping = (ahead + 1) * ticks_a_wrap - now.floor_mod(ticks_a_wrap)
-  claim if wanted <= grill.tray and now + wrapping <= closing_tick { result == wrapping }
+  claim if wanted <= grill.tray.grams() and now + wrapping <= closing_tick { result == wrapping }
 
   var later = copy grill, unserved = ahead + 1
   for tick in now + 1..=closing_tick {
@@ -44,12 +44,14 @@ pub fn expected_wait(grill: Grill, knife: Knife, ahead: Int, now: Int) -> Int? {
       <= later.shaved() - grill.shaved()
       <= times_between(now, tick - 1, ticks_a_stroke) * knife.stroke_grams
     invariant ahead + 1 - unserved <= times_between(now, tick - 1, ticks_a_wrap)
-    invariant wanted > grill.tray
+    invariant wanted > grill.tray.grams()
       or ahead + 1 - unserved == times_between(now, tick - 1, ticks_a_wrap)
 
     later.roast()
     if tick % ticks_a_stroke == 0 { _ = later.carve(knife.stroke_grams) }
-    if tick % ticks_a_wrap == 0 and later.fill_kebab() { unserved -= 1 }
+
+    // Nobody waits for a favorite, so any meat will do here.
+    if tick % ticks_a_wrap == 0 and later.fill_kebab(:beef) is not none { unserved -= 1 }
     if unserved == 0 { return tick - now }
   }
 

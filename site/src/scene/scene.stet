@@ -62,10 +62,10 @@ pub fn Frame.draw_night(
 
   people.draw_owner(@pen, if night.line.is_empty() { none } else { (@seconds * 11.0).sin() })
   stand.draw_front(@pen)
-  stand.draw_tray(@pen, night.grill.tray)
+  stand.draw_tray(@pen, night.grill.tray.grams())
   for walker in walkers { people.draw_walker(@pen, walker) }
   people.draw_remarks(@pen, walkers)
-  stand.draw_tray_label(@pen, night.grill.tray)
+  stand.draw_tray_label(@pen, night.grill.tray.grams())
 }
 
 pub fn Frame.draw_pause(self) {

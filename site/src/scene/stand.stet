@@ -2,7 +2,7 @@
 import browser
 
 import ../rules/flame { Flame, burners_a_spit, tiers_a_burner }
-import ../rules/grill { tray_grams }
+import ../rules/tray { tray_grams }
 import ./layout {
   Layout, cone_foot, cone_top, counter_y, hatch_x, spit_radius, tier_height, tier_y, tray_x,
 }

@@ -24,7 +24,12 @@ pub view Service(night: Night) {
     <Burners flames={night.grill.flames}/>
     <dl class="figures">
       <Figure name="Meat left">{grams_text(night.grill.unsold())}</Figure>
-      <Figure name="Shaved, in the tray">{grams_text(night.grill.tray)}</Figure>
+      <Figure name="Shaved, in the tray">{grams_text(night.grill.tray.grams())}</Figure>
+      for meat in Meat.all {
+        <Figure name={meat.label} class="in-tray">
+          <i class="swatch swatch-{meat.name}"></i>" {grams_text(night.grill.tray.grams_of(meat))}"
+        </Figure>
+      }
       <Figure name="The outside is">{outside_text(night.grill)}</Figure>
       <Figure name="The outside cooks">"{cooking_pace(night.grill)} an hour"</Figure>
       <Figure name="{night.line.size} in line">{wait_text(game.quoted_wait)}</Figure>

@@ -1,6 +1,8 @@
 import test_tabs { BrowserTab, css, wait }
 
-import ../helpers { close_early, color, figure, game_with, hex, new_game, open_stand, point, stage }
+import ../helpers {
+  close_early, color, figure, game_with, hex, new_game, open_stand, point, stage, tray,
+}
 import ../rules/night { Night }
 import ../rules/stack { house_cone }
 import ../rules/street { Street }
@@ -154,6 +156,28 @@ test "a swipe shaves just the tiers that are cooked, and nothing while the game 
   tab.click("Resume")
   tab.press_in(stage(), "left")
   expect figure(tab, "Shaved, in the tray") == "240 g"
+}
+
+// The top three tiers have chicken, lamb and lamb on the outside, and are shaved once each.
+fn shave_a_mix() -> BrowserTab {
+  tab = new_game()
+  tab.click(css(".meat", showing: "Lamb"))
+  for key in ["down", "down", "right", "down", "right"] { tab.press_in(stage(), key) }
+  tab.type("Price of a kebab", "1600")
+  open_stand(tab)
+  tab.click("Top burner high")
+  tab.click("4×")
+  wait(1750ms)
+  swipe(tab)
+  tab.click("Pause")
+  tab
+}
+
+test "the panel gives the tray's grams of each meat, which a reload keeps" {
+  tab = shave_a_mix()
+  expect tray(tab) == ["Chicken 60 g", "Beef 0 g", "Lamb 120 g"]
+  tab.reload()
+  expect tray(tab) == ["Chicken 60 g", "Beef 0 g", "Lamb 120 g"]
 }
 
 test "a knife that's held down doesn't cut again as it moves sideways" {

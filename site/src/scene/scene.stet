@@ -62,7 +62,7 @@ pub fn Frame.draw_night(
 
   people.draw_owner(@pen, if night.line.is_empty() { none } else { (@seconds * 11.0).sin() })
   stand.draw_front(@pen)
-  stand.draw_tray(@pen, night.grill.tray.grams())
+  stand.draw_tray(@pen, night.grill.tray)
   for walker in walkers { people.draw_walker(@pen, walker) }
   people.draw_remarks(@pen, walkers)
   stand.draw_tray_label(@pen, night.grill.tray.grams())

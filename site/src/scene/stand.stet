@@ -2,7 +2,9 @@
 import browser
 
 import ../rules/flame { Flame, burners_a_spit, tiers_a_burner }
-import ../rules/tray { tray_grams }
+import ../rules/meat { Meat }
+import ../rules/tray { Mix, tray_grams }
+import ./cone { cooked_color, raw_color }
 import ./layout {
   Layout, cone_foot, cone_top, counter_y, hatch_x, spit_radius, tier_height, tier_y, tray_x,
 }
@@ -96,21 +98,16 @@ pub fn draw_board(pen: Pen, headline: Str, detail: Str) {
   label(pen, "#ffc857", detail, hatch_x + 1.0, 169.0, 14)
 }
 
-// There's a curl of meat in the tray for every five grams.
-pub fn draw_tray(pen: Pen, grams: Int) {
-  for curl in 0..grams / 5 {
-    spread = min(30.0 + 2.0 * F64(curl), 150.0)
-    x = tray_x + (noise(curl, 7) - 0.5) * spread
-    y = counter_y - 12.0 - F64(curl) * 0.13 * (1.0 - (x - tray_x).abs() / 90.0)
-    oval(
-      pen,
-      ["#c47a35", "#8f4a20", "#dc9c4c"][curl % 3],
-      x,
-      y,
-      9.0,
-      3.0,
-      turn: noise(curl, 8) - 0.5,
-    )
+// There's a curl of meat in the tray for every five grams. The meats lie side by side, each as wide
+// as its share, and keep enough of their raw color to be told apart.
+pub fn draw_tray(pen: Pen, tray: Mix) {
+  curls = Meat.all.flat_map(meat => List.filled(tray.grams_of(meat).ceil_div(5), meat))
+  spread = min(30.0 + 2.0 * F64(curls.size), 150.0)
+  for curl, meat in curls {
+    offset = ((F64(curl) + 0.5) / F64(curls.size) - 0.5) * spread
+    y = counter_y - 13.0 - noise(curl, 7) * F64(curls.size) * 0.15 * (1.0 - offset.abs() / 110.0)
+    color = cooked_color(meat).toward(raw_color(meat), 0.4 + 0.2 * F64(curl % 3))
+    oval(pen, color.css(), tray_x + offset, y, 8.0, 3.5, turn: noise(curl, 8) - 0.5)
   }
 }
 

@@ -180,6 +180,13 @@ test "the panel gives the tray's grams of each meat, which a reload keeps" {
   expect tray(tab) == ["Chicken 60 g", "Beef 0 g", "Lamb 120 g"]
 }
 
+test "the picture of the tray has pale chicken at the left, and twice as much pink lamb" {
+  tab = shave_a_mix()
+  colors = [206.0, 220.0, 240.0, 262.0, 284.0].map(x => color(tab, x, 402.0))
+  expect colors.all(it => it.r > 190)
+  expect colors.map(it => it.g > 150) == [true, true, false, false, false]
+}
+
 test "a knife that's held down doesn't cut again as it moves sideways" {
   tab = new_game()
   tab.type("Price of a kebab", "1600")

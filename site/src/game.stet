@@ -35,7 +35,7 @@ pub live quoted_wait: Int? = @night?.quoted_wait()
 
 // The meat is paid for in the morning, and the gas and the rent at closing.
 pub live cash_box = if @is_open and @night is some(night) {
-  @career.cash - night.meat_bill + night.takings()
+  @career.cash - night.meat_bill + night.takings() + night.tips()
 } else {
   @career.cash
 }

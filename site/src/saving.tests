@@ -239,8 +239,15 @@ test "the game goes on if it can't be saved, and says so" {
 // and a regular is at the front of the line.
 const open_before_tips: Str = embed "rules/samples/before_tips_open.json"
 
-test "a night from before tips opens with a tray of beef" {
+test "a night from before tips opens with a tray of beef, and only those served since then tip" {
   tab = saved_game(open_before_tips)
   expect not has_notice(tab) and tab.texts(css(".cash b")) == ["$120.32"]
   expect tray(tab) == ["Chicken 0 g", "Beef 300 g", "Lamb 0 g"]
+  tab.click("Resume")
+  wait(250ms)
+  tab.click("Pause")
+  tab.reload()
+  expect tab.texts(css(".cash b")) == ["$126.82"] and figure(tab, "Beef") == "180 g"
+  close_early(tab)
+  expect (figure(tab, "Takings"), figure(tab, "Tips")) == ("$84.00", "$0.50")
 }

@@ -3,11 +3,12 @@ import json { Json }
 
 import ./meat { Meat }
 
-// Someone pays `bonus` cents more for a cone whose outside is all their favorite meat.
-pub table Crowd | label: Str       | favorite: Meat | bonus: Int {
-  office        | "Office workers" | :chicken       | 200
-  concert       | "Concertgoers"   | :lamb          | 350
-  regulars      | "Regulars"       | :beef          | 150
+// Someone pays `bonus` cents more for a cone whose outside is all their favorite meat, and leaves
+// `tip` cents for a kebab that's at least half of it.
+pub table Crowd | label: Str       | favorite: Meat | bonus: Int | tip: Int {
+  office        | "Office workers" | :chicken       | 200        | 100
+  concert       | "Concertgoers"   | :lamb          | 350        | 300
+  regulars      | "Regulars"       | :beef          | 150        | 50
 }
 
 pub Crowd is Json

@@ -5,9 +5,10 @@ import ./crowd { Customer, Miss, objection }
 import ./flame { Flame }
 import ./gear { Knife }
 import ./grill { Grill, only_cooked_meat_shaved, only_outsides_changed }
+import ./meat { Meat }
 import ./stack { Stack, tiers_a_spit }
 import ./street { Street, ticks_a_slot }
-import ./tray { tray_grams }
+import ./tray { Mix, tray_grams }
 import ./units { closing_tick, kebab_grams, ticks_a_minute, ticks_an_hour }
 import ./wait { expected_wait, ticks_a_stroke, ticks_a_wrap }
 
@@ -36,8 +37,13 @@ pub Ticket is Json
 pub type Outcome = paid(Int) | missed(Miss)
 pub Outcome is Json
 
-// How someone's visit ended, and when.
-pub data Visit { customer: Customer, tick: Int, outcome: Outcome }
+// Someone tips if their kebab has this much of their favorite.
+pub const tipping_grams = kebab_grams / 2
+
+// How someone's visit ended, and when. A sale from before there were tips has no `kebab`.
+pub data Visit { customer: Customer, tick: Int, outcome: Outcome, kebab: Mix? = none }
+  where kebab is none or outcome is :paid(_)
+
 pub Visit is Json
 
 fn missed(customer: Customer, tick: Int, why: Miss) -> Visit {
@@ -47,6 +53,12 @@ fn missed(customer: Customer, tick: Int, why: Miss) -> Visit {
 fn Visit.cents(self) -> Int {
   if @outcome is :paid(price) { price } else { 0 }
 }
+
+pub fn Visit.tip(self) -> Int {
+  if @grams_of(@customer.crowd.favorite) >= tipping_grams { @customer.crowd.tip } else { 0 }
+}
+
+fn Visit.grams_of(self, meat: Meat) -> Int { @kebab?.grams_of(meat) else 0 }
 
 pub type Night {
   pub readonly street: Street,
@@ -102,6 +114,8 @@ pub fn Night.missed(self, why: Miss) -> Int {
 
 pub fn Night.takings(self) -> Int { @visits.sum(visit => visit.cents()) }
 
+pub fn Night.tips(self) -> Int { @visits.sum(visit => visit.tip()) }
+
 pub fn Night.gas_bill(self) -> Int { @gas_meter / ticks_an_hour }
 
 // Claims count the takings by this, since a sum in a spec function can't overflow.
@@ -109,10 +123,13 @@ spec fn Night.paid_in(self) -> Int {
   @visits.sum(visit => if visit.outcome is :paid(price) { price } else { 0 })
 }
 
-pub fn Night.profit(self) -> Int {
-  claim result + @meat_bill + @gas_meter / ticks_an_hour + @street.corner.rent == @paid_in()
+spec fn Night.tipped_in(self) -> Int { @visits.sum(visit => visit.tip()) }
 
-  @takings() - @meat_bill - @gas_bill() - @street.corner.rent
+pub fn Night.profit(self) -> Int {
+  claim result + @meat_bill + @gas_meter / ticks_an_hour + @street.corner.rent
+    == @paid_in() + @tipped_in()
+
+  @takings() + @tips() - @meat_bill - @gas_bill() - @street.corner.rent
 }
 
 pub fn Night.is_out_of_meat(self) -> Bool { @grill.unsold() + @grill.left_over < kebab_grams }
@@ -335,9 +352,14 @@ fn Night.serve(edit self) {
   }
 
   if @tick % ticks_a_wrap != 0 or @line.is_empty() { return }
-  if @grill.fill_kebab(@line[0].customer.crowd.favorite) is none { return }
+  kebab = @grill.fill_kebab(@line[0].customer.crowd.favorite) else return
   ticket = @line.remove(0)
-  @visits.push(Visit { customer: ticket.customer, tick: @tick, outcome: :paid(ticket.price) })
+  @visits.push(Visit {
+    customer: ticket.customer,
+    tick: @tick,
+    outcome: :paid(ticket.price),
+    kebab,
+  })
 }
 
 fn Night.lose_patience(edit self) {

@@ -77,6 +77,32 @@ test "those in line pay the price at which they joined" {
   expect (night.served(), night.takings()) == (1, 500)
 }
 
+// Shaves just these grams into the tray, and leaves the rest of the cone raw.
+fn night_with_tray(beef: Int, chicken: Int, lamb: Int) -> Night {
+  stack = Stack { tiers: [Meat.beef, :chicken, :lamb].map(meat => List.filled(12, meat)) }
+  var night = Night(Street { seed: 1, day: 1, corner: :alley }, :old, stack, 800)
+  for _ in 0..180 { night.grill.roast() }
+  for tier, grams in [beef, chicken, lamb] { expect night.grill.shave(tier, grams) == grams }
+  night
+}
+
+test "someone tips on top of the price for 60 g of their favorite, and not for 59" {
+  (beef, chicken, lamb, crowd, tip, left) = each(
+    (200, 60, 70, Crowd.concert, 300, Mix { beef: 150, chicken: 60 }),
+    (30, 100, 59, Crowd.concert, 0, Mix { chicken: 69 }),
+    (30, 60, 100, Crowd.office, 100, Mix { lamb: 70 }),
+    (60, 0, 60, Crowd.regulars, 50, Mix {}),
+    (0, 200, 0, Crowd.regulars, 0, Mix { chicken: 80 }),
+  )
+  var night = night_with_tray(beef, chicken, lamb)
+  night.greet(person(crowd, 800, 99))
+  run(edit night, 2)
+  expect (night.takings(), night.tips(), night.grill.tray) == (800, tip, left)
+  run(edit night, 8)
+  night.close()
+  expect night.tips() == tip
+}
+
 test "a sale is charted in the half hour when its buyer came" {
   var night = Night { ..ready(:beef, 1600), tick: ticks_a_slot - 1 }
   night.greet(Customer { ..person(:office, 1600, 99), arrival: night.tick })
@@ -216,6 +242,11 @@ test "whatever the player does, every gram and every person is accounted for" (
   grill = night.grill
   payments = night.visits.count(visit => visit.cents() > 0)
   expect stack.grams() == 120 * payments + grill.dripped + grill.burnt + grill.left_over
+  for meat in Meat.all {
+    wrapped = Grill(stack).tiers.flat_map(tier => tier.layers.filter(layer => layer.meat == meat))
+    expect night.visits.sum(visit => visit.grams_of(meat)) <= wrapped.sum(layer => layer.grams)
+  }
+
   expect grill.unsold() == 0 and payments <= stack.kebabs()
   passers_by =
     List.filled_by(closing_tick, tick => tick).filter_map(tick => night.street.passer_by(tick))

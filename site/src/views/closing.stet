@@ -42,6 +42,7 @@ fn headline(night: Night) -> Text {
 view Money(night: Night) {
   <dl class="figures money">
     <Figure name="Takings">{dollars(night.takings())}</Figure>
+    <Figure name="Tips">{dollars(night.tips())}</Figure>
     <Figure name="Meat">{dollars(-night.meat_bill)}</Figure>
     <Figure name="Gas">{dollars(-night.gas_bill())}</Figure>
     <Figure name="Rent">{dollars(-night.street.corner.rent)}</Figure>

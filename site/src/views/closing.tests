@@ -27,7 +27,8 @@ test "closing early loses the cone, and the bills are paid once" {
   close_early(tab)
 
   // Three burners have been on for three minutes, at $1 an hour each.
-  expect tab.texts(css(".money dd")) == ["$0.00", "−$18.00", "−$0.15", "−$20.00", "−$38.15"]
+  expect tab.texts(css(".money dd"))
+    == ["$0.00", "$0.00", "−$18.00", "−$0.15", "−$20.00", "−$38.15"]
   expect tab.texts(css(".grams dd")) == ["0 g", "0 g", "0 g", "900 g", "900 g"]
   tab.double_click("Next morning")
   expect tab.texts(css(".top-bar p")) == ["Day 2 · Tuesday", "Cash box $161.85"]
@@ -66,7 +67,11 @@ test "a cone that sells out ends the night, and the report adds up" {
   expect (number(tab, "Takings"), number(tab, "Sold")) == (700 * served, 120 * served)
   fates = ["Sold", "Dripped away", "Discarded, burnt", "Discarded at closing"]
   expect fates.sum(name => number(tab, name)) == 1620 and number(tab, "Stacked") == 1620
-  expect number(tab, "Profit") == 700 * served - 3240 - number(tab, "Gas") - 2000
+
+  // All but one of them are office workers, whose favorite this is.
+  expect number(tab, "Tips") == 100 * 11
+  expect number(tab, "Profit")
+    == 700 * served + number(tab, "Tips") - 3240 - number(tab, "Gas") - 2000
   cash = 20_000 + number(tab, "Profit")
   expect tab.texts(css(".cash b")) == ["${cash / 100}.{(cash % 100).zero_pad(2)}"]
   expect number(tab, "Too late") > 50
@@ -158,7 +163,8 @@ test "the stand closes by itself at two, and what nobody bought is lost" {
   // Six tiers drip 4 g each and stay warm. The top three drip 11 g and then 7 g, and the rest
   // burns.
   expect tab.texts(css(".grams dd")) == ["0 g", "78 g", "246 g", "576 g", "900 g"]
-  expect tab.texts(css(".money dd")) == ["$0.00", "−$18.00", "−$22.40", "−$20.00", "−$60.40"]
+  expect tab.texts(css(".money dd"))
+    == ["$0.00", "$0.00", "−$18.00", "−$22.40", "−$20.00", "−$60.40"]
   tab.click("Next morning")
   expect tab.texts(css(".top-bar p")) == ["Day 2 · Tuesday", "Cash box $139.60"]
   tab.click("Books")

@@ -6,6 +6,7 @@ import ../helpers {
 import ../rules/night { Night }
 import ../rules/stack { house_cone }
 import ../rules/street { Street }
+import ../rules/units { dollars }
 
 with test_tabs
 
@@ -233,7 +234,8 @@ test "in the office rush, the page shows the same night as the rules give withou
 
   tally = [model.served(), model.missed(:too_dear), model.missed(:too_slow)]
   expect Set.of(tally).size == 3 and tab.texts(css(".tally dd")) == tally.map(count => "{count}")
-  expect tab.texts(css(".cash b")) == ["${200 - 93 + 7 * model.served()}.00"]
+  expect model.tips() > 0
+  expect tab.texts(css(".cash b")) == [dollars(20_000 - 9300 + 700 * model.served() + model.tips())]
   ticks = model.quoted_wait() else panic("the stand should be taking orders")
   expect model.line.size > 0
   expect figure(tab, "{model.line.size} in line") == "{(ticks + 3) / 4} min wait"

@@ -5,6 +5,10 @@ import test_tabs { BrowserTab, TestColor, css, open_blank_tab, wait }
 import ./rules/career { Entry }
 import ./rules/stack { house_cone }
 
+// The version before tips saved this at 10:43 pm. It has sold 13 kebabs at $6, its tray has 300 g,
+// and a regular is at the front of the line.
+pub const open_before_tips: Str = embed "rules/samples/before_tips_open.json"
+
 pub fn stage() -> Text { css(".stage") }
 
 pub fn new_game() -> BrowserTab {

@@ -1,6 +1,6 @@
 import test_tabs { BrowserTab, css, role, wait }
 
-import ./helpers { close_early, figure, game_with, new_game, open_stand, saved_game, tray }
+import ./helpers { close_early, figure, game_with, new_game, open_before_tips, open_stand, saved_game, tray }
 
 with test_tabs
 
@@ -234,10 +234,6 @@ test "the game goes on if it can't be saved, and says so" {
   wait(2s)
   expect tab.is_visible("This browser isn't saving your game.") and tab.is_visible("6:06 pm")
 }
-
-// The version before tips saved this at 10:43 pm. It has sold 13 kebabs at $6, its tray has 300 g,
-// and a regular is at the front of the line.
-const open_before_tips: Str = embed "rules/samples/before_tips_open.json"
 
 test "a night from before tips opens with a tray of beef, and only those served since then tip" {
   tab = saved_game(open_before_tips)

@@ -4,7 +4,7 @@ import browser
 
 import ../rules/crowd { Crowd, Miss }
 import ../rules/night { Outcome }
-import ../rules/units { dollars }
+import ../rules/units { dollars, short_dollars }
 import ./chart { crowd_color }
 import ./layout { hatch_x }
 import ./pen { Pen, box, cream, disc, ink, label, line, noise, oval, polygon, rgb }
@@ -120,6 +120,18 @@ pub fn draw_remarks(pen: Pen, walkers: [Walker]) {
     taken.push(walker.x)
     draw_remark(pen, walker, outcome)
   }
+
+  for walker in walkers {
+    if walker.tip > 0 { draw_tip(pen, walker) }
+  }
+}
+
+// Whoever tipped wears a gold tag for as long as they're in sight, even in a crush.
+fn draw_tip(pen: Pen, walker: Walker) {
+  (x, y) = (walker.x, walker.y - 48.0)
+  box(pen, ink, x - 36.0, y - 13.0, 72.0, 26.0, radius: 13.0)
+  box(pen, "#ffd23f", x - 34.0, y - 11.0, 68.0, 22.0, radius: 11.0)
+  label(pen, ink, "{short_dollars(walker.tip)} tip", x, y + 1.0, 14)
 }
 
 fn draw_remark(pen: Pen, walker: Walker, outcome: Outcome) {

@@ -15,7 +15,7 @@ const past_counter_y = 548.0
 pub type Errand = approaching | waiting | leaving(Outcome)
 
 // `x` and `y` are where their feet are. `stride` is how far they've walked since they last stood
-// still, and `ticks_since` is how long ago they turned to leave.
+// still, and `ticks_since` is how long ago they turned to leave. `tip` is the cents that they left.
 pub data Walker {
   customer: Customer,
   x: F64,
@@ -23,6 +23,7 @@ pub data Walker {
   errand: Errand = :approaching,
   stride: F64 = 0.0,
   ticks_since: F64 = 0.0,
+  tip: Int = 0,
 }
 
 // The walkers are in order from back to front.
@@ -70,6 +71,7 @@ fn Walker.advance(edit self, night: Night, ticks: F64) {
     }
 
     @errand = :leaving(visit.outcome)
+    @tip = visit.tip()
   }
 
   // People leave at different speeds, so that one doesn't hide another all the way.

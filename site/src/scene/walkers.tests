@@ -2,10 +2,10 @@ import ../rules/career { Career }
 import ../rules/stack { house_cone }
 import ../rules/street { Street }
 
-test "everyone in line is shown waiting, and leaves as their visit ended" {
+test "everyone in line is shown waiting, and leaves as their visit ended, with their tip" {
   career = Career(each(1, 2))
   var night = career.open(career.suggested_stack(), 700) else panic("the stand didn't open")
-  var pavement = Pavement(night), shown = Map<Int, Outcome>()
+  var pavement = Pavement(night), shown = Map<Int, (Outcome, Int)>()
   while not night.is_closed or not pavement.walkers.is_empty() {
     _ = night.advance()
     pavement.advance(night, 1.0, 800.0)
@@ -15,14 +15,18 @@ test "everyone in line is shown waiting, and leaves as their visit ended" {
     }
 
     for walker in pavement.walkers {
-      if walker.errand is :leaving(outcome) { shown[walker.customer.arrival] = outcome }
+      if walker.errand is :leaving(outcome) {
+        shown[walker.customer.arrival] = (outcome, walker.tip)
+      }
     }
   }
 
   for visit in night.visits {
     expect visit.customer.arrival >= night.tick
-      or shown.get(visit.customer.arrival) == visit.outcome
+      or shown.get(visit.customer.arrival) == (visit.outcome, visit.tip())
   }
+
+  expect 0 < night.visits.count(visit => visit.tip() > 0) < night.served()
 }
 
 test "on a Saturday at the arena, nobody who walks on is ever in front of someone in line" {

@@ -1,7 +1,8 @@
 import test_tabs { BrowserTab, css, wait }
 
 import ../helpers {
-  close_early, color, figure, game_with, hex, new_game, open_stand, point, stage, tray,
+  close_early, color, figure, game_with, hex, new_game, open_before_tips, open_stand, point,
+  saved_game, stage, tray,
 }
 import ../rules/night { Night }
 import ../rules/stack { house_cone }
@@ -273,4 +274,18 @@ test "nothing covers the tray's label in a Saturday rush at the arena" {
       expect hex(tab.color_at(stage(), F64(x) * scale, 407.0 * scale)) == "dde2e6"
     }
   }
+}
+
+test "the scene tags a regular who tips, and not a concertgoer who gets the same beef" {
+  (crowd, is_tagged) = each(("regulars", true), ("concert", false))
+  tab = saved_game(
+    open_before_tips.replace(`1132,"crowd":"regulars"`, `1132,"crowd":"` + "{crowd}\"")
+  )
+  tab.click("Resume")
+  wait(250ms)
+  tab.click("Pause")
+  expect figure(tab, "Served") == "14"
+
+  // This is just above the tag's letters, on someone who has stepped away from the hatch.
+  expect (hex(color(tab, 520.0, 493.0)) == "ffd23f") == is_tagged
 }

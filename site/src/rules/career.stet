@@ -1,10 +1,12 @@
-// What lasts from one night to the next: the cash box, the gear and the books.
+// What lasts from one night to the next: the cash box, the gear, the books and the stars.
 import fields
 import json { Json }
 
+import ./crowd { Crowd }
 import ./gear { Corner, Knife, Upgrade, prerequisite }
 import ./night { Night, Price }
 import ./stack { Stack, house_cone }
+import ./stars { Rating, Stars, next_stars }
 import ./street { Street }
 import ./units { kebab_grams }
 
@@ -26,12 +28,18 @@ pub type Career {
   pub readonly cash: Int = starting_cash,
   pub readonly owned: List<Upgrade> = [],
   pub readonly books: List<Entry> = [],
+  pub readonly stars: Stars = Stars {},
 }
   claim @cash == starting_cash + @books.sum(entry => entry.profit) - @owned.sum(item => item.cost)
+  claim every method except [settle] { @stars == old @stars }
 
 pub Career is Json
 
-pub fn Career.new(seed: Int) -> Career { Career { seed } }
+pub fn Career.new(seed: Int) -> Career {
+  claim every crowd: Crowd { result.stars.from(crowd) == 3 }
+
+  Career { seed }
+}
 
 pub fn Career.day(self) -> Int { @books.size + 1 }
 
@@ -78,6 +86,7 @@ pub fn Career.open(self, stack: Stack, price: Price) -> Night? {
       and not night.is_closed
       and night.grill.holds(stack)
       and night.price == price
+      and night.stars == @stars
   }
 
   // It has the best knife and the best corner that were bought.
@@ -98,10 +107,27 @@ pub fn Career.open(self, stack: Stack, price: Price) -> Night? {
   }
 
   if not @can_open(stack) { return none }
-  Night(@street(), @knife(), stack, price)
+  Night(@street(), @knife(), stack, price, stars: @stars)
 }
 
-// Enters a night in the books. Only today's can be entered, so none is paid twice.
+fn Career.stars_after(self, night: Night, crowd: Crowd) -> Rating {
+  // All of the crowd are counted, except those who found it too pricey.
+  spec counted = night.visits.count(
+    visit => visit.customer.crowd == crowd and visit.outcome != :missed(:too_dear)
+  )
+  spec tipped = night.visits.count(visit => visit.customer.crowd == crowd and visit.tip() > 0)
+  claim result == next_stars(@stars.from(crowd), tipped, counted)
+
+  turnout = night.turnout(crowd)
+  next_stars(
+    @stars.from(crowd),
+    turnout.tipped,
+    turnout.served + turnout.too_slow + turnout.too_late,
+  )
+}
+
+// Enters a night in the books, and has each crowd rate it. Only today's can be entered, so none is
+// paid or rated twice.
 pub fn Career.settle(edit self, night: Night) {
   claim if night.is_closed and night.street.day == old @day() {
     @cash == old @cash + night.profit() and @day() == old @day() + 1
@@ -119,7 +145,20 @@ pub fn Career.settle(edit self, night: Night) {
       and last.wasted == last.stacked - kebab_grams * last.served - night.grill.dripped
   }
 
+  claim if @books.size > old @books.size {
+    every crowd: Crowd { @stars.from(crowd) == (old self).stars_after(night, crowd) }
+  }
+
+  // No night moves a crowd by more than one star.
+  claim every crowd: Crowd { (@stars.from(crowd) - old @stars.from(crowd)).abs() <= 1 }
+
   if not night.is_closed or night.street.day != @day() { return }
+  @stars = Stars {
+    office: @stars_after(night, :office),
+    concert: @stars_after(night, :concert),
+    regulars: @stars_after(night, :regulars),
+  }
+
   entry = Entry {
     day: @day(),
     stacked: night.grill.stacked,

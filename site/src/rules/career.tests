@@ -1,4 +1,5 @@
 import ./flame { Flame }
+import ./night { Turnout }
 import ./tier { cooked_heat }
 import ./wait { knife_pace }
 
@@ -73,6 +74,57 @@ test "upgrades are bought once, in order, and leave something for meat" {
   expect not career.buy(:second_spit)
   expect career.buy(:carver)
   expect (career.cash, career.knife()) == (10_000, :electric)
+}
+
+fn play_on_low(edit career: Career, stack: Stack, price: Price) -> Night {
+  var night = career.open(stack, price) else panic("the stand didn't open")
+  for burner in 0..3 { night.set_flame(burner, :low) }
+  while not night.is_closed {
+    expect career.stars == night.stars
+    _ = night.advance()
+    career.settle(night)
+  }
+
+  night
+}
+
+// Each crowd's served, tipped, too pricey, too slow and too late.
+fn turnouts(night: Night) -> List<(Int, Int, Int, Int, Int)> {
+  Crowd.all.map(crowd => {
+    Turnout { served, tipped, too_dear, too_slow, too_late } = night.turnout(crowd)
+    (served, tipped, too_dear, too_slow, too_late)
+  })
+}
+
+test "the house cone earns tips, which are profit, and each crowd rates the night once" {
+  var career = Career(1)
+  night = play_on_low(edit career, career.suggested_stack(), 850)
+  career.settle(night)
+  expect (night.takings(), night.tips(), career.books[0].profit) == (31_450, 6000, 18_722)
+  expect turnouts(night) == [(21, 21, 7, 22, 0), (16, 13, 0, 27, 0), (0, 0, 42, 0, 0)]
+  expect career.cash == 38_722 and career.stars == Stars { concert: 2 }
+}
+
+test "plain beef wins over the regulars and puts the others off, which tells on the next night" {
+  var career = Career(1), stack = Stack.bare(1)
+  for _ in 0..8 { stack.wrap(0, :beef) }
+  first = play_on_low(edit career, stack, 700)
+  expect (first.takings(), first.tips(), first.profit()) == (36_400, 1200, 21_176)
+  expect first.turnout(:regulars).tipped == 24
+  expect career.stars == Stars { office: 2, concert: 2, regulars: 4 }
+
+  second = play_on_low(edit career, stack, 700)
+  expect (second.takings(), second.tips(), second.profit()) == (37_800, 1700, 23_076)
+  expect turnouts(second) == [(12, 0, 14, 21, 0), (8, 0, 2, 11, 0), (34, 34, 3, 15, 0)]
+  expect career.stars == Stars { office: 1, concert: 1, regulars: 4 }
+}
+
+test "stars follow the stand to a new corner, and don't change who comes by" {
+  var usual = career_with(99_999)
+  var rated = Career { ..usual, stars: Stars { office: 5, regulars: 1 } }
+  expect usual.buy(:station) and rated.buy(:station)
+  expect tonight(rated).stars == Stars { office: 5, regulars: 1 }
+  expect tonight(rated).street == tonight(usual).street
 }
 
 // Plays as an attentive owner would, who turns a burner down when its meat is waiting.

@@ -1,12 +1,13 @@
 // One night's trade, a tick at a time.
 import json { Json }
 
-import ./crowd { Customer, Miss, objection }
+import ./crowd { Crowd, Customer, Miss, objection }
 import ./flame { Flame }
 import ./gear { Knife }
 import ./grill { Grill, only_cooked_meat_shaved, only_outsides_changed }
 import ./meat { Meat }
 import ./stack { Stack, tiers_a_spit }
+import ./stars { Stars }
 import ./street { Street, ticks_a_slot }
 import ./tray { Mix, tray_grams }
 import ./units { closing_tick, kebab_grams, ticks_a_minute, ticks_an_hour }
@@ -66,6 +67,8 @@ pub type Night {
   pub readonly grill: Grill,
   pub readonly meat_bill: Int,
   pub price: Price,
+  // These are as they were at opening.
+  pub readonly stars: Stars = Stars {},
   pub readonly tick: Int = 0,
   pub readonly line: List<Ticket> = [],
   pub readonly visits: List<Visit> = [],
@@ -83,15 +86,22 @@ pub type Night {
 
 pub Night is Json
 
-pub fn Night.new(street: Street, knife: Knife, stack: Stack, price: Price) -> Night {
+pub fn Night.new(
+  street: Street,
+  knife: Knife,
+  stack: Stack,
+  price: Price,
+  stars: Stars = Stars {},
+) -> Night {
   claim result.grill.stacked == stack.grams() and result.meat_bill == stack.cost()
   claim result.grill.holds(stack)
   claim result.street == street and result.knife == knife and result.price == price
+  claim result.stars == stars
   claim result.tick == 0 and result.line.is_empty() and not result.is_closed
   claim result.headcount() == street.yet_to_come(0)
   claim result.paid_in() == 0 and result.gas_meter == 0
 
-  Night { street, knife, grill: Grill(stack), meat_bill: stack.cost(), price }
+  Night { street, knife, grill: Grill(stack), meat_bill: stack.cost(), price, stars }
 }
 
 // Everyone who passes tonight has been dealt with, is in line, or is yet to come.
@@ -110,6 +120,20 @@ pub fn Night.served_in(self, slot: Int) -> Int {
 
 pub fn Night.missed(self, why: Miss) -> Int {
   @visits.count(visit => visit.outcome == :missed(why))
+}
+
+// What became of one crowd's people. Those who gave up are among the `too_slow`.
+pub data Turnout { served: Int, tipped: Int, too_dear: Int, too_slow: Int, too_late: Int }
+
+pub fn Night.turnout(self, crowd: Crowd) -> Turnout {
+  visits = @visits.filter(visit => visit.customer.crowd == crowd)
+  Turnout {
+    served: visits.count(visit => visit.outcome is :paid(_)),
+    tipped: visits.count(visit => visit.tip() > 0),
+    too_dear: visits.count(visit => visit.outcome is :missed(:too_dear)),
+    too_slow: visits.count(visit => visit.outcome is :missed(:too_slow | :gave_up)),
+    too_late: visits.count(visit => visit.outcome is :missed(:no_meat)),
+  }
 }
 
 pub fn Night.takings(self) -> Int { @visits.sum(visit => visit.cents()) }
@@ -143,13 +167,14 @@ pub fn Night.quoted_wait(self) -> Int? {
 }
 
 pub fn Night.top_price(self, customer: Customer) -> Int {
-  spec usual = customer.budget + @street.corner.premium
+  spec usual = customer.budget + @street.corner.premium + 50 * (@stars.from(customer.crowd) - 3)
   claim result == usual + customer.crowd.bonus * @grill.showing(customer.crowd.favorite) / 100
 
   // No cone puts anyone off, or gets more out of them than their crowd's bonus.
   claim usual <= result <= usual + customer.crowd.bonus
 
-  customer.top_price(@grill.showing(customer.crowd.favorite)) + @street.corner.premium
+  customer.top_price(@grill.showing(customer.crowd.favorite))
+    + @stars.premium(customer.crowd, @street.corner)
 }
 
 spec fn Night.suits(self, customer: Customer) -> Bool {
@@ -208,6 +233,7 @@ spec fn Night.has_terms_of(self, other: Night) -> Bool {
     and @knife == other.knife
     and @meat_bill == other.meat_bill
     and @price == other.price
+    and @stars == other.stars
 }
 
 // Plays one tick, and returns the tier that the owner shaved in it, if any.

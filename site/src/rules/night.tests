@@ -49,6 +49,16 @@ test "everyone pays $0.75 more at the station, and another $1 at the arena" {
   expect night.line.map(ticket => ticket.customer.budget) == [700]
 }
 
+test "each star is worth $0.50 to its own crowd, on top of the bonus" {
+  (stars, price, joins) = each((2, 850, true), (2, 900, false), (5, 1000, true), (5, 1050, false))
+  stack = Stack { tiers: [Meat.chicken, :beef].map(meat => List.filled(12, meat)) }
+  street = Street { seed: 1, day: 1, corner: :alley }
+  var night = Night(street, :old, stack, price, stars: Stars { office: stars })
+  night.greet(person(:office, 800, 999))
+  expect (night.line.size, night.missed(:too_dear)) == if joins { (1, 0) } else { (0, 1) }
+  expect night.top_price(person(:concert, 800, 999)) == 800
+}
+
 test "the last order is one that will be ready at two" {
   var night = Night { ..ready(:beef, 800), tick: closing_tick - 5 }
 
@@ -118,6 +128,7 @@ test "someone who is kept waiting gives up, and pays nothing" {
   expect night.line.size == 1
   run(edit night, 1)
   expect (night.line.size, night.missed(:gave_up), night.takings()) == (0, 1, 0)
+  expect night.turnout(:regulars).too_slow == 1
 }
 
 test "people whose patience ends at the same moment all leave then" {

@@ -32,3 +32,10 @@ test "a saved night is accepted just if it's today's, on this stand's grill, and
   expect (json.try_decode<Snapshot>(text) is not none)
     == ((day, tiers, burners) == (1, 9, 3) and 0 <= tick < 1920)
 }
+
+test "a save is refused unless its stars are from one to five" {
+  stars = each(0..=6)
+  text = first_version.replace(`"books": []`, `"books": [], "stars": {"concert": ` + "{stars}}")
+  expect json.try_decode<Snapshot>(text)?.career.stars.concert
+    == if 1 <= stars <= 5 { some(stars) } else { none }
+}

@@ -127,8 +127,8 @@ hgroup p, .hint { color: var(--faint); font-size: 0.85rem }
 .forecast b { margin-right: auto; color: var(--cream) }
 .forecast canvas { display: block; width: 100%; height: 100px }
 
-.good { color: var(--good) }
-.bad { color: var(--bad) }
+.good, .gained { color: var(--good) }
+.bad, .lost { color: var(--bad) }
 
 /* The panel's main button stays in sight when the rest has to scroll. */
 .last {
@@ -172,6 +172,16 @@ hgroup p, .hint { color: var(--faint); font-size: 0.85rem }
 .tally > div { flex: 1; padding: 4px 0; border-radius: var(--radius); background: var(--raised) }
 .tally dt { color: var(--faint); font-size: 0.75rem; font-weight: 400 }
 .tally dd { font-size: 1.2rem; font-weight: 700; line-height: 1.2 }
+
+/* These tables have to fit the panel, so they're denser than the books. */
+.crowds { margin: 0; padding: 0; border: 0; background: none; font-size: 0.8rem }
+.crowds table { width: 100%; min-width: 0; table-layout: auto; font-size: inherit }
+.crowds tr { height: auto }
+.crowds :is(th, td) { height: auto; padding: 3px 2px; background: none }
+.crowds th { color: var(--faint); font-size: 0.7rem; font-weight: 400; line-height: 1.15; vertical-align: bottom }
+.crowds :is(th, th *) { white-space: normal }
+.stars { color: var(--gold) }
+.star-change { margin-left: 5px; padding: 2px 4px; border-radius: 4px; background: var(--raised) }
 
 .tip { padding: 8px 10px; border-radius: var(--radius); background: #22302c; font-size: 0.9rem }
 .tip.urgent { background: var(--alarm) }
@@ -237,4 +247,10 @@ dl.shortcuts { display: block; columns: 15em; column-gap: 32px; font-size: 0.85r
     font-size: min(0.9rem, 3.3vw);
     line-height: 1.25;
   }
+}
+
+@media (max-width: 350px) {
+  .panel { padding-inline: 6px }
+  .crowds { font-size: 0.75rem }
+  .crowds td:first-child { white-space: normal }
 }

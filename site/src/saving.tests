@@ -1,6 +1,8 @@
 import test_tabs { BrowserTab, css, role, wait }
 
-import ./helpers { close_early, figure, game_with, new_game, open_before_tips, open_stand, saved_game, tray }
+import ./helpers {
+  close_early, figure, game_with, new_game, open_before_tips, open_stand, saved_game, tray,
+}
 
 with test_tabs
 

@@ -1,4 +1,5 @@
 // The people who pass the stand, and what suits them.
+import fields
 import json { Json }
 
 import ./meat { Meat }
@@ -12,6 +13,7 @@ pub table Crowd | label: Str       | favorite: Meat | bonus: Int | tip: Int {
 }
 
 pub Crowd is Json
+pub Crowd is fields.Fields
 
 // The least and the most that one of a crowd brings for a kebab, in cents.
 pub table budgets(crowd: Crowd) -> (Int, Int) {

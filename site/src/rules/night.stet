@@ -1,4 +1,5 @@
 // One night's trade, a tick at a time.
+import fields
 import json { Json }
 
 import ./crowd { Crowd, Customer, Miss, objection }
@@ -124,6 +125,7 @@ pub fn Night.missed(self, why: Miss) -> Int {
 
 // What became of one crowd's people. Those who gave up are among the `too_slow`.
 pub data Turnout { served: Int, tipped: Int, too_dear: Int, too_slow: Int, too_late: Int }
+pub Turnout is fields.Fields
 
 pub fn Night.turnout(self, crowd: Crowd) -> Turnout {
   visits = @visits.filter(visit => visit.customer.crowd == crowd)

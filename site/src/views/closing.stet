@@ -7,6 +7,7 @@ import ../rules/night { Night }
 import ../rules/units { clock_text, dollars, grams_text }
 import ../saving
 import ./balance { Balance }
+import ./crowds { Verdicts }
 import ./figure { Figure }
 import ./service { Tally }
 
@@ -19,6 +20,7 @@ pub view Closing(night: Night) {
       </p>
     </hgroup>
     <Tally night={night}/>
+    <Verdicts night={night}/>
     <Money night={night}/>
     <Grams grill={night.grill}/>
     <p class="tip" role="status">

@@ -69,6 +69,7 @@ test "a cone that sells out ends the night, and the report adds up" {
   expect fates.sum(name => number(tab, name)) == 1620 and number(tab, "Stacked") == 1620
 
   // All but one of them are office workers, whose favorite this is.
+  expect tab.texts(css(".crowds tbody tr"))[0].starts_with("Office workers 11 11 ")
   expect number(tab, "Tips") == 100 * 11
   expect number(tab, "Profit")
     == 700 * served + number(tab, "Tips") - 3240 - number(tab, "Gas") - 2000
@@ -168,5 +169,5 @@ test "the stand closes by itself at two, and what nobody bought is lost" {
   tab.click("Next morning")
   expect tab.texts(css(".top-bar p")) == ["Day 2 · Tuesday", "Cash box $139.60"]
   tab.click("Books")
-  expect tab.texts(css("tbody tr", showing: "$")) == ["1 900 g 0 822 g −$60.40"]
+  expect tab.texts(css("dialog tbody tr", showing: "$")) == ["1 900 g 0 822 g −$60.40"]
 }

@@ -5,7 +5,10 @@ import widgets/shortcuts
 import ../game
 import ../keys
 import ../rules/career { least_cash }
+import ../rules/crowd { Crowd }
 import ../rules/gear { Upgrade }
+import ../rules/night { tipping_grams }
+import ../rules/stars { cents_a_star, quorum }
 import ../rules/units { kebab_grams, short_dollars }
 import ../saving
 
@@ -47,6 +50,21 @@ pub view Help(on.close) {
         "People join only if both the price and the wait on the board suit them. Charge more when "
         "you can't keep up, and less near 2 am, when the leftovers are lost. Office workers are "
         "in a hurry, regulars are patient but thrifty, and concertgoers spend the most."
+      </li>
+      <li>
+        <b>"Tips. "</b>
+        "A kebab takes its buyer's favorite from the tray first, and then beef, chicken and lamb. "
+        "With {tipping_grams} g of it, an office worker tips {short_dollars(Crowd.office.tip)} for "
+        "chicken, a concertgoer {short_dollars(Crowd.concert.tip)} for lamb, and a regular "
+        "{short_dollars(Crowd.regulars.tip)} for beef. Nobody waits for a favorite."
+      </li>
+      <li>
+        <b>"Stars. "</b>
+        "Each crowd gives you one to five. Each above three adds {short_dollars(cents_a_star)} to "
+        "what it will pay, and each below takes that off. At closing, it counts those who were "
+        "served, too slow or too late. The share who tipped is its rating: 1 under 20%, 2 from "
+        "20%, and so on to 5 from 80%. Its stars move one step toward that, if {quorum} or more "
+        "were counted."
       </li>
       <li>
         <b>"Grow. "</b>

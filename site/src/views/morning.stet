@@ -9,6 +9,7 @@ import ../rules/meat { Meat }
 import ../rules/stack { Stack }
 import ../rules/units { dollars, grams_text, short_dollars }
 import ../rules/wait { knife_pace, top_pace }
+import ./crowds { Prospects }
 import ./figure { Figure }
 import ./price { PriceControl }
 import ./shop { Shop }
@@ -73,6 +74,7 @@ view Stacking() {
     </Figure>
   </dl>
   <PriceControl/>
+  <Prospects/>
 }
 
 view Opening() {

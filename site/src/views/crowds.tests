@@ -1,0 +1,145 @@
+import json
+import test_tabs { BrowserTab, css, role, wait }
+
+import ../helpers {
+  close_early, figure, game_with, new_game, open_before_tips, open_stand, saved_game,
+}
+import ../rules/career { Career }
+import ../rules/snapshot { Snapshot }
+
+with test_tabs
+
+// The version before tips saved this when the night in `open_before_tips` was closed early.
+const closed_before_tips: Str = embed "../rules/samples/before_tips_closed.json"
+
+fn rows(tab: BrowserTab) -> List<Text> { tab.texts(css(".crowds tbody tr")) }
+
+// The stars in the morning, as a screen reader gets them.
+fn spoken_stars(tab: BrowserTab) -> List<Text> { tab.texts(css(".crowds td .sr-only")) }
+
+fn all_have(stars: Int) -> List<Text> { List.filled(3, "{stars} of 5 stars") }
+
+// The game whose seed is 1, on its first morning.
+fn first_morning() -> BrowserTab {
+  career = Career(1)
+  saved_game(json.encode(Snapshot { career, stack: career.suggested_stack(), opening_price: 850 }))
+}
+
+test "the first morning gives each crowd's stars, tip and range" {
+  tab = first_morning()
+  expect rows(tab) == [
+    "Office workers ★★★☆☆ 3 of 5 stars $1 $6 to $10",
+    "Concertgoers ★★★☆☆ 3 of 5 stars $3 $6.50 to $11",
+    "Regulars ★★★☆☆ 3 of 5 stars $0.50 $4.50 to $8.50",
+  ]
+  expect tab.count(css(".stars[aria-hidden=true]")) == 3
+}
+
+test "the range counts in the stars and the corner, as soon as that's bought" {
+  tab = game_with([200_000])
+  text = tab.stored(:local, "game") else panic("nothing was saved")
+  tab.store(:local, "game", text.replace(`"seed": 1,`, `"seed": 1, "stars": {"regulars": 1},`))
+  expect rows(tab)[2] == "Regulars ★☆☆☆☆ 1 of 5 stars $0.50 $3.50 to $7.50"
+  tab.click("Shop (3)")
+  for purchase in ["Buy Station Steps for $300", "Buy Arena Gate for $600"] {
+    tab.click(purchase)
+    wait(1s)
+  }
+
+  tab.click(role(:tab, "Cone"))
+  expect rows(tab)[2] == "Regulars ★☆☆☆☆ 1 of 5 stars $0.50 $5.25 to $9.25"
+}
+
+test "the report has the tips and a row for each crowd, and a reload moves no star again" {
+  set_time_limit(180s)
+  tab = first_morning()
+  open_stand(tab)
+  tab.click("All burners low")
+  tab.click("4×")
+  wait(41s)
+  for _ in 0..2 {
+    expect tab.texts(css(".money > div"))[..2] == ["Takings $314.50", "Tips $60.00"]
+    expect figure(tab, "Profit") == "$187.22" and tab.texts(css(".cash b")) == ["$387.22"]
+    expect tab.texts(css(".crowds th"))
+      == ["Crowd", "Served", "Tipped", "Too pricey", "Too slow", "Too late", "Stars"]
+    expect rows(tab) == [
+      "Office workers 21 21 7 22 0 3 to 3",
+      "Concertgoers 16 13 0 27 0 3 to 2",
+      "Regulars 0 0 42 0 0 3 to 3",
+    ]
+    tab.reload()
+  }
+
+  tab.click("Next morning")
+  expect spoken_stars(tab) == ["3 of 5 stars", "2 of 5 stars", "3 of 5 stars"]
+  tab.click("Books")
+  expect tab.texts(css("dialog tbody b")) == ["$187.22"]
+}
+
+test "closing at once costs a star from every crowd, and a new game has three again" {
+  tab = first_morning()
+  open_stand(tab)
+  close_early(tab)
+  expect figure(tab, "Tips") == "$0.00"
+  expect rows(tab) == [
+    "Office workers 0 0 0 0 50 3 to 2",
+    "Concertgoers 0 0 0 0 43 3 to 2",
+    "Regulars 0 0 0 0 42 3 to 2",
+  ]
+  tab.click("Next morning")
+  expect spoken_stars(tab) == all_have(2)
+  for button in ["How to play", "New game", "Start over"] { tab.click(button) }
+  expect spoken_stars(tab) == all_have(3)
+}
+
+test "a night that two tabs both close is rated once" {
+  set_time_limit(120s)
+  first = game_with([])
+  second = new_game()
+  open_stand(first)
+  for button in ["Close early", "Close now"] {
+    for tab in [first, second] { tab.click(button) }
+  }
+
+  for tab in [first, second] {
+    expect tab.texts(css(".star-change")) == ["3 to 2", "3 to 2", "3 to 2"]
+  }
+}
+
+test "a night from before tips is rated from three stars, unless it had already closed" {
+  is_closed = each(true, false)
+  tab = saved_game(if is_closed { closed_before_tips } else { open_before_tips })
+  if not is_closed { close_early(tab) }
+
+  // Only one office worker is counted, since the rest found it too pricey.
+  after = if is_closed { [3, 3, 3] } else { [3, 2, 2] }
+  expect tab.texts(css(".star-change")) == after.map(stars => "3 to {stars}")
+  expect figure(tab, "Tips") == "$0.00" and tab.texts(css(".cash b")) == ["$94.66"]
+  tab.click("Next morning")
+  expect spoken_stars(tab) == after.map(stars => "{stars} of 5 stars")
+}
+
+test "no figure is cut off on a laptop or a phone, after a Saturday at the arena" {
+  set_time_limit(120s)
+  tab = game_with([100_000, 100_000, 0, 0, 0])
+  tab.resize(each(1366, 390, 320), 700)
+  tab.click("Shop (3)")
+  for button in ["Buy Station Steps for $300", "Buy Arena Gate for $600", "Cone"] {
+    tab.click(button)
+    wait(1s)
+  }
+
+  frames = css("html, .panel, .crowds, .crowds :is(th, td)")
+  expect not tab.overflows_horizontally(frames)
+  open_stand(tab)
+  close_early(tab)
+  expect rows(tab).size == 3 and not tab.overflows_horizontally(frames)
+}
+
+test "How to play explains tips and stars" {
+  tab = new_game()
+  tab.click("How to play")
+  for words in ["60 g of it, an office worker tips $1", "$3 for lamb", "above three adds $0.50"] {
+    expect tab.has_text(css(".steps"), words)
+  }
+}

@@ -105,6 +105,10 @@ hgroup p, .hint { color: var(--faint); font-size: 0.85rem }
 .swatch-concert { background: #e26bd2 }
 .swatch-regulars { background: #6cc47c }
 
+.stacking { display: flex; flex-wrap: wrap; align-items: center; justify-content: space-between }
+.stacking label { gap: 6px }
+.stacking p { width: 100% }
+
 .meats { display: grid; gap: 4px }
 
 .meat {
@@ -177,7 +181,7 @@ hgroup p, .hint { color: var(--faint); font-size: 0.85rem }
 .crowds { margin: 0; padding: 0; border: 0; background: none; font-size: 0.8rem }
 .crowds table { width: 100%; min-width: 0; table-layout: auto; font-size: inherit }
 .crowds tr { height: auto }
-.crowds :is(th, td) { height: auto; padding: 3px 2px; background: none }
+.crowds :is(th, td) { height: auto; padding: 2px; background: none }
 .crowds th { color: var(--faint); font-size: 0.7rem; font-weight: 400; line-height: 1.15; vertical-align: bottom }
 .crowds :is(th, th *) { white-space: normal }
 .stars { color: var(--gold) }
@@ -217,6 +221,7 @@ hgroup p, .hint { color: var(--faint); font-size: 0.85rem }
 .victory h2 { margin-top: auto; color: var(--gold); font-family: var(--font-heading); font-size: 2rem; line-height: 1.15 }
 
 dialog.reading { display: grid; gap: 14px; width: min(94vw, 640px); background: var(--panel) }
+dialog.reading:has(.steps) { width: min(94vw, 760px) }
 dialog.reading > * { min-width: 0; margin: 0 }
 
 .steps { display: grid; gap: 8px; padding-left: 1.3em }

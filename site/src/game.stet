@@ -47,12 +47,18 @@ pub var is_celebrating = false
 // New layers are made of this.
 pub var meat = Meat.chicken
 
+// While this is on, the cone keeps its shape, and the layers that are touched become `meat`.
+pub var is_swapping = false
+tested claim if @is_swapping { @night is none }
+
 var history = undo.History<Stack>.new(max_steps: 100)
 pub live can_undo = @history.can_undo()
 
 fn new_career() -> Career { Career(Random.below(1_000_000)) }
 
 pub fn choose_meat(choice: Meat) { @meat = choice }
+
+pub fn set_swapping(swaps: Bool) { @is_swapping = swaps }
 
 // One Undo takes back a whole drag, so its later changes say `joins_last`.
 pub fn restack(next: Stack, joins_last: Bool = false) {
@@ -86,6 +92,7 @@ pub fn set_price(cents: Int) {
 pub fn open_stand() {
   if @night is not none { return }
   @night = @career.open(@stack, @price)
+  @is_swapping = false
   @is_paused = false
   @speed = 1
 }
@@ -171,6 +178,7 @@ pub fn restore(saved: Snapshot) {
   @opening_price = saved.opening_price
   @night = saved.night
   @is_celebrating = false
+  @is_swapping = false
   @is_paused = true
   @history.clear()
 }

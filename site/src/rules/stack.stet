@@ -64,6 +64,18 @@ pub fn Stack.shape(edit self, tier: Int, layers: Int, meat: Meat) {
   @tiers[tier] = List.filled_by(layers.clamp(0, max_layers), depth => wraps.get(depth) else meat)
 }
 
+// Turns the layer at this depth into `meat`, if the tier has one there.
+pub fn Stack.swap(edit self, tier: Int, depth: Int, meat: Meat) {
+  claim @tiers.size == old @tiers.size
+  claim every at, wraps in old @tiers {
+    @tiers[at].size == wraps.size and every layer, before in wraps {
+      @tiers[at][layer] == if at == tier and layer == depth { meat } else { before }
+    }
+  }
+
+  if 0 <= depth < @tiers[tier].size { @tiers[tier][depth] = meat }
+}
+
 // Adds a layer to every tier of a spit that has room for one.
 pub fn Stack.wrap(edit self, spit: Int, meat: Meat) {
   for tier in tiers_of(spit) { @shape(tier, @tiers[tier].size + 1, meat) }

@@ -80,6 +80,19 @@ pub fn draw_outline(pen: Pen, layout: Layout, spot: Spot) {
   pen.stroke()
 }
 
+// Shows the layer that would be swapped, on both sides of the spit. On a bare tier, it's the spit.
+pub fn draw_layer_outline(pen: Pen, layout: Layout, spot: Spot) {
+  (x, top) = (layout.tier_x(spot.tier), tier_y(spot.tier) - tier_height / 2.0)
+  (outer, width) = (layout.radius(F64(spot.layers)), layout.layer_width())
+  for (color, thickness) in [(ink, 4.0), ("white", 2.0)] {
+    pen.stroke_style = color
+    pen.line_width = thickness
+    for left in [x - outer, x + outer - width] {
+      pen.stroke_rect(left - 1.0, top, width + 2.0, tier_height)
+    }
+  }
+}
+
 fn draw_cut_face(pen: Pen, layout: Layout, tier: Int, wraps: [Meat]) {
   (x, top) = (layout.tier_x(tier), tier_y(tier) - tier_height / 2.0)
   box(pen, "#5c1d1f", x, top, layout.radius(F64(wraps.size)) + 1.0, tier_height, radius: 3.0)

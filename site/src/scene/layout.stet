@@ -65,3 +65,26 @@ pub fn spots_between(from: Spot, to: Spot) -> List<Spot> {
     layers: from.layers + (to.layers - from.layers) * (step + 1) / steps,
   })
 }
+
+// The layer that a point is on, or would be if its tier were that wide. A layer goes right round
+// the spit, so it's on both sides.
+pub fn Layout.layer_at(self, x: F64, y: F64) -> Spot? {
+  spit = try @spit_at(x, y)
+  layers = ((x - @spit_x(spit)).abs() - spit_radius) / @layer_width()
+  if layers <= 0.0 or not (cone_top <= y <= cone_foot) { return none }
+  Spot { ..@nearest_spot(spit, x, y), layers: layers.ceil().to_int_clamped() }
+}
+
+// Each layer under a straight drag, which is followed one unit at a time.
+pub fn Layout.layers_between(self, from: (F64, F64), to: (F64, F64)) -> List<Spot> {
+  (across, down) = (to.0 - from.0, to.1 - from.1)
+  steps = max(max(across.abs(), down.abs()).ceil().to_int_clamped(), 1)
+  var spots = List<Spot>()
+  for step in 1..=steps {
+    part = F64(step) / F64(steps)
+    spot = @layer_at(from.0 + across * part, from.1 + down * part) else continue
+    if spots.last() != spot { spots.push(spot) }
+  }
+
+  spots
+}

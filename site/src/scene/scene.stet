@@ -25,13 +25,20 @@ fn Frame.draw_street(self, street: Street, tick: Int?) {
   if @has_restaurant { restaurant.draw(@pen) }
 }
 
-pub fn Frame.draw_morning(self, street: Street, stack: Stack, cursor: Spot?) {
+pub fn Frame.draw_morning(self, street: Street, stack: Stack, cursor: Spot?, is_swapping: Bool) {
   layout = Layout { spits: stack.spits() }
   @draw_street(street, none)
   stand.draw_kitchen(@pen)
   stand.draw_machines(@pen, layout, List.filled(layout.spits * burners_a_spit, Flame.off), 0.0)
   cone.draw_stack(@pen, stack)
-  if cursor is some(spot) { cone.draw_outline(@pen, layout, spot) }
+  if cursor is some(spot) {
+    if not is_swapping {
+      cone.draw_outline(@pen, layout, spot)
+    } else if spot.layers <= stack.tiers[spot.tier].size {
+      cone.draw_layer_outline(@pen, layout, spot)
+    }
+  }
+
   stand.draw_board(@pen, "Closed", "Open at 6")
   people.draw_owner(@pen, none)
   stand.draw_front(@pen)

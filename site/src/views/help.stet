@@ -33,7 +33,8 @@ pub view Help(on.close) {
         <b>"Stack. "</b>
         "The outside sells first, so put chicken there for the office crowd, with lamb under it "
         "for the concert. Each crowd pays more while its favorite is showing. Heat rises, so a "
-        "cone that's wider at the top wears down evenly."
+        "cone that's wider at the top wears down evenly. To change a layer where it is, turn on "
+        "Swap meat and press it, or choose it with the arrow keys and press Enter."
       </li>
       <li>
         <b>"Cook. "</b>

@@ -46,10 +46,25 @@ pub view Morning() {
 }
 
 view Stacking() {
-  <hgroup>
+  <div class="stacking">
     <h2>"Stack tonight's cone"</h2>
-    <p>"Drag on the cone to shape it. The outside sells first, and a fat cone serves faster."</p>
-  </hgroup>
+    <label>
+      <input
+        type="checkbox"
+        role="switch"
+        checked={game.is_swapping}
+        on.change={game.set_swapping(checked)}
+      />
+      "Swap meat"
+    </label>
+    <p class="hint">
+      if game.is_swapping {
+        "Press or drag on layers to make them {game.meat.name}. Or use the arrow keys and Enter."
+      } else {
+        "Drag on the cone to shape it. The outside sells first, and a fat cone serves faster."
+      }
+    </p>
+  </div>
   <div class="meats" role="group" aria-label="Meat for new layers">
     for meat in Meat.all { <MeatButton meat={meat}/> }
   </div>

@@ -1,6 +1,8 @@
-import test_tabs { css }
+import test_tabs { BrowserTab, css, wait }
 
-import ../helpers { color, figure, hex, new_game, point, stage, touch }
+import ../helpers {
+  close_early, color, figure, game_with, hex, new_game, open_stand, point, stage, touch,
+}
 
 with test_tabs
 
@@ -66,4 +68,99 @@ test "the stand won't open on a bare spit, or on more meat than the cash box cov
   tab.click("Undo")
   tab.click("Bet $194.40 and open")
   expect tab.texts(css(".cash b")) == ["$5.60"]
+}
+
+fn swap_to(tab: BrowserTab, meat: Str) {
+  tab.click(css(".meat", showing: meat))
+  tab.click("Swap meat")
+}
+
+fn drag(tab: BrowserTab, points: [(F64, F64)]) {
+  for at, (x, y) in points {
+    point(tab, x, y)
+    if at == 0 { tab.pointer_down() }
+  }
+
+  tab.pointer_up()
+}
+
+fn bet(tab: BrowserTab) -> Text {
+  tab.texts(css("button", showing: "and open"))[0].words().list()[1]
+}
+
+test "a press swaps the layer under it and no other, and Undo brings it back" {
+  tab = new_game()
+  swap_to(tab, "Lamb")
+
+  // These are the two edges of the bottom tier's innermost layer, and its far side.
+  x = each(253.5, 262.5, 238.0)
+  drag(tab, [(x, 366.5)])
+  expect (figure(tab, "Weight"), bet(tab)) == ("6,800 g", "$158.12")
+  expect hex(color(tab, 258.0, 366.5)) == "e9868f"
+
+  // Beyond the tier's outside, under the cone, over it and on the spit, there's nothing to swap.
+  for miss in [(314.0, 366.5), (306.0, 390.0), (258.0, 95.0), (248.0, 118.5)] { drag(tab, [miss]) }
+  expect (figure(tab, "Weight"), bet(tab)) == ("6,800 g", "$158.12")
+  tab.click("Undo")
+  expect bet(tab) == "$157.68" and hex(color(tab, 258.0, 366.5)) == "b3323c"
+  expect tab.is_disabled("Undo")
+}
+
+test "one quick drag swaps every layer that it crosses, and one Undo takes it back" {
+  tab = new_game()
+  swap_to(tab, "Lamb")
+
+  // It comes in along the bottom tier, with 220 g of chicken, and goes up nine cores of beef.
+  drag(tab, [(380.0, 366.5), (258.0, 366.5), (258.0, 20.0)])
+  expect (figure(tab, "Weight"), bet(tab)) == ("6,800 g", "$163.40")
+  tab.click("Undo")
+  expect bet(tab) == "$157.68" and tab.is_disabled("Undo")
+}
+
+test "a drag swaps on both spits, and a press just beyond the widest tier swaps nothing" {
+  tab = game_with([100_000])
+  for button in ["Start bare", "Shop (3)", "Buy Second spit for $350", "Cone", "Wrap right"] {
+    tab.click(button)
+  }
+
+  drag(tab, [(228.0, 118.5)])
+  swap_to(tab, "Beef")
+  drag(tab, [(231.0, 118.5)])
+  expect (figure(tab, "Weight"), bet(tab)) == ("2,160 g", "$43.20")
+
+  // That's the 260 g on the outside of the left cone's top tier, and 40 g on the right.
+  drag(tab, [(225.0, 118.5), (400.0, 118.5)])
+  expect (figure(tab, "Weight"), bet(tab)) == ("2,160 g", "$42.30")
+}
+
+test "the arrow keys choose a layer without changing it, and Enter or Space swaps it" {
+  tab = new_game()
+  swap_to(tab, "Lamb")
+  for key in ["right", "right", "up"] + List.filled(6, "left") { tab.press_in(stage(), key) }
+  expect (figure(tab, "Weight"), bet(tab)) == ("6,800 g", "$157.68")
+  expect [265.0, 277.0].map(x => hex(color(tab, x, 366.5)) == "ffffff") == [true, false]
+  tab.press_in(stage(), "enter")
+  expect bet(tab) == "$158.12"
+  for key in ["right", "right", "right", "space"] { tab.press_in(stage(), key) }
+  expect (figure(tab, "Weight"), bet(tab)) == ("6,800 g", "$158.92")
+}
+
+test "nothing is swapped once the stand opens, and the switch is off the next morning" {
+  tab = game_with([])
+  swap_to(tab, "Lamb")
+  expect tab.is_checked("Swap meat")
+  point(tab, 380.0, 366.5)
+  tab.pointer_down()
+  tab.press_in(css("button", showing: "and open"), "enter")
+  point(tab, 258.0, 118.5)
+  tab.pointer_up()
+  tab.press_in(stage(), "enter")
+  expect figure(tab, "The outside is") == "100% chicken"
+  close_early(tab)
+  tab.click("Next morning")
+  wait(1s)
+  expect not tab.is_checked("Swap meat") and bet(tab) == "$93.00"
+  tab.click("Swap meat")
+  for button in ["How to play", "New game", "Start over"] { tab.click(button) }
+  expect not tab.is_checked("Swap meat")
 }

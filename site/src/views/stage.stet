@@ -14,7 +14,11 @@ pub view Stage() {
     class="stage"
     role="application"
     tabindex="0"
-    aria-label="The cone. Up and Down choose a tier, and Left and Right work on it."
+    aria-label={if game.is_swapping {
+      "The cone. The arrow keys choose a layer, and Enter swaps its meat."
+    } else {
+      "The cone. Up and Down choose a tier, and Left and Right work on it."
+    }}
     on.pointerdown={hand.press(event)}
     on.pointermove={hand.follow(event)}
     on.pointerup={hand.release(event)}
@@ -38,7 +42,7 @@ fn animate(canvas: HTMLCanvasElement) {
     if game.night is some(night) and motion.pavement is some(pavement) {
       frame.draw_night(night, game.quoted_wait, pavement.walkers, motion.cuts, hand.cursor)
     } else {
-      frame.draw_morning(game.street, game.stack, hand.cursor)
+      frame.draw_morning(game.street, game.stack, hand.cursor, game.is_swapping)
     }
 
     if game.is_open and game.is_paused { frame.draw_pause() }

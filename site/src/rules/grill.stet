@@ -21,6 +21,8 @@ pub type Grill {
   claim @stacked == mass_of(@tiers) + @tray.grams() + @sold + @dripped + @burnt + @left_over
   claim @tray.grams() <= tray_grams
   claim @sold >= 0 and @dripped >= 0 and @burnt >= 0 and @left_over >= 0
+  // Meat enters the tray only by the knife, and leaves it only in a kebab or at closing.
+  claim every method except [shave, carve, fill_kebab, discard_leftovers] { @tray == old @tray }
 
 pub Grill is Json {
   version = 2
@@ -75,6 +77,20 @@ pub spec fn Grill.cooked_mass(self) -> Int {
   claim result >= 0
 
   @tiers.sum(tier => tier.cooked_mass())
+}
+
+pub spec fn Grill.cooked_mass_of(self, meat: Meat) -> Int {
+  claim result >= 0
+
+  @tiers.sum(tier => tier.cooked_mass_of(meat))
+}
+
+// The tray gained just as much of each meat as the cooked outsides lost of it.
+pub spec fn shavings_keep_their_kind(before: Grill, after: Grill) -> Bool {
+  every meat: Meat {
+    after.tray.grams_of(meat) - before.tray.grams_of(meat)
+      == before.cooked_mass_of(meat) - after.cooked_mass_of(meat)
+  }
 }
 
 // Every gram that the knife has cut tonight.
@@ -161,7 +177,7 @@ fn Grill.roast_tier(edit self, index: Int) {
 pub fn Grill.shave(edit self, index: Int, stroke_grams: Int) -> Int {
   require 0 <= index < @tiers.size and stroke_grams >= 0
   claim @tray.grams() == old @tray.grams() + result
-  claim only_cooked_meat_shaved(old self, self)
+  claim only_cooked_meat_shaved(old self, self) and shavings_keep_their_kind(old self, self)
   claim result == 0 or old @tiers[index].heat >= cooked_heat
   claim if old @tiers[index].heat >= cooked_heat {
     result
@@ -186,6 +202,7 @@ pub fn Grill.shave(edit self, index: Int, stroke_grams: Int) -> Int {
 pub fn Grill.carve(edit self, stroke_grams: Int) -> Int? {
   require stroke_grams >= 0
   claim only_cooked_meat_shaved(old self, self) and @sold == old @sold
+  claim shavings_keep_their_kind(old self, self)
   claim @tray.grams()
     == old @tray.grams()
       + min(min(stroke_grams, tray_grams - old @tray.grams()), old @cooked_mass())

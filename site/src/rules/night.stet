@@ -5,12 +5,12 @@ import json { Json }
 import ./crowd { Crowd, Customer, Miss, objection }
 import ./flame { Flame }
 import ./gear { Knife }
-import ./grill { Grill, only_cooked_meat_shaved, only_outsides_changed }
+import ./grill { Grill, only_cooked_meat_shaved, only_outsides_changed, shavings_keep_their_kind }
 import ./meat { Meat }
 import ./stack { Stack, tiers_a_spit }
 import ./stars { Stars }
 import ./street { Street, ticks_a_slot }
-import ./tray { Mix, tray_grams }
+import ./tray { Mix, is_filled_in_order, tray_grams }
 import ./units { closing_tick, kebab_grams, ticks_a_minute, ticks_an_hour }
 import ./wait { expected_wait, ticks_a_stroke, ticks_a_wrap }
 
@@ -100,6 +100,7 @@ pub fn Night.new(
   claim result.stars == stars
   claim result.tick == 0 and result.line.is_empty() and not result.is_closed
   claim result.headcount() == street.yet_to_come(0)
+  claim result.grill.tray.grams() == 0 and result.tipped_in() == 0
   claim result.paid_in() == 0 and result.gas_meter == 0
 
   Night { street, knife, grill: Grill(stack), meat_bill: stack.cost(), price, stars }
@@ -128,6 +129,10 @@ pub data Turnout { served: Int, tipped: Int, too_dear: Int, too_slow: Int, too_l
 pub Turnout is fields.Fields
 
 pub fn Night.turnout(self, crowd: Crowd) -> Turnout {
+  claim result.served + result.too_slow + result.too_late
+    == @visits.count(visit => visit.customer.crowd == crowd and visit.outcome != :missed(:too_dear))
+  claim result.tipped == @visits.count(visit => visit.customer.crowd == crowd and visit.tip() > 0)
+
   visits = @visits.filter(visit => visit.customer.crowd == crowd)
   Turnout {
     served: visits.count(visit => visit.outcome is :paid(_)),
@@ -150,6 +155,11 @@ spec fn Night.paid_in(self) -> Int {
 }
 
 spec fn Night.tipped_in(self) -> Int { @visits.sum(visit => visit.tip()) }
+
+spec fn Night.sales(self) -> [Visit] { @visits.filter(visit => visit.outcome is :paid(_)) }
+
+// How much of a meat has gone into tonight's kebabs.
+spec fn Night.eaten(self, meat: Meat) -> Int { @visits.sum(visit => visit.grams_of(meat)) }
 
 pub fn Night.profit(self) -> Int {
   claim result + @meat_bill + @gas_meter / ticks_an_hour + @street.corner.rent
@@ -209,6 +219,7 @@ pub fn Night.set_flame(edit self, burner: Int, flame: Flame) {
 // A stroke of the player's own, on top of those that the owner makes. Returns the grams that fell.
 pub fn Night.shave_by_hand(edit self, tier: Int) -> Int {
   claim only_cooked_meat_shaved(old @grill, @grill)
+    and shavings_keep_their_kind(old @grill, @grill)
     and @grill.tray.grams() == old @grill.tray.grams() + result
   claim every at, before in old @grill.tiers { at == tier or @grill.tiers[at] == before }
   claim identical(self, Night { ..old self, grill: @grill, arm: @arm })
@@ -236,6 +247,25 @@ spec fn Night.has_terms_of(self, other: Night) -> Bool {
     and @meat_bill == other.meat_bill
     and @price == other.price
     and @stars == other.stars
+}
+
+spec fn Night.has_sales_of(self, other: Night) -> Bool {
+  @sales() == other.sales()
+    and @paid_in() == other.paid_in()
+    and @tipped_in() == other.tipped_in()
+    and every meat: Meat { @eaten(meat) == other.eaten(meat) }
+}
+
+// There's one more sale, to this customer, who tipped just if half their kebab was their favorite.
+spec fn Night.has_fed(self, customer: Customer, before: Night) -> Bool {
+  sale = @sales().last() else return false
+  kebab = sale.kebab else return false
+  crowd = customer.crowd
+  tip = if 2 * kebab.grams_of(crowd.favorite) >= kebab_grams { crowd.tip } else { 0 }
+  @sales() == before.sales() + [sale]
+    and sale.customer == customer
+    and is_filled_in_order(kebab, crowd.favorite, @grill.tray)
+    and @tipped_in() == before.tipped_in() + tip
 }
 
 // Plays one tick, and returns the tier that the owner shaved in it, if any.
@@ -277,7 +307,22 @@ pub fn Night.advance(edit self) -> Int? {
   claim every ticket in @line { not is_overdue(ticket.customer, @tick) }
   claim @headcount() == old @headcount()
 
-  // The only money that comes in is the price at which the person at the front joined.
+  // The only kebab goes to the person at the front.
+  claim if @grill.sold > old @grill.sold {
+    @has_fed(waiting[0].customer, old self)
+  } else {
+    @has_sales_of(old self)
+  }
+
+  // Each meat that's in the tray or in a kebab came off the cooked outside, and until closing none
+  // of it goes anywhere else.
+  claim old @is_closed or every meat: Meat {
+    had = old @grill.tray.grams_of(meat) + old @eaten(meat) + roasted.cooked_mass_of(meat)
+    has = @grill.tray.grams_of(meat) + @eaten(meat) + @grill.cooked_mass_of(meat)
+    if @is_closed { @eaten(meat) <= had } else { has == had }
+  }
+
+  // Apart from a tip, the only money that comes in is the price at which that person joined.
   claim @paid_in()
     == old @paid_in() + (if @grill.sold > old @grill.sold { waiting[0].price } else { 0 })
   claim old @is_closed
@@ -300,12 +345,19 @@ pub fn Night.advance(edit self) -> Int? {
   @grill.roast()
   shaved = @carve()
   prove @orders() == waiting
+  prove @has_sales_of(old self)
   @serve()
   spec unserved = @orders()
   prove unserved == waiting[(if @grill.sold > old @grill.sold { 1 } else { 0 })..]
   @lose_patience()
   prove @orders() == unserved.filter(order => not is_overdue(order.customer, @tick))
   prove @headcount() == old @headcount()
+  prove if @grill.sold > old @grill.sold {
+    @has_fed(waiting[0].customer, old self)
+  } else {
+    @has_sales_of(old self)
+  }
+
   if @tick >= closing_tick or @is_out_of_meat() { @close() }
   shaved
 }
@@ -322,7 +374,7 @@ fn Night.greet(edit self, customer: Customer) {
   claim @orders()
     == if is_suited { old @orders() + [Order { customer, price: @price }] } else { old @orders() }
   claim @visits.size + @line.size == old @visits.size + old @line.size + 1
-  claim @paid_in() == old @paid_in()
+  claim @has_sales_of(old self)
   claim identical(self, Night { ..old self, line: @line, visits: @visits })
 
   (top_price, wait) = (@top_price(customer), @quoted_wait())
@@ -341,7 +393,7 @@ fn Night.turn_away(edit self, customer: Customer, why: Miss) {
 // The owner shaves only what the line needs.
 fn Night.carve(edit self) -> Int? {
   require not @is_closed
-  claim only_cooked_meat_shaved(old @grill, @grill)
+  claim only_cooked_meat_shaved(old @grill, @grill) and shavings_keep_their_kind(old @grill, @grill)
   claim @grill.sold == old @grill.sold
   claim identical(self, Night { ..old self, grill: @grill })
 
@@ -375,8 +427,14 @@ fn Night.serve(edit self) {
     @line == (old @line)[1..]
       and @visits.size == old @visits.size + 1
       and @grill.sold == old @grill.sold + kebab_grams
+      and @has_fed((old @line)[0].customer, old self)
+      and @paid_in() == old @paid_in() + (old @line)[0].price
   } else {
     identical(self, old self)
+  }
+
+  claim every meat: Meat {
+    @grill.tray.grams_of(meat) + @eaten(meat) == old @grill.tray.grams_of(meat) + old @eaten(meat)
   }
 
   if @tick % ticks_a_wrap != 0 or @line.is_empty() { return }
@@ -394,7 +452,7 @@ fn Night.lose_patience(edit self) {
   claim @line == (old @line).filter(ticket => not is_overdue(ticket.customer, @tick))
   claim @orders() == (old @orders()).filter(order => not is_overdue(order.customer, @tick))
   claim @visits.size + @line.size == old @visits.size + old @line.size
-  claim @paid_in() == old @paid_in()
+  claim @has_sales_of(old self)
   claim @visits
     == old @visits + (old @line)
       .filter(ticket => is_overdue(ticket.customer, @tick))
@@ -423,7 +481,7 @@ pub fn Night.close(edit self) {
     and @grill.tray.grams() <= old @grill.tray.grams()
     and @tick == old @tick
   claim @grill.dripped == old @grill.dripped and @grill.burnt == old @grill.burnt
-  claim @paid_in() == old @paid_in() and @gas_meter == old @gas_meter and @has_terms_of(old self)
+  claim @has_sales_of(old self) and @gas_meter == old @gas_meter and @has_terms_of(old self)
 
   // Nobody goes uncounted.
   claim @headcount() == old @headcount() and @visits.starts_with(old @visits)

@@ -45,6 +45,10 @@ pub spec fn Tier.cooked_mass(self) -> Int {
   if @heat >= cooked_heat and @layers.last() is some(outer) { outer.grams } else { 0 }
 }
 
+pub spec fn Tier.cooked_mass_of(self, meat: Meat) -> Int {
+  if @heat >= cooked_heat { @outer_mass_of(meat) } else { 0 }
+}
+
 pub spec fn Tier.outer_mass_of(self, meat: Meat) -> Int {
   if @layers.last() is some(outer) and outer.meat == meat { outer.grams } else { 0 }
 }

@@ -30,6 +30,15 @@ pub fn Mix.add(edit self, meat: Meat, grams: Int) {
   }
 }
 
+// Given what's `left` in the tray, a kebab took its buyer's favorite first, and then used up the
+// beef before the chicken, and both before the lamb.
+pub spec fn is_filled_in_order(kebab: Mix, favorite: Meat, left: Mix) -> Bool {
+  kebab.grams() == kebab_grams
+    and (kebab.grams_of(favorite) == kebab_grams or left.grams_of(favorite) == 0)
+    and (favorite == :chicken or kebab.chicken == 0 or left.beef == 0)
+    and (favorite == :lamb or kebab.lamb == 0 or left.beef + left.chicken == 0)
+}
+
 // Takes out the meat for a kebab, or returns none if there isn't enough.
 pub fn Mix.take_kebab(edit self, favorite: Meat) -> Mix? {
   claim (result is none) == (old @grams() < kebab_grams)
@@ -37,16 +46,7 @@ pub fn Mix.take_kebab(edit self, favorite: Meat) -> Mix? {
     @grams_of(meat) + (result?.grams_of(meat) else 0) == old @grams_of(meat)
   }
 
-  claim if result is some(kebab) {
-    kebab.grams() == kebab_grams
-      and kebab.grams_of(favorite) == min(old @grams_of(favorite), kebab_grams)
-  }
-
-  // Of the other meats, beef is used up before chicken, and both before lamb.
-  claim if result is some(kebab) {
-    (favorite == :chicken or kebab.chicken == 0 or @beef == 0)
-      and (favorite == :lamb or kebab.lamb == 0 or @beef + @chicken == 0)
-  }
+  claim if result is some(kebab) { is_filled_in_order(kebab, favorite, self) }
 
   if @grams() < kebab_grams { return none }
   var kebab = Mix {}

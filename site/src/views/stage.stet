@@ -14,11 +14,13 @@ pub view Stage() {
     class="stage"
     role="application"
     tabindex="0"
-    aria-label={if game.is_swapping {
-      "The cone. The arrow keys choose a layer, and Enter swaps its meat."
-    } else {
-      "The cone. Up and Down choose a tier, and Left and Right work on it."
-    }}
+    aria-label={
+      if game.is_swapping {
+        "The cone. The arrow keys choose a layer, and Enter swaps its meat."
+      } else {
+        "The cone. Up and Down choose a tier, and Left and Right work on it."
+      }
+    }
     on.pointerdown={hand.press(event)}
     on.pointermove={hand.follow(event)}
     on.pointerup={hand.release(event)}

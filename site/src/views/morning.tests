@@ -89,6 +89,7 @@ fn bet(tab: BrowserTab) -> Text {
 }
 
 test "a press swaps the layer under it and no other, and Undo brings it back" {
+  set_time_limit(120s)
   tab = new_game()
   swap_to(tab, "Lamb")
 

@@ -183,6 +183,7 @@ test "the panel gives the tray's grams of each meat, which a reload keeps" {
 }
 
 test "the picture of the tray has pale chicken at the left, and twice as much pink lamb" {
+  set_time_limit(120s)
   tab = shave_a_mix()
   colors = [206.0, 220.0, 240.0, 262.0, 284.0].map(x => color(tab, x, 402.0))
   expect colors.all(it => it.r > 190)

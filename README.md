@@ -27,6 +27,15 @@ It works with a mouse, a finger or the keyboard. With the focus on the cone, Up 
 - **"Swap meat"** makes a press or a drag turn layers into the chosen meat, and keeps the cone's shape. It's off each morning.
 - **A save from before tips** opens with three stars all round. Its tray is beef, those already served didn't tip, and a night that it had closed moves no stars.
 
+## Coupons
+
+- **Each night has ten,** free, and those left over are lost. "Hand out coupons" is off when the stand opens, and works while paused.
+- **While it's on and one is left,** someone who finds the price too high by $1 or less gets $1 off. That's measured from the most that they'd pay, with the corner, the stars and the bonus. The board still shows the full price.
+- **A coupon is used when its holder joins the line.** They pay $1 less than the board showed then, and tip and rate the night like anyone else. It never comes back, even if they give up or the stand closes on them.
+- **Someone who'd get one but won't wait** uses none. They count as too slow and not as too pricey, since it was the wait that lost the sale.
+- **"Takings"** is what people really paid.
+- **A reload** keeps the switch and the coupons left. A save from before coupons opens with the switch off and none used.
+
 ## The rules that it keeps
 
 These are proved, of the functions that the page calls to swap a layer, open a night, play a tick, swipe, close and buy:

@@ -1,6 +1,7 @@
 import ./flame { Flame }
 import ./night { Turnout }
 import ./tier { cooked_heat }
+import ./units { clock_text, closing_tick, ticks_a_minute }
 import ./wait { knife_pace }
 
 fn career_with(cash: Int) -> Career {
@@ -106,8 +107,8 @@ test "the house cone earns tips, which are profit, and each crowd rates the nigh
 }
 
 test "plain beef wins over the regulars and puts the others off, which tells on the next night" {
-  var career = Career(1), stack = Stack.bare(1)
-  for _ in 0..8 { stack.wrap(0, :beef) }
+  var career = Career(1)
+  stack = plain_beef()
   first = play_on_low(edit career, stack, 700)
   expect (first.takings(), first.tips(), first.profit()) == (36_400, 1200, 21_176)
   expect first.turnout(:regulars).tipped == 24
@@ -117,6 +118,64 @@ test "plain beef wins over the regulars and puts the others off, which tells on 
   expect (second.takings(), second.tips(), second.profit()) == (37_800, 1700, 23_076)
   expect turnouts(second) == [(12, 0, 14, 21, 0), (8, 0, 2, 11, 0), (34, 34, 3, 15, 0)]
   expect career.stars == Stars { office: 1, concert: 1, regulars: 4 }
+}
+
+fn open_with_coupons(career: Career, stack: Stack, price: Price) -> Night {
+  var night = career.open(stack, price) else panic("the stand didn't open")
+  expect not night.offers_coupons and night.coupons_left() == 10
+  night.offers_coupons = true
+  night
+}
+
+fn play_until(edit night: Night, tick: Int) {
+  while not night.is_closed and night.tick < tick { _ = night.advance() }
+}
+
+fn money(night: Night) -> (Int, Int, Int) { (night.takings(), night.tips(), night.profit()) }
+
+fn plain_beef() -> Stack {
+  var stack = Stack.bare(1)
+  for _ in 0..8 { stack.wrap(0, :beef) }
+  stack
+}
+
+test "ten coupons sell the house cone at $11, and their holders tip and rate it like anyone else" {
+  var career = Career(1)
+  var night = open_with_coupons(career, career.suggested_stack(), 1100)
+  play_until(edit night, 105 * ticks_a_minute)
+  expect night.coupons_left() == 0
+  play_until(edit night, closing_tick)
+  career.settle(night)
+  expect (night.served(), night.visits.count(visit => visit.outcome == :paid(1000))) == (29, 10)
+  expect money(night) == (30_900, 4500, 15_232)
+  expect turnouts(night) == [(18, 18, 32, 0, 0), (11, 9, 24, 8, 0), (0, 0, 42, 0, 0)]
+  expect career.stars == Stars { office: 4 }
+}
+
+test "with the switch left off, the house cone sells less at $11" {
+  career = Career(1)
+  night = play(career, career.suggested_stack(), 1100, minds_burners: false)
+  expect (night.served(), night.coupons_left()) == (18, 10)
+  expect money(night) == (19_800, 3500, 3132)
+}
+
+test "with coupons, plain beef sells out at $8.50" {
+  var night = open_with_coupons(Career(1), plain_beef(), 850)
+  play_until(edit night, closing_tick)
+  expect (night.served(), night.coupons_left()) == (47, 0)
+  expect night.is_out_of_meat() and clock_text(night.tick) == "1:18 am"
+  expect money(night) == (38_950, 700, 21_996)
+}
+
+test "coupons that are left over don't carry over, and neither does the switch" {
+  var career = Career(1)
+  var night = open_with_coupons(career, plain_beef(), 1100)
+  for burner in 0..3 { night.set_flame(burner, :low) }
+  play_until(edit night, closing_tick)
+  career.settle(night)
+  expect (night.served(), night.turnout(:concert).served, night.coupons_left()) == (6, 6, 4)
+  expect night.takings() == 6000
+  expect not tonight(career).offers_coupons and tonight(career).coupons_left() == 10
 }
 
 test "stars follow the stand to a new corner, and don't change who comes by" {

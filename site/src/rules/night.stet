@@ -21,6 +21,9 @@ pub type Price = Int where lowest_price <= it <= highest_price
 // Someone in line gives up once they've waited this much longer than they were willing to.
 pub const grace_ticks = 10 * ticks_a_minute
 
+pub const coupons_a_night = 10
+pub const coupon_cents = 100
+
 // The player's own strokes tire their arm, which regains one point at each tick.
 const stroke_effort = 6
 pub const rested_arm = tiers_a_spit * stroke_effort
@@ -75,6 +78,9 @@ pub type Night {
   pub readonly visits: List<Visit> = [],
   pub readonly arm: Int = rested_arm,
   pub readonly is_closed: Bool = false,
+  pub offers_coupons: Bool = false,
+  // Those who joined the line with a coupon, whatever became of them.
+  pub readonly coupon_holders: List<Customer> = [],
   // This adds up the burners' hourly rates at each tick.
   gas_meter: Int = 0,
 }
@@ -84,6 +90,7 @@ pub type Night {
     @grill.stacked == @grill.sold + @grill.dripped + @grill.burnt + @grill.left_over
   }
   claim if @is_closed { @line.is_empty() }
+  claim @coupon_holders.size <= coupons_a_night
 
 pub Night is Json
 
@@ -189,8 +196,21 @@ pub fn Night.top_price(self, customer: Customer) -> Int {
     + @stars.premium(customer.crowd, @street.corner)
 }
 
+pub fn Night.coupons_left(self) -> Int { coupons_a_night - @coupon_holders.size }
+
+// The switch is on, a coupon is left, and they find the price too high by $1 or less.
+spec fn Night.is_due_coupon(self, customer: Customer) -> Bool {
+  @offers_coupons and @coupon_holders.size < 10 and 0 < @price - @top_price(customer) <= 100
+}
+
+spec fn Night.price_for(self, customer: Customer) -> Int {
+  if @is_due_coupon(customer) { @price - 100 } else { @price }
+}
+
 spec fn Night.suits(self, customer: Customer) -> Bool {
-  @price <= @top_price(customer) and @quoted_wait() is some(ticks) and ticks <= customer.patience
+  @price_for(customer) <= @top_price(customer)
+    and @quoted_wait() is some(ticks)
+    and ticks <= customer.patience
 }
 
 // Who is waiting, and what they'll pay.
@@ -203,7 +223,7 @@ spec fn Night.orders(self) -> [Order] {
 // Whoever is passing joins the back of the line, just if the price and the wait both suit them.
 spec fn Night.orders_with_passer_by(self) -> [Order] {
   if @street.passer_by(@tick) is some(customer) and @suits(customer) {
-    @orders() + [Order { customer, price: @price }]
+    @orders() + [Order { customer, price: @price_for(customer) }]
   } else {
     @orders()
   }
@@ -365,24 +385,33 @@ pub fn Night.advance(edit self) -> Int? {
 // This is the only way into the line.
 fn Night.greet(edit self, customer: Customer) {
   spec is_suited = old @suits(customer)
+  spec order = Order { customer, price: old @price_for(customer) }
   claim @line.size == old @line.size + (if is_suited { 1 } else { 0 })
   claim every place, ticket in old @line { @line[place] == ticket }
   claim if is_suited {
-    @line.last()?.customer == customer and @line.last()?.price == @price
+    @line.last()?.customer == customer and @line.last()?.price == order.price
   }
 
-  claim @orders()
-    == if is_suited { old @orders() + [Order { customer, price: @price }] } else { old @orders() }
+  claim @orders() == if is_suited { old @orders() + [order] } else { old @orders() }
   claim @visits.size + @line.size == old @visits.size + old @line.size + 1
   claim @has_sales_of(old self)
-  claim identical(self, Night { ..old self, line: @line, visits: @visits })
+  claim identical(self, Night {
+    ..old self,
+    line: @line,
+    visits: @visits,
+    coupon_holders: @coupon_holders,
+  })
 
   (top_price, wait) = (@top_price(customer), @quoted_wait())
-  if objection(@price, top_price, wait, customer.patience) is some(why) {
+  gets_coupon =
+    @offers_coupons and @coupons_left() > 0 and @price - coupon_cents <= top_price < @price
+  price = if gets_coupon { @price - coupon_cents } else { @price }
+  if objection(price, top_price, wait, customer.patience) is some(why) {
     is_spoken_for = @grill.unsold() < (@line.size + 1) * kebab_grams
     @turn_away(customer, if is_spoken_for { :no_meat } else { why })
   } else if wait is some(quoted_wait) {
-    @line.push(Ticket { customer, price: @price, top_price, quoted_wait })
+    @line.push(Ticket { customer, price, top_price, quoted_wait })
+    if gets_coupon { @coupon_holders.push(customer) }
   }
 }
 

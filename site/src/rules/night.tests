@@ -113,6 +113,92 @@ test "someone tips on top of the price for 60 g of their favorite, and not for 5
   expect night.tips() == tip
 }
 
+// The tray is full, half the outside is chicken, and the switch is on.
+fn coupon_night(price: Price, stars: Stars = Stars {}) -> Night {
+  stack = Stack { tiers: [Meat.chicken, :beef, :chicken, :beef].map(meat => List.filled(12, meat)) }
+  var night = Night(Street { seed: 1, day: 1, corner: :alley }, :old, stack, price, stars: stars)
+  for _ in 0..180 { night.grill.roast() }
+
+  // More of the beef has dripped away, so less of it is shaved.
+  for tier, grams in [156, 145, 155, 144] { _ = night.grill.shave(tier, grams) }
+  expect night.grill.tray.grams() == tray_grams and night.grill.showing(:chicken) == 50
+  night.offers_coupons = true
+  night
+}
+
+fn outcome_for(edit night: Night, customer: Customer) -> Outcome? {
+  night.greet(customer)
+  run(edit night, 2)
+  night.visits.last()?.outcome
+}
+
+test "a coupon goes to someone who is up to $1 short, and to nobody else" {
+  (most, outcome, left) = each(
+    (900, Outcome.paid(900), 10),
+    (899, Outcome.paid(800), 9),
+    (800, Outcome.paid(800), 9),
+    (799, Outcome.missed(:too_dear), 10),
+  )
+  var night = coupon_night(900)
+  expect outcome_for(edit night, person(:concert, most, 99)) == outcome
+  expect (night.coupons_left(), night.price) == (left, 900)
+}
+
+test "someone who is a cent short walks on if the switch is off or no coupon is left" {
+  (is_on, used) = each((false, 0), (true, 10))
+  var night = coupon_night(900)
+  night.offers_coupons = is_on
+  night.coupon_holders = List.filled(used, person(:office, 700, 99))
+  expect outcome_for(edit night, person(:concert, 899, 99)) == :missed(:too_dear)
+  expect night.coupons_left() == 10 - used
+}
+
+test "the stars and the bonus count toward how short someone is" {
+  (board, outcome, left) = each(
+    (850, Outcome.paid(850), 10),
+    (900, Outcome.paid(800), 9),
+    (950, Outcome.paid(850), 9),
+    (1000, Outcome.missed(:too_dear), 10),
+  )
+  var night = coupon_night(board, stars: Stars { office: 2 })
+  expect outcome_for(edit night, person(:office, 800, 99)) == outcome
+  expect night.coupons_left() == left
+}
+
+test "so does the corner" {
+  (budget, outcome) =
+    each((725, Outcome.paid(900)), (625, Outcome.paid(800)), (624, Outcome.missed(:too_dear)))
+  var night = Night { ..coupon_night(900), street: Street { seed: 1, day: 1, corner: :arena } }
+  expect outcome_for(edit night, person(:concert, budget, 99)) == outcome
+}
+
+test "someone who won't wait uses no coupon, and counts as too slow" {
+  var night = coupon_night(900)
+  expect outcome_for(edit night, person(:concert, 850, 1)) == :missed(:too_slow)
+  expect night.coupons_left() == 10
+}
+
+test "a coupon's holder pays $1 less than they joined for, whatever changes afterward" {
+  var night = coupon_night(900)
+  night.greet(person(:concert, 850, 99))
+  night.price = 1200
+  night.offers_coupons = false
+  run(edit night, 2)
+  expect (night.served(), night.takings(), night.coupons_left()) == (1, 800, 9)
+}
+
+test "a coupon doesn't come back if its holder gives up, or the stand closes on them" {
+  why = each(Miss.gave_up, Miss.no_meat)
+  holder = person(:office, 1550, 120)
+  var night = night_of(:beef, 10, 1600)
+  night.offers_coupons = true
+  night.greet(holder)
+  for burner in 0..3 { night.set_flame(burner, :off) }
+  if why == :gave_up { run(edit night, 160) } else { night.close() }
+  expect night.visits.first_where(visit => visit.customer == holder)?.outcome == :missed(why)
+  expect (night.takings(), night.coupons_left()) == (0, 9)
+}
+
 test "a sale is charted in the half hour when its buyer came" {
   var night = Night { ..ready(:beef, 1600), tick: ticks_a_slot - 1 }
   night.greet(Customer { ..person(:office, 1600, 99), arrival: night.tick })
@@ -231,12 +317,13 @@ test "nobody joins the line for meat that will burn before the owner gets to it"
     == [:missed(:too_slow)]
 }
 
-type Move = flame(u8, Flame) | price(Price) | shave(u8) | pass(u8)
+type Move = flame(u8, Flame) | price(Price) | coupons(Bool) | shave(u8) | pass(u8)
 
 fn make(edit night: Night, move: Move) {
   match move {
     :flame(burner, flame) => night.set_flame(burner % 6, flame)
     :price(price) => night.price = price
+    :coupons(is_on) => night.offers_coupons = is_on
     :shave(tier) => _ = night.shave_by_hand(tier % 18)
     :pass(ticks) => run(edit night, ticks)
   }

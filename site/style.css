@@ -158,6 +158,9 @@ hgroup p, .hint { color: var(--faint); font-size: 0.85rem }
 .price b { color: var(--gold); font-size: 1.3rem }
 .price input { width: 100%; min-width: 0 }
 
+.coupons { display: flex; align-items: center; justify-content: space-between; gap: 12px }
+.coupons label { gap: 6px }
+
 .burners { display: grid; gap: 4px; font-size: 0.8rem }
 .burners > div { display: flex; align-items: center; gap: 6px }
 .burners > div:first-child { margin-bottom: 4px }

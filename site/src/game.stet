@@ -89,6 +89,10 @@ pub fn set_price(cents: Int) {
   if edit @night is some(night) { night.price = allowed } else { @opening_price = allowed }
 }
 
+pub fn offer_coupons(offers: Bool) {
+  if edit @night is some(night) { night.offers_coupons = offers }
+}
+
 pub fn open_stand() {
   if @night is not none { return }
   @night = @career.open(@stack, @price)

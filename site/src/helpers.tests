@@ -2,7 +2,8 @@
 import json
 import test_tabs { BrowserTab, TestColor, css, open_blank_tab, wait }
 
-import ./rules/career { Entry }
+import ./rules/career { Career, Entry }
+import ./rules/snapshot { Snapshot }
 import ./rules/stack { house_cone }
 
 // The version before tips saved this at 10:43 pm. It has sold 13 kebabs at $6, its tray has 300 g,
@@ -33,6 +34,12 @@ pub fn game_with(profits: [Int]) -> BrowserTab {
     }
     """
   saved_game(saved)
+}
+
+// The game whose seed is 1, on its first morning.
+pub fn first_morning() -> BrowserTab {
+  career = Career(1)
+  saved_game(json.encode(Snapshot { career, stack: career.suggested_stack(), opening_price: 850 }))
 }
 
 pub fn saved_game(saved: Str) -> BrowserTab {

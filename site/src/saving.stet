@@ -12,7 +12,10 @@ const ticks_a_save = 12
 live saved = storage.slot<Snapshot?>("game", none, shows_notice: false, on.outside_change: load())
 pub live has_failed = @saved.has_failed
 
-live checkpoint = game.night.map(night => (night.tick / ticks_a_save, night.grill.flames))
+// Each coupon is saved as it's used, so that a reload can't bring it back.
+live checkpoint = game.night.map(
+  night => (night.tick / ticks_a_save, night.grill.flames, night.offers_coupons, night.coupons_left())
+)
 
 var has_loaded = false
 

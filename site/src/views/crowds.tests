@@ -1,11 +1,8 @@
-import json
 import test_tabs { BrowserTab, css, role, wait }
 
 import ../helpers {
-  close_early, figure, game_with, new_game, open_before_tips, open_stand, saved_game,
+  close_early, figure, first_morning, game_with, new_game, open_before_tips, open_stand, saved_game,
 }
-import ../rules/career { Career }
-import ../rules/snapshot { Snapshot }
 
 with test_tabs
 
@@ -18,12 +15,6 @@ fn rows(tab: BrowserTab) -> List<Text> { tab.texts(css(".crowds tbody tr")) }
 fn spoken_stars(tab: BrowserTab) -> List<Text> { tab.texts(css(".crowds td .sr-only")) }
 
 fn all_have(stars: Int) -> List<Text> { List.filled(3, "{stars} of 5 stars") }
-
-// The game whose seed is 1, on its first morning.
-fn first_morning() -> BrowserTab {
-  career = Career(1)
-  saved_game(json.encode(Snapshot { career, stack: career.suggested_stack(), opening_price: 850 }))
-}
 
 test "the first morning gives each crowd's stars, tip and range" {
   tab = first_morning()

@@ -9,6 +9,7 @@ import ../rules/night { Night, rested_arm }
 import ../rules/units { clock_text, grams_text, wait_text }
 import ../rules/wait { cooking_pace }
 import ./burners { Burners }
+import ./coupons { CouponSwitch }
 import ./figure { Figure }
 import ./price { PriceControl }
 
@@ -21,6 +22,7 @@ pub view Service(night: Night) {
       <Speed/>
     </div>
     <PriceControl/>
+    <CouponSwitch night={night}/>
     <Burners flames={night.grill.flames}/>
     <dl class="figures">
       <Figure name="Meat left">{grams_text(night.grill.unsold())}</Figure>

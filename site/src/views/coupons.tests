@@ -1,0 +1,95 @@
+import test_tabs { BrowserTab, css, role, wait }
+
+import ../helpers { close_early, figure, first_morning, new_game, open_stand, saved_game }
+
+with test_tabs
+
+// The version before coupons saved this at 7:36 pm. It has sold 11 kebabs at $8.50, and two office
+// workers joined the line at that price before it went up to $9.
+const before_coupons: Str = embed "../rules/samples/before_coupons.json"
+
+const switch = "Hand out coupons"
+
+// Whether the switch is on, and what's shown beside it.
+fn coupons(tab: BrowserTab) -> (Bool, Text) {
+  (tab.is_checked(switch), tab.texts(css(".coupons b"))[0])
+}
+
+test "the switch works while paused, survives a reload, and is off again the next night" {
+  set_time_limit(120s)
+  tab = first_morning()
+  expect not tab.is_visible(switch)
+  open_stand(tab)
+  tab.click("Pause")
+  expect coupons(tab) == (false, "10 left")
+  for is_on in [true, false, true] {
+    tab.click(switch)
+    tab.reload()
+    expect coupons(tab) == (is_on, "10 left") and tab.is_visible("Resume")
+  }
+
+  tab.click("Raise the price")
+  tab.click("4×")
+  wait(3250ms)
+  expect coupons(tab) == (true, "9 left")
+  close_early(tab)
+  tab.click("Next morning")
+  tab.click("Start bare")
+  tab.click("Wrap a layer")
+  open_stand(tab)
+  expect coupons(tab) == (false, "10 left")
+}
+
+test "the keys still work after the switch has been pressed" {
+  set_time_limit(120s)
+  tab = new_game()
+  open_stand(tab)
+  tab.click(switch)
+  for key in ["w", "p", "space"] { tab.press(key) }
+  expect tab.texts(css(".price b")) == ["$9.00"] and tab.is_visible("Resume")
+  expect not tab.is_checked(switch)
+}
+
+// Plays until an office worker has joined the line with the first coupon, just after 6:36 pm.
+// That's between two of the saves that go by the clock.
+fn first_coupon_at_nine_dollars() -> BrowserTab {
+  tab = first_morning()
+  tab.type("Price of a kebab", "900")
+  open_stand(tab)
+  tab.click(switch)
+  tab.click("4×")
+  wait(3s)
+  expect coupons(tab) == (true, "10 left")
+  tab.click("1×")
+  wait(250ms)
+  expect coupons(tab) == (true, "9 left")
+  tab
+}
+
+test "a reload doesn't bring back a coupon that has just been used" {
+  set_time_limit(120s)
+  tab = first_coupon_at_nine_dollars()
+  tab.reload()
+  expect coupons(tab) == (true, "9 left")
+}
+
+test "two tabs share the switch and the ten coupons" {
+  set_time_limit(120s)
+  first = first_coupon_at_nine_dollars()
+  second = new_game()
+  expect coupons(second) == (true, "9 left")
+  second.click(switch)
+  wait(1s)
+  for tab in [first, second] { expect coupons(tab) == (false, "9 left") }
+}
+
+test "a night from before coupons opens with ten and the switch off, and its line pays as agreed" {
+  set_time_limit(120s)
+  tab = saved_game(before_coupons)
+  expect tab.count(role(:alert)) == 0 and coupons(tab) == (false, "10 left")
+  tab.click(switch)
+  tab.click("4×")
+  wait(750ms)
+  close_early(tab)
+  expect (figure(tab, "Served"), figure(tab, "Takings")) == ("13", "$110.50")
+}

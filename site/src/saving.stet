@@ -14,7 +14,12 @@ pub live has_failed = @saved.has_failed
 
 // Each coupon is saved as it's used, so that a reload can't bring it back.
 live checkpoint = game.night.map(
-  night => (night.tick / ticks_a_save, night.grill.flames, night.offers_coupons, night.coupons_left())
+  night => (
+    night.tick / ticks_a_save,
+    night.grill.flames,
+    night.offers_coupons,
+    night.coupons_left(),
+  )
 )
 
 var has_loaded = false

@@ -3,7 +3,7 @@
 import browser
 
 import ../rules/crowd { Crowd, Miss }
-import ../rules/night { Outcome }
+import ../rules/night { Outcome, coupon_cents }
 import ../rules/units { dollars, short_dollars }
 import ./chart { crowd_color }
 import ./layout { hatch_x }
@@ -123,7 +123,16 @@ pub fn draw_remarks(pen: Pen, walkers: [Walker]) {
 
   for walker in walkers {
     if walker.tip > 0 { draw_tip(pen, walker) }
+    if walker.coupon is some(number) { draw_coupon(pen, walker, number) }
   }
+}
+
+// A coupon is wider than a place in line, so every other one is held lower.
+fn draw_coupon(pen: Pen, walker: Walker, number: Int) {
+  (x, y) = (walker.x, walker.y - if number % 2 == 0 { 25.0 } else { 5.0 })
+  box(pen, ink, x - 26.0, y - 11.0, 52.0, 22.0, radius: 4.0)
+  box(pen, "#8ff0e4", x - 24.0, y - 9.0, 48.0, 18.0, radius: 2.0)
+  label(pen, ink, "{short_dollars(coupon_cents)} off", x, y + 1.0, 14)
 }
 
 // Whoever tipped wears a gold tag for as long as they're in sight, even in a crush.

@@ -16,6 +16,7 @@ pub type Errand = approaching | waiting | leaving(Outcome)
 
 // `x` and `y` are where their feet are. `stride` is how far they've walked since they last stood
 // still, and `ticks_since` is how long ago they turned to leave. `tip` is the cents that they left.
+// `coupon` says which of the night's coupons they used, counting from 0.
 pub data Walker {
   customer: Customer,
   x: F64,
@@ -24,6 +25,7 @@ pub data Walker {
   stride: F64 = 0.0,
   ticks_since: F64 = 0.0,
   tip: Int = 0,
+  coupon: Int? = none,
 }
 
 // The walkers are in order from back to front.
@@ -55,6 +57,7 @@ pub fn Pavement.advance(edit self, night: Night, ticks: F64, board_x: F64) {
 
 fn Walker.advance(edit self, night: Night, ticks: F64) {
   arrival = @customer.arrival
+  @coupon = night.coupon_holders.find(@customer)
   if night.line.find_where(ticket => ticket.customer.arrival == arrival) is some(place) {
     @errand = :waiting
     @walk(place_x(place, night.line.size), line_y, 2.0 * step_a_tick * ticks)

@@ -29,6 +29,25 @@ test "everyone in line is shown waiting, and leaves as their visit ended, with t
   expect 0 < night.visits.count(visit => visit.tip() > 0) < night.served()
 }
 
+test "just those who use a coupon are shown with one, in line and as they leave" {
+  career = Career(1)
+  var night = career.open(career.suggested_stack(), 1100) else panic("the stand didn't open")
+  night.offers_coupons = true
+  var pavement = Pavement(night), shown = Set<Int>()
+  while not night.is_closed {
+    _ = night.advance()
+    pavement.advance(night, 1.0, 800.0)
+    for walker in pavement.walkers {
+      ticket = night.line.first_where(it => it.customer == walker.customer)
+      visit = night.visits.first_where(it => it.customer == walker.customer)
+      expect (walker.coupon is not none) == (ticket?.price == 1000 or visit?.outcome == :paid(1000))
+      if walker.coupon is some(number) { shown.add(number) }
+    }
+  }
+
+  expect shown.size == 10
+}
+
 test "on a Saturday at the arena, nobody who walks on is ever in front of someone in line" {
   // The people decide sooner on a wide screen, and move further in a frame at 4×.
   (board_x, ticks_a_frame) = (each(697.0, 820.0), each(1, 4))

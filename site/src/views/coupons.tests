@@ -1,6 +1,8 @@
 import test_tabs { BrowserTab, css, role, wait }
 
-import ../helpers { close_early, figure, first_morning, new_game, open_stand, saved_game }
+import ../helpers {
+  close_early, color, figure, first_morning, hex, new_game, open_stand, saved_game,
+}
 
 with test_tabs
 
@@ -71,6 +73,16 @@ test "a reload doesn't bring back a coupon that has just been used" {
   tab = first_coupon_at_nine_dollars()
   tab.reload()
   expect coupons(tab) == (true, "9 left")
+}
+
+test "the scene shows a coupon on someone in line who used one, and not on those who didn't" {
+  set_time_limit(120s)
+  is_used = each(true, false)
+  tab = if is_used { first_coupon_at_nine_dollars() } else { saved_game(before_coupons) }
+
+  // A reload puts the line in its places. This is just left of the letters, on whoever is first.
+  tab.reload()
+  expect (hex(color(tab, 530.0, 528.0)) == "8ff0e4") == is_used
 }
 
 test "two tabs share the switch and the ten coupons" {

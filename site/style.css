@@ -159,7 +159,7 @@ hgroup p, .hint { color: var(--faint); font-size: 0.85rem }
 .price input { width: 100%; min-width: 0 }
 
 .coupons { display: flex; align-items: center; justify-content: space-between; gap: 12px }
-.coupons label { gap: 6px }
+.coupons label { align-items: center; gap: 6px; min-height: 31px }
 
 .burners { display: grid; gap: 4px; font-size: 0.8rem }
 .burners > div { display: flex; align-items: center; gap: 6px }
@@ -175,10 +175,14 @@ hgroup p, .hint { color: var(--faint); font-size: 0.85rem }
 .flame-medium { --flame: #ffa63d }
 .flame-high { --flame: #ff6a45 }
 
+/* The report has no height to spare on a laptop, so the coupons go beside its headline. */
+.headline { display: flex; align-items: center; justify-content: space-between; gap: 6px }
+.headline dl { flex: none; text-align: right }
+
 .tally { display: flex; gap: 6px; text-align: center }
 .tally > div { flex: 1; padding: 4px 0; border-radius: var(--radius); background: var(--raised) }
-.tally dt { color: var(--faint); font-size: 0.75rem; font-weight: 400 }
-.tally dd { font-size: 1.2rem; font-weight: 700; line-height: 1.2 }
+:is(.tally, .headline) dt { color: var(--faint); font-size: 0.75rem; font-weight: 400 }
+:is(.tally, .headline) dd { font-size: 1.2rem; font-weight: 700; line-height: 1.2 }
 
 /* These tables have to fit the panel, so they're denser than the books. */
 .crowds { margin: 0; padding: 0; border: 0; background: none; font-size: 0.8rem }
@@ -224,7 +228,7 @@ hgroup p, .hint { color: var(--faint); font-size: 0.85rem }
 .victory h2 { margin-top: auto; color: var(--gold); font-family: var(--font-heading); font-size: 2rem; line-height: 1.15 }
 
 dialog.reading { display: grid; gap: 14px; width: min(94vw, 640px); background: var(--panel) }
-dialog.reading:has(.steps) { width: min(94vw, 760px) }
+dialog.reading:has(.steps) { width: min(94vw, 820px) }
 dialog.reading > * { min-width: 0; margin: 0 }
 
 .steps { display: grid; gap: 8px; padding-left: 1.3em }

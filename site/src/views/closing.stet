@@ -13,12 +13,15 @@ import ./service { Tally }
 
 pub view Closing(night: Night) {
   <section class="panel" aria-label="Closing">
-    <hgroup>
-      <h2>{headline(night)}</h2>
-      <p>
-        "{if night.is_out_of_meat() { "The meat ran out" } else { "You closed" }} at {clock_text(night.tick)}."
-      </p>
-    </hgroup>
+    <div class="headline">
+      <hgroup>
+        <h2>{headline(night)}</h2>
+        <p>
+          "{if night.is_out_of_meat() { "The meat ran out" } else { "You closed" }} at {clock_text(night.tick)}."
+        </p>
+      </hgroup>
+      <dl><Figure name="Coupons used">"{night.coupon_holders.size}"</Figure></dl>
+    </div>
     <Tally night={night}/>
     <Verdicts night={night}/>
     <Money night={night}/>

@@ -17,6 +17,8 @@ fn coupons(tab: BrowserTab) -> (Bool, Text) {
   (tab.is_checked(switch), tab.texts(css(".coupons b"))[0])
 }
 
+fn report(tab: BrowserTab, names: [Str]) -> List<Text> { names.map(name => figure(tab, name)) }
+
 test "the switch works while paused, survives a reload, and is off again the next night" {
   set_time_limit(120s)
   tab = first_morning()
@@ -99,9 +101,72 @@ test "a night from before coupons opens with ten and the switch off, and its lin
   set_time_limit(120s)
   tab = saved_game(before_coupons)
   expect tab.count(role(:alert)) == 0 and coupons(tab) == (false, "10 left")
-  tab.click(switch)
+
+  // With the switch on, a coupon goes to a newcomer, who isn't served in time.
+  used = each(0, 1)
+  if used == 1 { tab.click(switch) }
   tab.click("4×")
   wait(750ms)
   close_early(tab)
-  expect (figure(tab, "Served"), figure(tab, "Takings")) == ("13", "$110.50")
+  expect report(tab, ["Served", "Takings", "Coupons used"]) == ["13", "$110.50", "{used}"]
+}
+
+test "the first coupon's holder pays $8 after the price goes up, or nothing if the stand closes" {
+  set_time_limit(120s)
+  is_served = each(true, false)
+  tab = first_coupon_at_nine_dollars()
+  tab.click("Pause")
+  tab.type("Price of a kebab", "1200")
+  tab.click(switch)
+  if is_served {
+    tab.click("Resume")
+    wait(500ms)
+  }
+
+  // Four have paid $9 already.
+  close_early(tab)
+  expect report(tab, ["Served", "Takings", "Coupons used"])
+    == if is_served { ["5", "$44.00", "1"] } else { ["4", "$36.00", "1"] }
+  expect tab.texts(css(".crowds tbody tr"))[0]
+    == "Office workers {if is_served { "5 5 0 0 45" } else { "4 4 0 0 46" }} 3 to 2"
+}
+
+test "a reload at 9 pm finds the switch on and no coupon left, and the night ends the same" {
+  set_time_limit(180s)
+  tab = first_morning()
+  tab.click("Start bare")
+  tab.click(css(".meat", showing: "Beef"))
+  for _ in 0..8 { tab.click("Wrap a layer") }
+  open_stand(tab)
+  tab.click(switch)
+  tab.click("4×")
+  wait(15s)
+  tab.reload()
+  expect tab.is_visible("9:00 pm") and coupons(tab) == (true, "0 left")
+  tab.click("4×")
+  wait(22s)
+  expect tab.is_visible("The meat ran out at 1:18 am.")
+  expect report(tab, ["Coupons used", "Served", "Takings", "Tips", "Profit"])
+    == ["10", "47", "$389.50", "$7.00", "$219.96"]
+}
+
+test "the night's panel and the report fit a laptop with no scrolling, and a phone's width" {
+  set_time_limit(120s)
+  (width, height) = each((1366, 768), (390, 800), (320, 568))
+  tab = saved_game(before_coupons)
+  tab.resize(width, height)
+  for is_closed in [false, true] {
+    if is_closed { close_early(tab) }
+    expect not tab.overflows_horizontally(css("html, .panel, .coupons, .headline"))
+    tip = tab.bounding_box(css(".tip"))
+    expect tip.y + tip.height <= tab.bounding_box(css(".last")).y
+  }
+}
+
+test "How to play explains coupons" {
+  tab = new_game()
+  tab.click("How to play")
+  for words in ["Each night has 10, free", "too high by $1 or less gets $1 off"] {
+    expect tab.has_text(css(".steps"), words)
+  }
 }

@@ -7,7 +7,7 @@ import ../keys
 import ../rules/career { least_cash }
 import ../rules/crowd { Crowd }
 import ../rules/gear { Upgrade }
-import ../rules/night { tipping_grams }
+import ../rules/night { coupon_cents, coupons_a_night, tipping_grams }
 import ../rules/stars { cents_a_star, quorum }
 import ../rules/units { kebab_grams, short_dollars }
 import ../saving
@@ -51,6 +51,12 @@ pub view Help(on.close) {
         "People join only if both the price and the wait on the board suit them. Charge more when "
         "you can't keep up, and less near 2 am, when the leftovers are lost. Office workers are "
         "in a hurry, regulars are patient but thrifty, and concertgoers spend the most."
+      </li>
+      <li>
+        <b>"Coupons. "</b>
+        "Each night has {coupons_a_night}, free, and they don't carry over. While Hand out coupons "
+        "is on, someone who finds the price too high by {short_dollars(coupon_cents)} or less gets "
+        "{short_dollars(coupon_cents)} off. A coupon is used when they join the line, and never comes back."
       </li>
       <li>
         <b>"Tips. "</b>

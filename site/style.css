@@ -191,6 +191,8 @@ hgroup p, .hint { color: var(--faint); font-size: 0.85rem }
 .crowds :is(th, td) { height: auto; padding: 2px; background: none }
 .crowds th { color: var(--faint); font-size: 0.7rem; font-weight: 400; line-height: 1.15; vertical-align: bottom }
 .crowds :is(th, th *) { white-space: normal }
+/* "Served" and "Tipped" are the only headings that fill their columns, so they'd run together. */
+.verdicts th:nth-child(3) { padding-left: 10px }
 .stars { color: var(--gold) }
 .star-change { margin-left: 5px; padding: 2px 4px; border-radius: 4px; background: var(--raised) }
 
@@ -265,4 +267,5 @@ dl.shortcuts { display: block; columns: 15em; column-gap: 32px; font-size: 0.85r
   .panel { padding-inline: 6px }
   .crowds { font-size: 0.75rem }
   .crowds td:first-child { white-space: normal }
+  .verdicts th { font-size: 0.65rem }
 }

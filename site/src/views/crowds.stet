@@ -75,7 +75,12 @@ pub view Verdicts(night: Night) {
 
   live table = data_table.table(@rows, row => row.crowd.name, @columns)
 
-  <data_table.Table table={@table} label="How each crowd fared" cards={false} class="crowds">
+  <data_table.Table
+    table={@table}
+    label="How each crowd fared"
+    cards={false}
+    class="crowds verdicts"
+  >
     view cell(row, field) {
       match field {
         "crowd" => "{row.crowd.label}"

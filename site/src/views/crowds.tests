@@ -127,6 +127,18 @@ test "no figure is cut off on a laptop or a phone, after a Saturday at the arena
   expect rows(tab).size == 3 and not tab.overflows_horizontally(frames)
 }
 
+test "the report's headings Served and Tipped stand apart, on a laptop and a phone" {
+  set_time_limit(120s)
+  tab = saved_game(closed_before_tips)
+  for width in [1366, 390, 360, 320] {
+    tab.resize(width, 768)
+    served = tab.bounding_box(css(".crowds th *", text: "Served"))
+    tipped = tab.bounding_box(css(".crowds th *", text: "Tipped"))
+    expect tipped.x - (served.x + served.width) >= 10.0
+    expect not tab.overflows_horizontally(css("html, .panel, .crowds"))
+  }
+}
+
 test "How to play explains tips and stars" {
   tab = new_game()
   tab.click("How to play")

@@ -159,7 +159,7 @@ hgroup p, .hint { color: var(--faint); font-size: 0.85rem }
 .price input { width: 100%; min-width: 0 }
 
 .coupons { display: flex; align-items: center; justify-content: space-between; gap: 12px }
-.coupons label { align-items: center; gap: 6px; min-height: 31px }
+.coupons label { gap: 6px; padding-block: 5px }
 
 .burners { display: grid; gap: 4px; font-size: 0.8rem }
 .burners > div { display: flex; align-items: center; gap: 6px }

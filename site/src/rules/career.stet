@@ -87,6 +87,8 @@ pub fn Career.open(self, stack: Stack, price: Price) -> Night? {
       and night.grill.holds(stack)
       and night.price == price
       and night.stars == @stars
+      and not night.offers_coupons
+      and night.coupons_left() == 10
   }
 
   // It has the best knife and the best corner that were bought.

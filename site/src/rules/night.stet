@@ -91,6 +91,8 @@ pub type Night {
   }
   claim if @is_closed { @line.is_empty() }
   claim @coupon_holders.size <= coupons_a_night
+  // A coupon is used only as someone comes by, and nothing gives one back.
+  claim every method except [advance, greet] { @coupon_holders == old @coupon_holders }
 
 pub Night is Json
 
@@ -109,6 +111,7 @@ pub fn Night.new(
   claim result.headcount() == street.yet_to_come(0)
   claim result.grill.tray.grams() == 0 and result.tipped_in() == 0
   claim result.paid_in() == 0 and result.gas_meter == 0
+  claim not result.offers_coupons and result.coupons_left() == 10
 
   Night { street, knife, grill: Grill(stack), meat_bill: stack.cost(), price, stars }
 }
@@ -229,6 +232,15 @@ spec fn Night.orders_with_passer_by(self) -> [Order] {
   }
 }
 
+// Whoever is passing uses a coupon just if they're due one and they join the line.
+spec fn Night.holders_with_passer_by(self) -> [Customer] {
+  if @street.passer_by(@tick) is some(customer) and @suits(customer) and @is_due_coupon(customer) {
+    @coupon_holders + [customer]
+  } else {
+    @coupon_holders
+  }
+}
+
 pub fn Night.set_flame(edit self, burner: Int, flame: Flame) {
   claim @grill.tiers == old @grill.tiers and @grill.tray == old @grill.tray
   claim identical(self, Night { ..old self, grill: @grill })
@@ -267,6 +279,7 @@ spec fn Night.has_terms_of(self, other: Night) -> Bool {
     and @meat_bill == other.meat_bill
     and @price == other.price
     and @stars == other.stars
+    and @offers_coupons == other.offers_coupons
 }
 
 spec fn Night.has_sales_of(self, other: Night) -> Bool {
@@ -326,6 +339,20 @@ pub fn Night.advance(edit self) -> Int? {
 
   claim every ticket in @line { not is_overdue(ticket.customer, @tick) }
   claim @headcount() == old @headcount()
+  claim old @is_closed or @coupon_holders == old @holders_with_passer_by()
+
+  // A newcomer's price is the board's, less $1 if a coupon went. None goes without a newcomer, with
+  // the switch off, or to someone who would have paid in full.
+  claim {
+    used = @coupon_holders.size - old @coupon_holders.size
+    if not old @is_closed and waiting.size > old @line.size and waiting.last() is some(newcomer) {
+      is_short = (old self).top_price(newcomer.customer) < @price
+      newcomer.price == @price - 100 * used
+        and (used == 0 or (used == 1 and @offers_coupons and is_short))
+    } else {
+      used == 0
+    }
+  }
 
   // The only kebab goes to the person at the front.
   claim if @grill.sold > old @grill.sold {
@@ -393,6 +420,13 @@ fn Night.greet(edit self, customer: Customer) {
   }
 
   claim @orders() == if is_suited { old @orders() + [order] } else { old @orders() }
+  claim @coupon_holders
+    == if is_suited and old @is_due_coupon(customer) {
+      old @coupon_holders + [customer]
+    } else {
+      old @coupon_holders
+    }
+
   claim @visits.size + @line.size == old @visits.size + old @line.size + 1
   claim @has_sales_of(old self)
   claim identical(self, Night {

@@ -39,3 +39,12 @@ test "a save is refused unless its stars are from one to five" {
   expect json.try_decode<Snapshot>(text)?.career.stars.concert
     == if 1 <= stars <= 5 { some(stars) } else { none }
 }
+
+test "a save is refused if it has used more than ten coupons" {
+  used = each(0, 10, 11)
+  holder = `{"arrival": 1, "crowd": "office", "budget": 700, "patience": 40}`
+  holders = List<Text>.filled(used, holder).join(",")
+  text = first_version.replace(`"tick": 124`, `"tick": 124, "coupon_holders": ` + "[{holders}]")
+  expect json.try_decode<Snapshot>(text)?.night?.coupons_left()
+    == if used <= 10 { some(10 - used) } else { none }
+}

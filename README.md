@@ -12,7 +12,7 @@ It's written in Stet, whose pages are experimental. It has been tried only in Ch
 ## How to play
 
 1. **Stack.** Choose a meat, and wrap layers or drag on the cone to shape it, or swap a layer where it is. The outside sells first, and each crowd pays more while its favorite is showing and tips for eating it, so stack by the forecast.
-2. **Serve.** Set the price and the burners. The owner shaves for the line, and you can swipe down the cone to help him or to fill the tray. A night takes under three minutes, and can be paused or sped up.
+2. **Serve.** Set the price and the burners, and hand out coupons. The owner shaves for the line, and you can swipe down the cone to help him or to fill the tray. A night takes under three minutes, and can be paused or sped up.
 3. **Grow.** Leftovers are lost at 2 am. Profits buy knives, a second spit and better corners, and the $4,000 restaurant wins the game. End a night with under $20, and you're out of business.
 
 It works with a mouse, a finger or the keyboard. With the focus on the cone, Up and Down choose a tier, and Left and Right shape or shave it. With "Swap meat" on, they choose a layer, and Enter or Space swaps it. "How to play" lists the other keys. The game is saved in the browser, and a reload loses at most the last three minutes on its clock.
@@ -48,7 +48,9 @@ These are proved, of the functions that the page calls to swap a layer, open a n
 - **Someone tips once, as they're served, if at least half their kebab is their favorite, and never otherwise.**
 - **Stars stay between one and five,** start at three, and move only when a closed night is entered in the books, by one step at most. They move by the rule above, and a night is played with the stars that the stand had that morning.
 - **A swap changes the one layer that it's given,** and never the cone's shape. Which layers a press or a drag touches is only tested, and so is that nothing is swapped once the stand opens.
-- **Someone who comes by joins the line if both the price and the expected wait suit them, and not otherwise.** The most that they'll pay is their budget, the corner's premium, $0.50 more or less for each star above or below three, and their bonus for the share of the outside that's their favorite.
+- **Someone who comes by joins the line if both the price and the expected wait suit them, and not otherwise.** The most that they'll pay is their budget, the corner's premium, $0.50 more or less for each star above or below three, and their bonus for the share of the outside that's their favorite. Their price is the board's, less any coupon.
+- **No more than ten coupons are used in a night, and none comes back.** A night opens with ten and the switch off. One is used just when someone joins the line while the switch is on, one is left, and the board's price is above their most by $1 or less.
+- **Each coupon takes exactly $1 off its holder's one order,** and everyone else joins at the board's price. So with the switch off, no coupon is used and nobody gets a discount. That such a night has the same figures as before there were coupons is only tested.
 - **No quoted wait runs past 2 am,** promises more meat than is left, or is shorter than the owner needs to shave and wrap it. That it's the wait that someone then really has, and that "no orders" means that they couldn't be served, is only tested.
 - **The person at the front is the one who's served,** at the first half minute when the tray has enough, and at the price that they joined for. The rest keep their order, and before closing they leave just when they've been kept ten minutes past their patience.
 - **The stand closes at 2 am, or when there isn't the meat for a kebab,** and otherwise only after the player says yes. By then it has counted as many people as pass that night. That they're the same people, and the reason why each walked on, is only tested.
@@ -59,9 +61,9 @@ These are proved, of the functions that the page calls to swap a layer, open a n
 
 The proofs take the tables of prices, tips, favorites, rents and strokes as they are, and say nothing about a call that panics. Those about the page's handlers rest on Stet's experimental model of a page. That the page passes the rules the right values is only tested. So is its rule that a night is in the books once it has closed, which every page test checks after each event.
 
-These are only tested too: that a fat cone serves faster than a thin one; that upgrades give the figures that the shop promises; how many kebabs a cone makes; the forecast, and who comes by; the game's balance, by a scripted owner; the controls; saving, opening older saves, and sharing a game between tabs; the range that the morning gives for each crowd, the report's rows, and the cash box during a night; and the figures, the cone and the chart that the page shows. Tests see the board change with the price, the wait and the night's ending, that a loss is marked as one, that the tray's picture has its mix, that a tipper is tagged, and that a crowd doesn't cover the line or the tray's label. But the words on the canvas, the color of a loss, the scenery and the people's looks were checked by eye. Nobody has listened to the sound, or to a screen reader.
+These are only tested too: that a fat cone serves faster than a thin one; that upgrades give the figures that the shop promises; how many kebabs a cone makes; the forecast, and who comes by; the game's balance, by a scripted owner; the controls, the coupons' switch among them; saving, opening older saves, and sharing a game between tabs; the range that the morning gives for each crowd, the report's rows, and the cash box during a night; and the figures, the cone and the chart that the page shows. Tests see the board change with the price, the wait and the night's ending, that a loss is marked as one, that the tray's picture has its mix, that a tipper and a coupon's holder are tagged, and that a crowd doesn't cover the line or the tray's label. But the words on the canvas, the color of a loss, the scenery and the people's looks were checked by eye. Nobody has listened to the sound, or to a screen reader.
 
-One thing is checked at run time: a saved game whose cash or grams don't add up, that has meat missing from under the outside, whose stars are out of range, or whose night doesn't fit its day or its spits, is refused. So is any other text that isn't a game. If the page opens on one, a new game starts, with a notice that says so, and the old text stays in the browser's storage as `game.unread`, unless it was just `null`. A game that's already open goes on with no notice. The notice is only tested.
+One thing is checked at run time: a saved game whose cash or grams don't add up, that has meat missing from under the outside, whose stars are out of range, that has used over ten coupons, or whose night doesn't fit its day or its spits, is refused. So is any other text that isn't a game. If the page opens on one, a new game starts, with a notice that says so, and the old text stays in the browser's storage as `game.unread`, unless it was just `null`. A game that's already open goes on with no notice. The notice is only tested.
 
 ## Choices that the brief left open
 
@@ -72,6 +74,8 @@ One thing is checked at run time: a saved game whose cash or grams don't add up,
 - Meat is paid for in the morning, and gas and rent at closing, so the last night can end in debt.
 - Closing early counts everyone who was yet to come as too late, so it can cost stars. Someone who gives up in line counts as too slow.
 - Whoever tipped wears a gold tag with the amount until they're out of sight.
+- Whoever uses a coupon carries a "$1 off" tag from when they join the line until they're out of sight.
+- The report's "Coupons used" counts those whose holders went unserved too.
 - A layer goes right round the spit, so it can be swapped from either side. Starting over, a reload or a change in another tab turns "Swap meat" off.
 - Those in line have a bright outline, and everyone else passes behind them.
 - On a narrow screen, the warning of burning is shown just under the cone. Other advice stays in the panel.

@@ -551,8 +551,20 @@ pub fn Night.close(edit self) {
   claim every ticket in old @line { @visits.has(missed(ticket.customer, @tick, :no_meat)) }
 
   if @is_closed { return }
-  while @line.pop() is some(ticket) { @turn_away(ticket.customer, :no_meat) }
+  while @line.pop() is some(ticket) {
+    invariant @has_sales_of(old self)
+    invariant (old @line).starts_with(@line)
+    invariant every at in @line.size..old @line.size {
+      @visits.has(missed((old @line)[at].customer, @tick, :no_meat))
+    }
+
+    @turn_away(ticket.customer, :no_meat)
+  }
+
   for tick in @tick..closing_tick {
+    invariant @has_sales_of(old self)
+    invariant every ticket in old @line { @visits.has(missed(ticket.customer, @tick, :no_meat)) }
+
     if @street.passer_by(tick) is some(customer) { @turn_away(customer, :no_meat) }
   }
 

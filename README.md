@@ -38,28 +38,32 @@ It works with a mouse, a finger or the keyboard. With the focus on the cone, Up 
 
 ## The rules that it keeps
 
-These are proved, of the functions that the page calls to swap a layer, open a night, play a tick, swipe, close and buy:
+The rules in this list are proved, apart from what's marked as only tested.
 
-- **Only cooked meat is shaved.** Neither the owner's stroke nor the player's touches a raw tier. Each takes all that the knife, the cooked meat and the room in the tray allow. The owner makes one a minute while the line is short of meat, and the player can unless their arm is tired. How fast meat cooks, and how fast the arm tires, is only tested.
-- **Layers come off from the outside in.** A night starts with the meats that were stacked, in their order. Until closing clears the spit, a tick or a swipe changes only a tier's outer layer. That stays the same meat and never grows, and a layer that it exposes is whole and raw.
-- **Grams stacked equal grams sold, dripped away and discarded,** once the stand has closed. Until then, the rest is on the spit or in the tray. The grams sold are 120 for each person who paid. How much of the loss is drips, and how much is burnt, is only tested.
-- **No kebab has meat that wasn't shaved.** The tray starts empty, gains just as much of each meat as the cooked outside loses of it, and loses it only to a kebab or at closing.
-- **A kebab is 120 g, filled in order:** its buyer's favorite, and then beef, chicken and lamb, each used up before the next. For a kebab that's sold in the very tick of closing, the order is proved only of the step that fills it.
+- **Only cooked meat is shaved,** by the owner or by the player. Each stroke takes all that the knife, the cooked meat and the room in the tray allow. The owner makes one a minute while the line is short of meat, and the player can make one unless their arm is tired. How fast meat cooks, and how fast the arm tires, is only tested.
+- **Layers come off from the outside in.** A night starts with the meats that were stacked, in their order. Until closing, only a tier's outer layer changes. It never grows or becomes another meat, and the one under it comes out whole and raw.
+- **Grams stacked equal grams sold, dripped away and discarded,** once the stand has closed. Until then, the rest is on the spit or in the tray. The grams sold are 120 for each person who paid. How much drips, and how much burns, is only tested.
+- **No kebab has meat that wasn't shaved.** The tray starts empty, and gains just what the knife takes of each meat. Meat leaves it only in a kebab or at closing.
+- **A kebab is 120 g, filled in order:** its buyer's favorite, and then beef, chicken and lamb, each used up before the next. For one that's sold at the very moment of closing, the order is proved of the code that fills it, and not of the night as a whole.
 - **Someone tips once, as they're served, if at least half their kebab is their favorite, and never otherwise.**
-- **Stars stay between one and five,** start at three, and move only when a closed night is entered in the books, by one step at most. They move by the rule above, and a night is played with the stars that the stand had that morning.
-- **A swap changes the one layer that it's given,** and never the cone's shape. Which layers a press or a drag touches is only tested, and so is that nothing is swapped once the stand opens.
-- **Someone who comes by joins the line if both the price and the expected wait suit them, and not otherwise.** The most that they'll pay is their budget, the corner's premium, $0.50 more or less for each star above or below three, and their bonus for the share of the outside that's their favorite. Their price is the board's, less any coupon.
-- **No more than ten coupons are used in a night, and none comes back.** A night opens with ten and the switch off. One is used just when someone joins the line while the switch is on, one is left, and the board's price is above their most by $1 or less.
-- **Each coupon takes exactly $1 off its holder's one order,** and everyone else joins at the board's price. So with the switch off, no coupon is used and nobody gets a discount. That such a night has the same figures as before there were coupons is only tested.
+- **Stars stay between one and five.** They start at three, and move only when a closed night is entered in the books, by one step at most. They follow the share who tipped, as given above, of those who are recorded as served, too slow or too late. A night is played with that morning's stars.
+- **A swap changes one layer, and never the cone's shape.** Which layers a press or a drag touches is only tested, and so is that nothing is swapped once the stand opens.
+- **Someone who comes by joins the line if both the price and the quoted wait suit them, and not otherwise.** Their price is the board's, less any coupon. The most that they'll pay is their budget, adjusted for the corner and the stars, plus their bonus for the share of the outside that's their favorite.
+- **No more than ten coupons are used in a night, and none comes back.** A night opens with ten and the switch off. Someone uses one just if they join the line while the switch is on, one is left, and they're short by $1 or less.
+- **Each coupon takes exactly $1 off its holder's one order,** and everyone else joins at the board's price. That a night with the switch off has the same figures as before there were coupons is only tested.
 - **No quoted wait runs past 2 am,** promises more meat than is left, or is shorter than the owner needs to shave and wrap it. That it's the wait that someone then really has, and that "no orders" means that they couldn't be served, is only tested.
-- **The person at the front is the one who's served,** at the first half minute when the tray has enough, and at the price that they joined for. The rest keep their order, and before closing they leave just when they've been kept ten minutes past their patience.
-- **The stand closes at 2 am, or when there isn't the meat for a kebab,** and otherwise only after the player says yes. By then it has counted as many people as pass that night. That they're the same people, and the reason why each walked on, is only tested.
-- **The cash box adds up.** Between nights it holds the first $200, plus each night's profit, less what was bought. Profit is what the customers paid and tipped, less each layer at its meat's price, the gas that was burnt and the corner's rent. A cone can't cost more than the box holds, no night is entered twice, and no upgrade is paid for twice. The books count as discarded all that wasn't sold and didn't drip.
+- **The line is served in order.** The person at the front is served at the first half minute when the tray has enough, and pays the price that they joined for. Before closing, someone gives up just when they've been kept over ten minutes past their patience.
+- **The stand closes at 2 am, or when there isn't the meat for a kebab,** and otherwise only after the player says yes. By then it has counted as many people as pass that night.
+- **The cash box adds up.** Between nights it holds the first $200, plus each night's profit, less what was bought. Profit is what the customers paid and tipped, less the meat, the gas and the rent. A cone can't cost more than the box holds, no night is entered twice, and no upgrade is paid for twice. The books count as discarded all that wasn't sold and didn't drip.
 - **A night has the best knife and the best corner that were bought.**
-- **A night is called sold out if the meat ran out and more of it was sold than burnt, and not otherwise.** Any other night whose meat ran out, a tie included, went "Up in smoke". That the sign and the headline show this, and that "Out of business" replaces the headline, is only tested.
-- **A night is called "well judged" only if it sold over twice what it threw away,** and served more people than it lost to the wait or for want of meat. The rest of the advice is only tested.
+- **A night is called sold out if the meat ran out and more of it was sold than burnt, and not otherwise.** Any other night whose meat ran out went "Up in smoke". That "Out of business" replaces either headline is only tested.
+- **A night is called "well judged" only if it sold over twice what it threw away,** and served more people than are recorded as too slow or too late. The rest of the advice is only tested.
 
-The proofs take the tables of prices, tips, favorites, rents and strokes as they are, and say nothing about a call that panics. Those about the page's handlers rest on Stet's experimental model of a page. That the page passes the rules the right values is only tested. So is its rule that a night is in the books once it has closed, which every page test checks after each event.
+These gaps are shared by several of those rules:
+
+- **Who walked on, and why, is only tested.** If someone were wrongly recorded as too pricey, too slow or too late, the stars and "well judged" could be wrong, and no proof would notice.
+- **The proofs are about the rules, and not about what the page shows or saves.** That it gives the rules the right values and shows their answers is only tested. So is that each night is in the books once it has closed, and that a reload or a second tab doesn't bring back a coupon.
+- **The proofs trust the game's tables** of prices, tips, favorites, rents and knives, and say nothing about code that crashes. That closing early needs a yes rests on Stet's experimental model of a page.
 
 These are only tested too: that a fat cone serves faster than a thin one; that upgrades give the figures that the shop promises; how many kebabs a cone makes; the forecast, and who comes by; the game's balance, by a scripted owner; the controls, the coupons' switch among them; saving, opening older saves, and sharing a game between tabs; the range that the morning gives for each crowd, the report's rows, and the cash box during a night; and the figures, the cone and the chart that the page shows. Tests see the board change with the price, the wait and the night's ending, that a loss is marked as one, that the tray's picture has its mix, that a tipper and a coupon's holder are tagged, and that a crowd doesn't cover the line or the tray's label. But the words on the canvas, the color of a loss, the scenery and the people's looks were checked by eye. Nobody has listened to the sound, or to a screen reader.
 

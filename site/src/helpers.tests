@@ -19,31 +19,35 @@ pub fn new_game() -> BrowserTab {
   tab
 }
 
+pub fn game_with(profits: [Int]) -> BrowserTab { saved_game(save_with(profits)) }
+
 // A saved game in which these were the profits. Night n stacked 2n kg and sold 10n kebabs.
-pub fn game_with(profits: [Int]) -> BrowserTab {
+pub fn save_with(profits: [Int]) -> Text {
   books = List.filled_by(profits.size, at => {
     day = at + 1
     Entry { day, stacked: 2000 * day, served: 10 * day, wasted: 300 * day, profit: profits[at] }
   })
 
-  saved = """
+  """
     \{
       "career": \{ "seed": 1, "cash": {20_000 + profits.sum()}, "books": {json.encode(books)} },
       "stack": {json.encode(house_cone(1, 10_000, 99))},
       "opening_price": 850
     }
     """
-  saved_game(saved)
 }
+
+pub fn first_morning() -> BrowserTab { saved_game(first_save()) }
 
 // The game whose seed is 1, on its first morning.
-pub fn first_morning() -> BrowserTab {
+pub fn first_save() -> Text {
   career = Career(1)
-  saved_game(json.encode(Snapshot { career, stack: career.suggested_stack(), opening_price: 850 }))
+  json.encode(Snapshot { career, stack: career.suggested_stack(), opening_price: 850 })
 }
 
-pub fn saved_game(saved: Str) -> BrowserTab {
+pub fn saved_game(saved: Str, has_touch: Bool = false) -> BrowserTab {
   tab = open_blank_tab()
+  if has_touch { tab.add_touch_screen() }
   tab.set_frame_rate(4)
   tab.store(:local, "game", saved)
   tab.visit("/")

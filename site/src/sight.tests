@@ -1,7 +1,7 @@
 // What has to be in view, and what has to stay put, in windows of every size.
 import test_tabs { BrowserTab, css, wait }
 
-import ./helpers { close_early, first_save, saved_game, stage }
+import ./helpers { close_early, first_save, open_stand, saved_game, stage }
 
 with test_tabs
 
@@ -50,4 +50,37 @@ test "the page stays where it's put in mid-night, and the next morning has the s
   close_early(tab)
   tab.tap("Next morning")
   expect is_in_view(tab, stage(), screen)
+}
+
+// Phones and tablets both ways up, and windows on each side of the layout's change at 960.
+const screens: List<Screen> = [
+  (320, 568), (360, 640), (390, 800), (480, 640), (568, 320), (844, 390), (768, 1024), (960, 600),
+  (961, 360), (1024, 768), (1366, 650), (1920, 500),
+]
+
+// The notice of a refused save sticks to the top of the window, over whatever is there.
+fn is_in_clear_view(tab: BrowserTab, target: Str, screen: Screen) -> Bool {
+  notice = css(".refusal")
+  is_in_view(tab, target, screen)
+    and not (tab.is_visible(notice) and tab.bounding_box(notice).overlaps(tab.bounding_box(target)))
+}
+
+test "in any window, every night and morning begins with the scene in view" {
+  set_time_limit(180s)
+  screen = screens[each(0..screens.size)]
+
+  // The notice leaves the least room. It stays until the second night has lost the cash box.
+  tab = device("junk", screen)
+  for way_on in ["Next morning", "Start over"] {
+    tab.click("Start bare")
+    for _ in 0..(if way_on == "Next morning" { 8 } else { 1 }) { tab.click("Wrap a layer") }
+    scroll_page(tab, 1.0, screen)
+    open_stand(tab)
+    expect is_in_clear_view(tab, stage(), screen)
+    if 360 <= screen.0 < screen.1 { expect is_in_clear_view(tab, "Pause", screen) }
+    close_early(tab)
+    scroll_page(tab, 1.0, screen)
+    tab.click(way_on)
+    expect is_in_clear_view(tab, stage(), screen)
+  }
 }

@@ -62,7 +62,7 @@ main {
 .stage {
   grid-area: stage;
   width: 100%;
-  max-height: max(100dvh - 216px, 380px);
+  max-height: max(100dvh - 216px, min(380px, 75dvh));
   aspect-ratio: 5 / 3;
   border-radius: 12px;
   cursor: crosshair;
@@ -240,6 +240,8 @@ dl.shortcuts { display: block; columns: 15em; column-gap: 32px; font-size: 0.85r
 @media (max-width: 960px) {
   .game { padding: 8px }
   main { position: relative; grid-template: "stage" "forecast" "panel" / minmax(0, 1fr) }
+  /* At night, the forecast would push Pause and the burners out of the cone's sight. */
+  main.serving { grid-template-areas: "stage" "panel" "forecast" }
   .cash { margin-right: auto }
   .forecast { padding: 6px 8px }
   .forecast figcaption { gap: 0 10px; font-size: 0.75rem }

@@ -46,7 +46,7 @@ view Page() {
   <div class="game dark" on.keydown={keys.press(event)}>
     if saving.has_refusal { <Refusal/> }
     <TopBar/>
-    <main>
+    <main class.serving={game.is_open}>
       <Stage/>
       match game.night {
         none if game.is_celebrating => <Victory/>

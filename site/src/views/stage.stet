@@ -10,7 +10,16 @@ import ../scene/restaurant { draw_confetti }
 import ../scene/scene { Frame }
 
 pub view Stage() {
+  // The buttons that begin a night or a morning may be far down the page.
+  task come_into_view {
+    restart on game.street.seed, game.street.day, game.night is none
+
+    Window.scroll("html", 0, 0)
+    Window.scroll_into_view("stage")
+  }
+
   <canvas
+    id="stage"
     class="stage"
     role="application"
     tabindex="0"

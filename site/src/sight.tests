@@ -84,3 +84,52 @@ test "in any window, every night and morning begins with the scene in view" {
     expect is_in_clear_view(tab, stage(), screen)
   }
 }
+
+const warning_text =
+  "It's about to burn! Turn that burner down to Low, or swipe the meat into the tray."
+
+fn paragraph(text: Str) -> Text { css("p", text: text) }
+
+fn controls() -> Text { css("button, input, canvas") }
+
+// Whether a sentence is whole and in view, and clear of the notice and the panel's last button.
+fn is_readable(tab: BrowserTab, text: Str, screen: Screen) -> Bool {
+  shown = paragraph(text)
+  is_in_clear_view(tab, shown, screen)
+    and not tab.overflows_horizontally(shown)
+    and not tab.bounding_box(shown).overlaps(tab.bounding_box("Close early"))
+}
+
+fn open_to_burn(tab: BrowserTab) {
+  tab.type("Price of a kebab", "1600")
+  open_stand(tab)
+  tab.click("All burners high")
+}
+
+test "on a phone, the warning can be read with the page at its top, its bottom or halfway" {
+  set_time_limit(180s)
+  screen = each((390, 800), (390, 664), (360, 640), (844, 390))
+  tab = device(first_save(), screen)
+  open_to_burn(tab)
+  tab.click("4×")
+  wait(2500ms)
+  expect tab.is_visible("6:30 pm")
+  for share in [0.0, 1.0, 0.5] {
+    scroll_page(tab, share, screen)
+    expect is_readable(tab, warning_text, screen)
+  }
+}
+
+test "on a small laptop, the advice and the warning can be read, and nothing moves for them" {
+  set_time_limit(120s)
+  screen = each((1366, 650), (1024, 768))
+  tab = device(first_save(), screen, has_touch: false)
+  open_to_burn(tab)
+  wait(1s)
+  advice = "Only the outside cooks. A tier can be shaved once it shows a green tick."
+  expect tab.is_visible("6:03 pm") and is_readable(tab, advice, screen)
+  places = tab.bounding_boxes(controls())
+  wait(9s)
+  expect tab.is_visible("6:30 pm") and is_readable(tab, warning_text, screen)
+  expect is_in_view(tab, controls(), screen) and tab.bounding_boxes(controls()) == places
+}

@@ -1,7 +1,12 @@
 // What has to be in view, and what has to stay put, in windows of every size.
-import test_tabs { BrowserTab, css, wait }
+import json
+import test_tabs { BoundingBox, BrowserTab, css, wait }
 
 import ./helpers { close_early, first_save, open_stand, saved_game, stage }
+import ./rules/advice { Tip, tip }
+import ./rules/career { Career }
+import ./rules/flame { Flame }
+import ./rules/snapshot { Snapshot }
 
 with test_tabs
 
@@ -126,10 +131,86 @@ test "on a small laptop, the advice and the warning can be read, and nothing mov
   tab = device(first_save(), screen, has_touch: false)
   open_to_burn(tab)
   wait(1s)
-  advice = "Only the outside cooks. A tier can be shaved once it shows a green tick."
-  expect tab.is_visible("6:03 pm") and is_readable(tab, advice, screen)
+  warming = "Only the outside cooks. A tier can be shaved once it shows a green tick."
+  expect tab.is_visible("6:03 pm") and is_readable(tab, warming, screen)
   places = tab.bounding_boxes(controls())
   wait(9s)
   expect tab.is_visible("6:30 pm") and is_readable(tab, warning_text, screen)
   expect is_in_view(tab, controls(), screen) and tab.bounding_boxes(controls()) == places
+}
+
+// For each piece of advice, a save of the first night at a moment that calls for it.
+fn saves_for_advice() -> Map<Tip, Text> {
+  var saves = Map<Tip, Text>()
+  career = Career(1)
+  stack = career.suggested_stack()
+  for (price, flame) in [
+    (1600, Flame.low),
+    (1600, :off),
+    (300, :high),
+    (300, :low),
+    (1600, :high),
+  ] {
+    var night = career.open(stack, price) else panic("the stand didn't open")
+    for burner in 0..3 { night.set_flame(burner, flame) }
+    while not night.is_closed {
+      if not saves.has(tip(night)) {
+        saves[tip(night)] = json.encode(Snapshot { career, stack, opening_price: 850, night })
+      }
+
+      _ = night.advance()
+    }
+  }
+
+  saves
+}
+
+test "no advice moves a control, and with 500 pixels of height, all of it is in view and covers none" {
+  set_time_limit(180s)
+  saves = saves_for_advice()
+  expect saves.size == Tip.all.size
+  tab = saved_game(first_save(), has_touch: each(true, false))
+  var places = Map<Screen, List<BoundingBox>>()
+  for piece, saved in saves {
+    tab.store(:local, "game", saved)
+    for screen in screens {
+      tab.resize(screen.0, screen.1)
+      (shown, now) = (tab.bounding_box(paragraph(piece.text)), tab.bounding_boxes(controls()))
+      expect places.get_or_insert(screen, now) == now
+      if screen.1 >= 500 {
+        expect is_readable(tab, piece.text, screen) and not now.any(box => box.overlaps(shown))
+      }
+    }
+  }
+}
+
+test "in any window, the warning can be read wherever the page and the panel are scrolled" {
+  set_time_limit(180s)
+  tab = saved_game(each(first_save(), "junk"), has_touch: true)
+  open_to_burn(tab)
+  tab.click("4×")
+  wait(2500ms)
+  tab.click("Pause")
+  for screen in screens {
+    tab.resize(screen.0, screen.1)
+    tab.scroll_by(css(".panel"), 0.0, 1000.0)
+    for share in [1.0, 0.7, 0.3, 0.0] {
+      scroll_page(tab, share, screen)
+      expect is_readable(tab, warning_text, screen)
+    }
+  }
+}
+
+test "a tap on the warning reaches the control that has scrolled under it" {
+  set_time_limit(120s)
+  tab = device(first_save(), (844, 390))
+  open_to_burn(tab)
+  tab.click("4×")
+  wait(2500ms)
+  tab.scroll_by(css("html"), 0.0, tab.bounding_box("All burners low").y - 6.0)
+  (warning, low) = (tab.bounding_box(paragraph(warning_text)), tab.bounding_box("All burners low"))
+  expect warning.overlaps(BoundingBox { ..low, y: low.y + low.height / 2.0, height: 1.0 })
+  tab.finger_down("All burners low", low.width / 2.0, low.height / 2.0)
+  tab.finger_up()
+  expect tab.count(paragraph(warning_text)) == 0 and tab.bounding_box("All burners low") == low
 }

@@ -54,15 +54,25 @@ h1, h2, h3, p, dl, dd, figure { margin: 0 }
 .cash b { font-size: 1.35rem }
 
 main {
+  --advice-height: 2.25rem;
+  --around-scene: 216px;
   display: grid;
   grid-template: "stage panel" minmax(0, 1fr) "forecast panel" auto / minmax(0, 1fr) 350px;
   gap: 10px;
 }
 
+/* The advice's row stays for the report, so that the last sale doesn't resize the scene. */
+main.evening {
+  --around-scene: calc(226px + var(--advice-height));
+  grid-template:
+    "stage panel" minmax(0, 1fr) "advice panel" var(--advice-height) "forecast panel" auto
+    / minmax(0, 1fr) 350px;
+}
+
 .stage {
   grid-area: stage;
   width: 100%;
-  max-height: max(100dvh - 216px, min(380px, 75dvh));
+  max-height: max(100dvh - var(--around-scene), min(380px, 75dvh));
   aspect-ratio: 5 / 3;
   border-radius: 12px;
   cursor: crosshair;
@@ -130,6 +140,7 @@ hgroup p, .hint { color: var(--faint); font-size: 0.85rem }
 .forecast figcaption { display: flex; flex-wrap: wrap; gap: 0 14px; margin: 0; font-size: 0.85rem }
 .forecast b { margin-right: auto; color: var(--cream) }
 .forecast canvas { display: block; width: 100%; height: 100px }
+:where(.evening:not(.serving)) .forecast { grid-row-start: advice; padding-block: calc(15px + var(--advice-height) / 2) }
 
 .good, .gained { color: var(--good) }
 .bad, .lost { color: var(--bad) }
@@ -149,7 +160,7 @@ hgroup p, .hint { color: var(--faint); font-size: 0.85rem }
 .last .primary { min-height: 44px; font-size: 1.05rem; font-weight: 700 }
 
 .clock { display: flex; align-items: center; gap: 6px }
-.clock h2 { margin-right: auto; white-space: nowrap }
+.clock h2 { min-width: 0; margin-right: auto; white-space: nowrap }
 .clock .segmented { flex-wrap: nowrap }
 .clock .segmented button { padding-inline: 8px }
 
@@ -197,7 +208,16 @@ hgroup p, .hint { color: var(--faint); font-size: 0.85rem }
 .star-change { margin-left: 5px; padding: 2px 4px; border-radius: 4px; background: var(--raised) }
 
 .tip { padding: 8px 10px; border-radius: var(--radius); background: #22302c; font-size: 0.9rem }
-.tip.urgent { background: var(--alarm) }
+
+/* Its height is fixed, so that no advice moves a control. It spans the scene's row too, so that a
+   warning can ride up over the pavement in a low window. */
+.advice { grid-area: stage / stage / advice / advice; align-self: end; height: var(--advice-height) }
+.advice .tip { display: grid; place-content: center; min-height: 100%; padding: 0 8px; font-size: min(0.9rem, 3.8vw); line-height: 1.15; text-align: center }
+
+/* The warning never leaves the window, and taps go through it to whatever has scrolled under it. */
+.urgent { position: sticky; top: 4px; bottom: 4px; z-index: 1; pointer-events: none }
+.urgent .tip { background: var(--alarm) }
+.game:has(.refusal) .urgent { top: 5.5rem }
 
 .figures .total { margin-top: 2px; border-top: 1px solid var(--raised); font-size: 1.1rem }
 .figures .total dt { color: var(--cream); font-weight: 700 }
@@ -239,9 +259,11 @@ dl.shortcuts { display: block; columns: 15em; column-gap: 32px; font-size: 0.85r
 
 @media (max-width: 960px) {
   .game { padding: 8px }
-  main { position: relative; grid-template: "stage" "forecast" "panel" / minmax(0, 1fr) }
+  /* In a grid, the warning could stick only within its own rows. */
+  main { --advice-height: 2.5rem; display: flex; flex-direction: column }
   /* At night, the forecast would push Pause and the burners out of the cone's sight. */
-  main.serving { grid-template-areas: "stage" "panel" "forecast" }
+  main:not(.serving) .panel { order: 1 }
+  .advice { align-self: stretch }
   .cash { margin-right: auto }
   .forecast { padding: 6px 8px }
   .forecast figcaption { gap: 0 10px; font-size: 0.75rem }
@@ -249,24 +271,11 @@ dl.shortcuts { display: block; columns: 15em; column-gap: 32px; font-size: 0.85r
   .forecast canvas { height: 70px }
   .panel { contain: none }
   .stage { max-height: 75dvh; aspect-ratio: 4 / 3 }
-
-  /* Down here a warning would be out of sight, so it goes on the front of the stand, clear of the
-     tray and the line. Its space in the panel stays, so that no control moves. */
-  .tip-space { height: 5.4rem; overflow-y: auto }
-
-  .tip.urgent {
-    position: absolute;
-    grid-area: stage;
-    inset: auto auto 4px 4px;
-    width: min(68%, 68dvh);
-    padding: 3px 8px;
-    font-size: min(0.9rem, 3.3vw);
-    line-height: 1.25;
-  }
 }
 
 @media (max-width: 350px) {
   .panel { padding-inline: 6px }
+  .clock h2 { font-size: 1.05rem }
   .crowds { font-size: 0.75rem }
   .crowds td:first-child { white-space: normal }
   .verdicts th { font-size: 0.65rem }

@@ -10,6 +10,7 @@ import ./rules/career { Career }
 import ./rules/night { Night }
 import ./saving
 import ./sound
+import ./views/advice { Advice }
 import ./views/balance { Balance }
 import ./views/books { Books }
 import ./views/closing { Closing }
@@ -46,13 +47,16 @@ view Page() {
   <div class="game dark" on.keydown={keys.press(event)}>
     if saving.has_refusal { <Refusal/> }
     <TopBar/>
-    <main class.serving={game.is_open}>
+    <main class.evening={game.night is not none} class.serving={game.is_open}>
       <Stage/>
       match game.night {
         none if game.is_celebrating => <Victory/>
         none => <Morning/>
         some(night) if night.is_closed => <Closing night={night}/>
-        some(night) => <Service night={night}/>
+        some(night) => {
+          <Advice night={night}/>
+          <Service night={night}/>
+        }
       }
       <Forecast/>
     </main>

@@ -97,12 +97,13 @@ fn paragraph(text: Str) -> Text { css("p", text: text) }
 
 fn controls() -> Text { css("button, input, canvas") }
 
-// Whether a sentence is whole and in view, and clear of the notice and the panel's last button.
+// Whether a sentence is whole and in view, and clear of the notice. Where the panel is beside the
+// scene, it also has to be clear of the button that sticks to the panel's foot.
 fn is_readable(tab: BrowserTab, text: Str, screen: Screen) -> Bool {
   shown = paragraph(text)
   is_in_clear_view(tab, shown, screen)
     and not tab.overflows_horizontally(shown)
-    and not tab.bounding_box(shown).overlaps(tab.bounding_box("Close early"))
+    and (screen.0 <= 960 or not tab.bounding_box(shown).overlaps(tab.bounding_box("Close early")))
 }
 
 fn open_to_burn(tab: BrowserTab) {

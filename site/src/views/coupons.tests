@@ -158,8 +158,8 @@ test "the night's panel and the report fit a laptop with no scrolling, and a pho
   for is_closed in [false, true] {
     if is_closed { close_early(tab) }
     expect not tab.overflows_horizontally(css("html, .panel, .coupons, .headline"))
-    tip = tab.bounding_box(css(".tip"))
-    expect tip.y + tip.height <= tab.bounding_box(css(".last")).y
+    lowest = tab.bounding_box(css(".panel > :has(+ .last)"))
+    expect lowest.y + lowest.height <= tab.bounding_box(css(".last")).y
   }
 }
 

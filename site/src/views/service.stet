@@ -2,7 +2,6 @@
 import icons { Icon }
 
 import ../game
-import ../rules/advice { tip }
 import ../rules/grill { Grill }
 import ../rules/meat { Meat }
 import ../rules/night { Night, rested_arm }
@@ -14,8 +13,6 @@ import ./figure { Figure }
 import ./price { PriceControl }
 
 pub view Service(night: Night) {
-  live current_tip = tip(night)
-
   <section class="panel" aria-label="Service">
     <div class="clock">
       <h2>{clock_text(night.tick)}</h2>
@@ -40,9 +37,6 @@ pub view Service(night: Night) {
       </Figure>
     </dl>
     <Tally night={night}/>
-    <div class="tip-space">
-      <p class="tip" class.urgent={@current_tip == :smoking} role="status">{@current_tip.text}</p>
-    </div>
     <div class="last">
       <button on.click={game.close_early()}>"Close early"</button>
     </div>

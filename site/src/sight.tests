@@ -1,8 +1,8 @@
 // What has to be in view, and what has to stay put, in windows of every size.
 import json
-import test_tabs { BoundingBox, BrowserTab, css, wait }
+import test_tabs { BoundingBox, BrowserTab, becomes_true, css, wait }
 
-import ./helpers { close_early, first_save, open_stand, saved_game, stage }
+import ./helpers { close_early, figure, first_save, open_stand, save_with, saved_game, stage }
 import ./rules/advice { Tip, tip }
 import ./rules/career { Career }
 import ./rules/flame { Flame }
@@ -214,4 +214,31 @@ test "a tap on the warning reaches the control that has scrolled under it" {
   tab.finger_down("All burners low", low.width / 2.0, low.height / 2.0)
   tab.finger_up()
   expect tab.count(paragraph(warning_text)) == 0 and tab.bounding_box("All burners low") == low
+}
+
+test "the cash box passing $100 moves neither the scene nor a control on a phone" {
+  set_time_limit(120s)
+  tab = device(first_save(), (360, 800))
+  open_stand(tab)
+  tab.click("4×")
+  wait(3500ms)
+  expect tab.is_visible("6:42 pm") and tab.texts(css(".cash b")) == ["$89.82"]
+  places = tab.bounding_boxes(controls())
+  wait(500ms)
+  expect tab.is_visible("6:48 pm") and tab.texts(css(".cash b")) == ["$118.32"]
+  expect tab.bounding_boxes(controls()) == places
+}
+
+test "nor does its passing $1,000 or $10,000" {
+  set_time_limit(120s)
+  (width, dollars) = each((375, 1000), (390, 10_000))
+
+  // The cone costs $93, which leaves the box $1 short of the round sum.
+  tab = device(save_with([100 * (dollars + 92) - 20_000]), (width, 800))
+  open_stand(tab)
+  expect tab.texts(css(".cash b")) == ["${(dollars - 1).with_commas()}.00"]
+  tab.click("4×")
+  places = tab.bounding_boxes(controls())
+  expect becomes_true(10s, () => figure(tab, "Served") != "0")
+  expect tab.bounding_boxes(controls()) == places
 }

@@ -7,6 +7,7 @@ import ./rules/advice { Tip, tip }
 import ./rules/career { Career }
 import ./rules/flame { Flame }
 import ./rules/snapshot { Snapshot }
+import ./rules/units { dollars }
 
 with test_tabs
 
@@ -231,14 +232,50 @@ test "the cash box passing $100 moves neither the scene nor a control on a phone
 
 test "nor does its passing $1,000 or $10,000" {
   set_time_limit(120s)
-  (width, dollars) = each((375, 1000), (390, 10_000))
+  (width, round_sum) = each((375, 1000), (390, 10_000))
 
   // The cone costs $93, which leaves the box $1 short of the round sum.
-  tab = device(save_with([100 * (dollars + 92) - 20_000]), (width, 800))
+  tab = device(save_with([100 * (round_sum + 92) - 20_000]), (width, 800))
   open_stand(tab)
-  expect tab.texts(css(".cash b")) == ["${(dollars - 1).with_commas()}.00"]
+  expect tab.texts(css(".cash b")) == ["${(round_sum - 1).with_commas()}.00"]
   tab.click("4×")
   places = tab.bounding_boxes(controls())
   expect becomes_true(10s, () => figure(tab, "Served") != "0")
   expect tab.bounding_boxes(controls()) == places
+}
+
+// The second night, as it opens with this much in the cash box.
+fn night_with_cash(cents: Int) -> Text {
+  morning = json.decode<Snapshot>(save_with([cents + 9300 - 20_000]))
+  json.encode(Snapshot { ..morning, night: morning.career.open(morning.stack, 850) })
+}
+
+test "at any width, the whole cash box can be read, and what's in it moves nothing" {
+  set_time_limit(180s)
+  tab = saved_game(night_with_cash(0), has_touch: each(true, false))
+  var places = Map<Int, List<BoundingBox>>()
+  for cents in [0, 99_999, 9_999_999] {
+    tab.store(:local, "game", night_with_cash(cents))
+    expect tab.texts(css(".cash b")) == [dollars(cents)]
+
+    // These steps are a third of what the amount grows by.
+    for width in 320..=1000 by 20 {
+      tab.resize(width, 800)
+      (amount, now) = (tab.bounding_box(css(".cash b")), tab.bounding_boxes(controls()))
+      expect places.get_or_insert(width, now) == now and not now.any(box => box.overlaps(amount))
+      expect not tab.overflows_horizontally(css("html, .top-bar, .cash"))
+    }
+  }
+}
+
+test "the sale that ends a night doesn't move the scene" {
+  set_time_limit(120s)
+  tab = device(first_save(), each((1366, 650), (360, 800)))
+  for button in ["Start bare", "Wrap a layer"] { tab.click(button) }
+  tab.type("Price of a kebab", "300")
+  open_stand(tab)
+  for button in ["All burners low", "4×"] { tab.click(button) }
+  scene = tab.bounding_box(stage())
+  expect becomes_true(10s, () => tab.is_visible("Down to the spit!"))
+  expect tab.bounding_box(stage()) == scene
 }

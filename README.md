@@ -84,6 +84,7 @@ One thing is checked at run time: a saved game whose cash or grams don't add up,
 - Those in line have a bright outline, and everyone else passes behind them.
 - Each night and each new morning scrolls the page back to the scene. On a narrow screen, the forecast goes under the controls while the stand is open.
 - The night's advice is in a strip under the scene. The warning of burning stays in the window when the page is scrolled, and a tap goes through it to whatever is behind.
+- The top bar keeps room for $99,999.99, so that no sale moves the scene or a control.
 - The notice of a refused save stays until OK is pressed, the page is reloaded or the player starts over.
 - Two tabs share one game, and a night runs in the one that last started or resumed it. A change made in the other pauses it.
 

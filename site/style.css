@@ -50,8 +50,9 @@ h1, h2, h3, p, dl, dd, figure { margin: 0 }
 .top-bar h1 { color: var(--gold); font-size: 1.45rem; font-weight: 700 }
 .top-bar nav { display: flex; align-items: center; gap: 4px }
 .day { margin-right: auto; color: var(--faint) }
-.cash small { color: var(--faint) }
-.cash b { font-size: 1.35rem }
+/* It always has room for $99,999.99, so that no sale changes where the bar wraps. */
+.cash { min-width: 15ch; font-size: 1.35rem; text-align: right; white-space: nowrap }
+.cash small { color: var(--faint); font-size: 0.8rem }
 
 main {
   --advice-height: 2.25rem;
@@ -264,13 +265,18 @@ dl.shortcuts { display: block; columns: 15em; column-gap: 32px; font-size: 0.85r
   /* At night, the forecast would push Pause and the burners out of the cone's sight. */
   main:not(.serving) .panel { order: 1 }
   .advice { align-self: stretch }
-  .cash { margin-right: auto }
+  .cash { margin-right: auto; text-align: left }
   .forecast { padding: 6px 8px }
   .forecast figcaption { gap: 0 10px; font-size: 0.75rem }
   .forecast b { width: 100% }
   .forecast canvas { height: 70px }
   .panel { contain: none }
   .stage { max-height: 75dvh; aspect-ratio: 4 / 3 }
+}
+
+@media (max-width: 410px) {
+  .cash { min-width: 9.5ch; line-height: 1.1 }
+  .cash small { display: block }
 }
 
 @media (max-width: 350px) {

@@ -198,12 +198,11 @@ test "there's no notice on a first visit, after a good save loads, or after star
 
 test "a game that's open when its save is damaged goes on with no notice" {
   tab = game_with([40_000, 40_000, 40_000])
-  top_bar: List<Text> = ["Day 4 · Thursday", "Cash box $1,400.00"]
   tab.store(:local, "game", "junk")
-  expect tab.texts(css(".top-bar p")) == top_bar and not has_notice(tab)
+  expect top_bar(tab) == day_four and not has_notice(tab)
   tab.click("Raise the price")
   tab.reload()
-  expect tab.texts(css(".top-bar p")) == top_bar and not has_notice(tab)
+  expect top_bar(tab) == day_four and not has_notice(tab)
 }
 
 test "the notice stays in the tab that refused the save, while another plays the new game" {
@@ -248,4 +247,56 @@ test "a night from before tips opens with a tray of beef, and only those served 
   expect tab.texts(css(".cash b")) == ["$126.82"] and figure(tab, "Beef") == "180 g"
   close_early(tab)
   expect (figure(tab, "Takings"), figure(tab, "Tips")) == ("$84.00", "$0.50")
+}
+
+const day_four: List<Text> = ["Day 4 · Thursday", "Cash box $1,400.00"]
+const day_one: List<Text> = ["Day 1 · Monday", "Cash box $200.00"]
+
+fn top_bar(tab: BrowserTab) -> List<Text> { tab.texts(css(".top-bar p")) }
+
+fn alerts(tab: BrowserTab) -> List<Text> { tab.texts(role(:alert)) }
+
+fn saved_text(tab: BrowserTab) -> Text {
+  tab.stored(:local, "game") else panic("nothing was saved")
+}
+
+test "a second tab doesn't wipe out an open game whose save was cut short" {
+  set_time_limit(120s)
+  first = game_with([40_000, 40_000, 40_000])
+  first.store(:local, "game", saved_text(first)[..40], is_heard: each(true, false))
+  second = new_game()
+  wait(1s)
+  for tab in [first, second] { expect top_bar(tab) == day_four and alerts(tab).is_empty() }
+  for tab in [first, second] { tab.reload() }
+  for tab in [first, second] { expect top_bar(tab) == day_four and alerts(tab).is_empty() }
+}
+
+test "nor one that's paused in mid-night" {
+  set_time_limit(120s)
+  first = game_with([40_000, 40_000, 40_000])
+  open_stand(first)
+  wait(2s)
+  first.click("Pause")
+  before = top_bar(first)
+  first.store(:local, "game", saved_text(first)[..40], is_heard: each(true, false))
+  second = new_game()
+  wait(1s)
+  for tab in [first, second] {
+    expect tab.is_visible("6:06 pm") and top_bar(tab) == before and alerts(tab).is_empty()
+  }
+}
+
+test "starting over in one tab starts both over, and with none open a damaged save is refused" {
+  set_time_limit(120s)
+  tabs = [game_with([40_000, 40_000, 40_000]), new_game()]
+  used = tabs[each(1, 0)]
+  for button in ["How to play", "New game", "Start over"] { used.click(button) }
+  wait(1s)
+  for tab in tabs { expect top_bar(tab) == day_one and alerts(tab).is_empty() }
+  cut: Text = saved_text(used)[..40]
+  for tab in tabs { tab.close() }
+  third = saved_game(cut)
+  wait(1s)
+  expect top_bar(third) == day_one and has_notice(third)
+  expect third.stored(:local, "game.unread") == cut
 }

@@ -1,4 +1,4 @@
-import test_tabs { BrowserTab, css, role, wait }
+import test_tabs { BrowserTab, css, open_blank_tab, role, wait }
 
 import ./helpers {
   close_early, figure, game_with, new_game, open_before_tips, open_stand, saved_game, tray,
@@ -299,4 +299,101 @@ test "starting over in one tab starts both over, and with none open a damaged sa
   wait(1s)
   expect top_bar(third) == day_one and has_notice(third)
   expect third.stored(:local, "game.unread") == cut
+}
+
+type Stage = untouched | stacked | running | closed | next_morning
+
+fn play_until(stage: Stage) -> BrowserTab {
+  tab = new_game()
+  if stage != :untouched { tab.click("Peel a layer") }
+  if stage is :running | :closed | :next_morning { open_stand(tab) }
+  if stage is :closed | :next_morning { close_early(tab) }
+  if stage == :next_morning { tab.click("Next morning") }
+  tab
+}
+
+// The forecast tells one new game from another.
+fn game_shown(tab: BrowserTab) -> List<Text> { tab.texts(css(".top-bar p, figcaption, h2, dd")) }
+
+test "whatever became of the save, opening a tab shows the open game and never changes it" {
+  set_time_limit(180s)
+  stage = Stage.all[each(0..Stage.all.size)]
+  first = play_until(stage)
+
+  // Without frames, a running night stays at the same minute.
+  first.hide()
+  (shown, text) = (game_shown(first), saved_text(first))
+  damages: List<Text?> = [text[..40], text.replace(`"cash":`, `"cash":1`), "null", none]
+  for damaged in damages {
+    for is_heard in [true, false] {
+      first.store(:local, "game", damaged, is_heard: is_heard)
+      second = new_game()
+      wait(1s)
+      for tab in [first, second] { expect game_shown(tab) == shown and alerts(tab).is_empty() }
+      second.reload()
+      expect game_shown(second) == shown and first.is_visible("Pause") == (stage == :running)
+      second.close()
+    }
+  }
+}
+
+const replacement = "The game that was open here has been replaced by another tab's."
+
+// No test can put a tab to sleep. So the tab that finds the save damaged has a browser of its own,
+// and the test carries each one's save to the other.
+fn tab_apart() -> BrowserTab {
+  tab = open_blank_tab(browser: "apart")
+  tab.set_frame_rate(4)
+  tab.store(:local, "game", "junk")
+  tab.visit("/")
+  tab
+}
+
+// A tab hears of a save as it wakes, or else has to look for itself.
+fn wake(tab: BrowserTab, saved: Str, is_heard: Bool) {
+  tab.hide()
+  tab.store(:local, "game", saved, is_heard: is_heard)
+  tab.show()
+}
+
+test "a tab that wakes gets its game back if no night has been opened in the new one" {
+  set_time_limit(120s)
+  (sleeper, other) = (game_with([40_000, 40_000, 40_000]), tab_apart())
+  was_touched = each(false, true)
+  if was_touched { other.click("Raise the price") }
+  wake(sleeper, saved_text(other), each(true, false))
+  other.store(:local, "game", saved_text(sleeper))
+  expect top_bar(sleeper) == day_four and top_bar(other) == day_four and alerts(sleeper).is_empty()
+  expect alerts(other) == if was_touched { [replacement] } else { [] }
+}
+
+test "after a night is opened in the new game, or it's started over, a tab that wakes says so" {
+  set_time_limit(120s)
+  sleeper = if each(true, false) {
+    game_with([40_000, 40_000, 40_000])
+  } else {
+    play_until(:stacked)
+  }
+
+  other = tab_apart()
+  is_opened = each(true, false)
+  if is_opened {
+    open_stand(other)
+  } else {
+    for button in ["How to play", "New game", "Start over"] { other.click(button) }
+  }
+
+  wake(sleeper, saved_text(other), is_opened)
+  expect game_shown(sleeper) == game_shown(other) and alerts(sleeper) == [replacement]
+  sleeper.click("OK")
+  expect alerts(sleeper).is_empty()
+}
+
+test "a tab whose saves are failing doesn't go back to an older one when it wakes" {
+  tab = game_with([40_000, 40_000, 40_000])
+  tab.set_storage_full(true)
+  open_stand(tab)
+  tab.hide()
+  tab.show()
+  expect tab.is_visible("Pause")
 }

@@ -36,6 +36,13 @@ It works with a mouse, a finger or the keyboard. With the focus on the cone, Up 
 - **"Takings"** is what people really paid.
 - **A reload** keeps the switch and the coupons left. A save from before coupons opens with the switch off and none used.
 
+## Tabs
+
+- **Two tabs share one game,** and a night runs in the one that last started or resumed it. A change made in the other pauses it. Starting over in either starts both over.
+- **A tab that opens on a damaged or missing save** starts a new game. If a game is open in another tab, that tab at once saves it again, both show it, and the notice of a refused save goes.
+- **If that tab is asleep,** its game comes back when it wakes, unless a night has been opened in the new game, or the player has started over there. Then the new game stands.
+- **A tab whose game loses says so:** "The game that was open here has been replaced by another tab's." It's silent only about a game that it made for want of a save, and that nobody has changed.
+
 ## The rules that it keeps
 
 The rules in this list are proved, apart from what's marked as only tested.
@@ -58,6 +65,7 @@ The rules in this list are proved, apart from what's marked as only tested.
 - **A night has the best knife and the best corner that were bought.**
 - **A night is called sold out if the meat ran out and more of it was sold than burnt, and not otherwise.** Any other night whose meat ran out went "Up in smoke". That "Out of business" replaces either headline is only tested.
 - **A night is called "well judged" only if it sold over twice what it threw away,** and served more people than are recorded as too slow or too late. The rest of the advice is only tested.
+- **An open game is never given up for one that another tab has just made for want of a save.** Once money has been spent in it, it isn't given up for any unrelated game without a notice. That's proved of the rule that chooses between two games. Marking which game is which, hearing the other tab, saving again and showing the notice are only tested.
 
 These gaps are shared by several of those rules:
 
@@ -65,9 +73,9 @@ These gaps are shared by several of those rules:
 - **The proofs are about the rules, and not about what the page shows or saves.** That it gives the rules the right values and shows their answers is only tested. So is that each night is in the books once it has closed, and that a reload or a second tab doesn't bring back a coupon.
 - **The proofs trust the game's tables** of prices, tips, favorites, rents and knives, and say nothing about code that crashes. That closing early needs a yes rests on Stet's experimental model of a page.
 
-These are only tested too: that a fat cone serves faster than a thin one; that upgrades give the figures that the shop promises; how many kebabs a cone makes; the forecast, and who comes by; the game's balance, by a scripted owner; the controls, the coupons' switch among them; saving, opening older saves, and sharing a game between tabs; the range that the morning gives for each crowd, the report's rows, and the cash box during a night; and the figures, the cone and the chart that the page shows. Tests see the board change with the price, the wait and the night's ending, that a loss is marked as one, that the tray's picture has its mix, that a tipper and a coupon's holder are tagged, and that a crowd doesn't cover the line or the tray's label. But the words on the canvas, the color of a loss, the scenery and the people's looks were checked by eye. Nobody has listened to the sound, or to a screen reader.
+These are only tested too: that a fat cone serves faster than a thin one; that upgrades give the figures that the shop promises; how many kebabs a cone makes; the forecast, and who comes by; the game's balance, by a scripted owner; the controls, the coupons' switch among them; that each night and morning begins with the scene in view, that the warning can always be read, and that no advice or sale moves a control; saving, opening older saves, and sharing a game between tabs; the range that the morning gives for each crowd, the report's rows, and the cash box during a night; and the figures, the cone and the chart that the page shows. Tests see the board change with the price, the wait and the night's ending, that a loss is marked as one, that the tray's picture has its mix, that a tipper and a coupon's holder are tagged, and that a crowd doesn't cover the line or the tray's label. But the words on the canvas, the color of a loss, the scenery and the people's looks were checked by eye. Nobody has listened to the sound or to a screen reader, or tried a real phone.
 
-One thing is checked at run time: a saved game whose cash or grams don't add up, that has meat missing from under the outside, whose stars are out of range, that has used over ten coupons, or whose night doesn't fit its day or its spits, is refused. So is any other text that isn't a game. If the page opens on one, a new game starts, with a notice that says so, and the old text stays in the browser's storage as `game.unread`, unless it was just `null`. A game that's already open goes on with no notice. The notice is only tested.
+One thing is checked at run time: a saved game whose cash or grams don't add up, that has meat missing from under the outside, whose stars are out of range, that has used over ten coupons, or whose night doesn't fit its day or its spits, is refused. So is any other text that isn't a game. If the page opens on one, a new game starts, with a notice that says so, and the old text stays in the browser's storage as `game.unread`, unless it was just `null`. A game that's already open goes on with no notice, even if another tab then opens. The notice is only tested.
 
 ## Choices that the brief left open
 
@@ -85,8 +93,7 @@ One thing is checked at run time: a saved game whose cash or grams don't add up,
 - Each night and each new morning scrolls the page back to the scene. On a narrow screen, the forecast goes under the controls while the stand is open.
 - The night's advice is in a strip under the scene. The warning of burning stays in the window when the page is scrolled, and a tap goes through it to whatever is behind.
 - The top bar keeps room for $99,999.99, so that no sale moves the scene or a control.
-- The notice of a refused save stays until OK is pressed, the page is reloaded or the player starts over.
-- Two tabs share one game, and a night runs in the one that last started or resumed it. A change made in the other pauses it.
+- The notice of a refused save or a replaced game stays until OK is pressed, the page is reloaded or the player starts over.
 
 ## The code
 

@@ -45,7 +45,7 @@ fn show(wanted: Reading) {
 
 view Page() {
   <div class="game dark" on.keydown={keys.press(event)}>
-    if saving.has_refusal { <Refusal/> }
+    if saving.loss is some(loss) { <Notice text={loss.notice}/> }
     <TopBar/>
     <main class.evening={game.night is not none} class.serving={game.is_open}>
       <Stage/>
@@ -67,10 +67,10 @@ view Page() {
   </div>
 }
 
-view Refusal() {
+view Notice(text: Str) {
   <div class="refusal">
-    <p role="alert">"Your saved game couldn't be read, so a new one has started."</p>
-    <button on.click={saving.dismiss_refusal()}>"OK"</button>
+    <p role="alert">{text}</p>
+    <button on.click={saving.dismiss_notice()}>"OK"</button>
   </div>
 }
 

@@ -1,19 +1,23 @@
 // The game's state, and everything that changes it.
 import extra/undo
+import page
 import widgets/dialog
 
 import ./rules/career { Career }
 import ./rules/flame { Flame }
 import ./rules/meat { Meat }
 import ./rules/night { Night, Price, highest_price, lowest_price }
-import ./rules/snapshot { Snapshot }
+import ./rules/snapshot { Snapshot, usual_price }
 import ./rules/stack { Stack }
 import ./rules/gear { Upgrade }
 
-const usual_price = 850
-
 pub var career = new_career()
 pub var stack = @career.suggested_stack()
+
+// These tell this game from another tab's, as Snapshot explains.
+var origin = page.uuid()
+var is_stand_in = true
+tested claim if @is_stand_in { @night is none and @career.books.is_empty() }
 
 // A late discount doesn't carry over to the next evening.
 var opening_price: Price = usual_price
@@ -96,6 +100,7 @@ pub fn offer_coupons(offers: Bool) {
 pub fn open_stand() {
   if @night is not none { return }
   @night = @career.open(@stack, @price)
+  @is_stand_in = false
   @is_swapping = false
   @is_paused = false
   @speed = 1
@@ -167,13 +172,15 @@ pub fn next_morning() {
   if not @is_open { @night = none }
 }
 
+pub fn stop_standing_in() { @is_stand_in = false }
+
 pub fn fresh_start() -> Snapshot {
   fresh = new_career()
-  Snapshot { career: fresh, stack: fresh.suggested_stack(), opening_price: usual_price }
+  Snapshot { career: fresh, stack: fresh.suggested_stack(), opening_price: usual_price, origin: @origin }
 }
 
 pub fn snapshot() -> Snapshot {
-  Snapshot { career: @career, stack: @stack, opening_price: @opening_price, night: @night }
+  Snapshot { career: @career, stack: @stack, opening_price: @opening_price, night: @night, origin: @origin, is_stand_in: @is_stand_in }
 }
 
 pub fn restore(saved: Snapshot) {
@@ -181,6 +188,8 @@ pub fn restore(saved: Snapshot) {
   @stack = saved.stack
   @opening_price = saved.opening_price
   @night = saved.night
+  @origin = saved.origin
+  @is_stand_in = saved.is_stand_in
   @is_celebrating = false
   @is_swapping = false
   @is_paused = true

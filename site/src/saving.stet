@@ -4,12 +4,15 @@ import storage
 import ./game
 import ./hand
 import ./motion
+import ./rules/sharing { respond }
 import ./rules/snapshot { Snapshot }
 
 // That's once a second at normal speed.
 const ticks_a_save = 12
 
-live saved = storage.slot<Snapshot?>("game", none, shows_notice: false, on.outside_change: load())
+live saved =
+  storage.slot<Snapshot?>("game", none, shows_notice: false, on.outside_change: hear_other_tab())
+
 pub live has_failed = @saved.has_failed
 
 // Each coupon is saved as it's used, so that a reload can't bring it back.
@@ -24,8 +27,13 @@ live checkpoint = game.night.map(
 
 var has_loaded = false
 
-// The page opened on a save that it couldn't use, and the player has yet to acknowledge that.
-pub var has_refusal = false
+pub table Loss | notice: Str {
+  refused      | "Your saved game couldn't be read, so a new one has started."
+  replaced     | "The game that was open here has been replaced by another tab's."
+}
+
+// A game was lost, and the player has yet to acknowledge that.
+pub var loss: Loss? = none
 
 task autosave {
   restart on game.career, game.stack, game.price, game.is_paused, @checkpoint
@@ -38,7 +46,8 @@ task autosave {
 }
 
 // A tab that resumes the night has nothing new to save yet, so it stops the others by this.
-live takeovers = storage.slot("takeovers", 0, shows_notice: false, on.outside_change: load())
+live takeovers =
+  storage.slot("takeovers", 0, shows_notice: false, on.outside_change: hear_other_tab())
 
 task take_over {
   run while game.is_open and not game.is_paused
@@ -46,20 +55,45 @@ task take_over {
   @takeovers.change(it => it += 1)
 }
 
-fn load() {
-  // The slot's `is_unreadable` would miss the text "null", which it reads as no game at all.
-  if not @has_loaded {
-    @has_refusal = @saved.value is none and Storage.get(:local, "game") is not none
+// A tab that was asleep may not have heard what the others saved.
+task catch_up {
+  loop {
+    await Window.wait_for(["visibilitychange", "pageshow"])
+    @saved.read_again()
   }
-
-  @has_loaded = true
-  switch_to(@saved.value else return)
 }
 
-pub fn dismiss_refusal() { @has_refusal = false }
+fn load() {
+  @has_loaded = true
+  if @saved.value is some(snapshot) {
+    switch_to(snapshot)
+  } else if Storage.get(:local, "game") is not none {
+    // The slot's `is_unreadable` would miss the text "null", which it reads as no game at all.
+    @loss = :refused
+  }
+}
+
+fn hear_other_tab() {
+  theirs = @saved.value else return
+  match respond(game.snapshot(), theirs) {
+    :follow => {}
+    :give_way => dismiss_notice()
+    :announce => @loss = :replaced
+    :keep => {
+      // If both were stand-ins, the two tabs would save over each other for ever.
+      game.stop_standing_in()
+      @saved.set(game.snapshot())
+      return
+    }
+  }
+
+  switch_to(theirs)
+}
+
+pub fn dismiss_notice() { @loss = none }
 
 pub fn start_over() {
-  dismiss_refusal()
+  dismiss_notice()
   switch_to(game.fresh_start())
 }
 

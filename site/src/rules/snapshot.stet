@@ -7,7 +7,18 @@ import ./night { Night, Price }
 import ./stack { Stack, tiers_a_spit }
 import ./units { closing_tick }
 
-pub data Snapshot { career: Career, stack: Stack, opening_price: Price, night: Night? = none }
+pub const usual_price = 850
+
+pub data Snapshot {
+  career: Career,
+  stack: Stack,
+  opening_price: Price,
+  night: Night? = none,
+  // A tab that finds no save to read makes up a new origin. Starting over keeps the old one.
+  origin: Text = "",
+  // A tab made this game for want of a save, and it still gives way to one that's open elsewhere.
+  is_stand_in: Bool = false,
+}
   where stack.tiers.size == career.spits() * tiers_a_spit and fits(night, career)
 
 pub Snapshot is Json { is_saved = true }

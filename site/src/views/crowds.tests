@@ -146,3 +146,54 @@ test "How to play explains tips and stars" {
     expect tab.has_text(css(".steps"), words)
   }
 }
+
+test "the question before closing early warns of the stars, which it can cost at any price" {
+  set_time_limit(180s)
+  tab = first_morning()
+  tab.type("Price of a kebab", "1100")
+  open_stand(tab)
+  tab.click("4×")
+  wait(32500ms)
+  expect tab.is_visible("12:30 am")
+  tab.click("Close early")
+  for sentence in [
+    "All the meat that's left will be thrown away.",
+    "Anyone in line or yet to come counts as too late, which can cost you stars.",
+  ] {
+    expect tab.has_text(css("dialog"), sentence)
+  }
+
+  tab.click("Close now")
+  expect rows(tab) == [
+    "Office workers 8 8 42 0 0 3 to 4",
+    "Concertgoers 10 9 14 13 6 3 to 2",
+    "Regulars 0 0 36 0 6 3 to 2",
+  ]
+}
+
+test "coupons can cost a star, since those who won't wait count as too slow" {
+  set_time_limit(180s)
+  (is_on, profit, office) = each(
+    (true, "$179.72", "Office workers 20 20 14 16 0 3 to 3"),
+    (false, "$85.72", "Office workers 14 14 27 9 0 3 to 4"),
+  )
+  tab = first_morning()
+  tab.type("Price of a kebab", "1000")
+  open_stand(tab)
+  if is_on { tab.click("Hand out coupons") }
+  tab.click("All burners low")
+  tab.click("4×")
+  wait(41s)
+  expect figure(tab, "Profit") == profit and rows(tab)[0] == office
+}
+
+test "How to play says who counts as too late, and that a coupon can make someone too slow" {
+  tab = new_game()
+  tab.click("How to play")
+  for sentence in [
+    "If you close early or the meat runs out, anyone in line or yet to come counts as too late, whatever the price, which can cost you stars.",
+    "Someone who'd get a coupon but won't wait uses none, and counts as too slow.",
+  ] {
+    expect tab.has_text(css(".steps"), sentence)
+  }
+}

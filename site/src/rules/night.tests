@@ -292,6 +292,22 @@ test "those who are in line at closing go without, and pay nothing" {
   expect waited.map(visit => visit.outcome) == [:missed(:no_meat), :missed(:no_meat)]
 }
 
+test "whatever the price, closing early or running out makes everyone who's left too late" (
+  price: Price,
+  seed: u8,
+  minutes: u8,
+) {
+  runs_out = each(false, true)
+  var night = night_of(:beef, if runs_out { 2 } else { 8 }, price, seed: seed)
+  run(edit night, if runs_out { closing_tick } else { 4 * Int(minutes) })
+  expect night.is_out_of_meat() == runs_out
+  waiting = night.line.map(ticket => ticket.customer)
+  night.close()
+  to_come = List.filled_by(closing_tick - night.tick, at => night.street.passer_by(night.tick + at))
+  too_late = night.visits.filter(it => it.outcome == :missed(:no_meat)).map(it => it.customer)
+  expect (waiting + to_come.filter_map(it => it)).all(customer => too_late.has(customer))
+}
+
 test "on a steady flame, nobody waits two minutes longer than they were told" {
   var night = night_of(each(Meat.chicken, Meat.lamb), 9, 600, seed: each(1, 2))
   for burner in 0..3 { night.set_flame(burner, :low) }

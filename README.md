@@ -24,6 +24,7 @@ It works with a mouse, a finger or the keyboard. With the focus on the cone, Up 
 - **A tip** is left for 60 g or more of the favorite: $1 by an office worker for chicken, $3 by a concertgoer for lamb, and $0.50 by a regular for beef. It goes into the cash box at once, and counts as profit.
 - **Stars.** Each crowd gives the stand one to five, starting at three. Each above three adds $0.50 to the most that its people will pay, and each below takes $0.50 off, at any corner.
 - **At closing,** each crowd counts those who were served, too slow or too late. The share of them who tipped is its rating: 1 under 20%, and one more for each 20%, up to 5. Its stars move one step toward that, unless fewer than five were counted.
+- **Closing early** counts anyone in line or yet to come as too late, which can cost stars. That holds whatever the price, and when the meat runs out too. The question before closing early warns of it.
 - **"Swap meat"** makes a press or a drag turn layers into the chosen meat, and keeps the cone's shape. It's off each morning.
 - **A save from before tips** opens with three stars all round. Its tray is beef, those already served didn't tip, and a night that it had closed moves no stars.
 
@@ -84,7 +85,7 @@ One thing is checked at run time: a saved game whose cash or grams don't add up,
 - Customers judge the meat by what's on the outside when they arrive, even if it's raw.
 - Meat never cools, on the spit or in the tray.
 - Meat is paid for in the morning, and gas and rent at closing, so the last night can end in debt.
-- Closing early counts everyone who was yet to come as too late, so it can cost stars. Someone who gives up in line counts as too slow.
+- Someone who gives up in line counts as too slow.
 - Whoever tipped wears a gold tag with the amount until they're out of sight.
 - Whoever uses a coupon carries a "$1 off" tag from when they join the line until they're out of sight.
 - The report's "Coupons used" counts those whose holders went unserved too.
@@ -103,4 +104,4 @@ It's in site/src.
 - game.stet has the state. hand.stet and keys.stet take the input, motion.stet runs the clock, and saving.stet saves.
 - scene/ draws on the canvases, and views/ has the panels.
 
-It uses Stet's look, icons, dialog, tabs, tooltips, shortcuts, data_table and undo. It leaves out sortable, since layers are wrapped and peeled and never reordered, and toasts, since advice has to stay for as long as it applies. The notice of a refused save isn't a toast either, since one would cover a phone's controls, and Escape would close it.
+It uses Stet's look, icons, dialog, tabs, tooltips, shortcuts, data_table and undo. It leaves out sortable, since layers are wrapped and peeled and never reordered, and toasts, since advice has to stay for as long as it applies, and the warning has to let taps through. The notice of a refused save isn't a toast either, since one would cover a phone's controls, and Escape would close it.

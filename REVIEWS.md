@@ -1,5 +1,7 @@
 # Reviews
 
+The four bugs below have been mended. The owner has settled both questions: the counting stays as built, and the game tells the player of it.
+
 ## 2027-01-08, at 183c0b9
 
 Two bugs, neither in the rules of trade. All of this was seen in the built page, in Chromium.

@@ -144,7 +144,8 @@ pub action close_early() {
 
   (was_paused, asked_about) = (@is_paused, @street)
   @is_paused = true
-  detail = "All the meat that's left will be thrown away."
+  detail = "All the meat that's left will be thrown away. "
+    + "Anyone in line or yet to come counts as too late, which can cost you stars."
   is_sure = await dialog.confirm(
     "Close for the night?",
     detail: detail,

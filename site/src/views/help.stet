@@ -56,7 +56,8 @@ pub view Help(on.close) {
         <b>"Coupons. "</b>
         "Each night has {coupons_a_night}, free, and they don't carry over. While Hand out coupons "
         "is on, someone who finds the price too high by {short_dollars(coupon_cents)} or less gets "
-        "{short_dollars(coupon_cents)} off. A coupon is used when they join the line, and never comes back."
+        "{short_dollars(coupon_cents)} off. A coupon is used when they join the line, and never comes back. "
+        "Someone who'd get a coupon but won't wait uses none, and counts as too slow."
       </li>
       <li>
         <b>"Tips. "</b>
@@ -71,7 +72,8 @@ pub view Help(on.close) {
         "what it will pay, and each below takes that off. At closing, it counts those who were "
         "served, too slow or too late. The share who tipped is its rating: 1 under 20%, 2 from "
         "20%, and so on to 5 from 80%. Its stars move one step toward that, if {quorum} or more "
-        "were counted."
+        "were counted. If you close early or the meat runs out, anyone in line or yet to come "
+        "counts as too late, whatever the price, which can cost you stars."
       </li>
       <li>
         <b>"Grow. "</b>

@@ -40,7 +40,7 @@ It works with a mouse, a finger or the keyboard. With the focus on the cone, Up 
 ## Tabs
 
 - **Two tabs share one game,** and a night runs in the one that last started or resumed it. A change made in the other pauses it. Starting over in either starts both over.
-- **A tab that opens on a damaged or missing save** starts a new game. If a game is open in another tab, that tab at once saves it again, both show it, and the notice of a refused save goes.
+- **A tab that opens on a damaged or missing save** starts a new game. If a game is open in another tab, that tab at once saves it again, both show it, and the notice of a refused save goes. If a night is open in several, a paused one may answer first, which costs what a reload does.
 - **If that tab is asleep,** its game comes back when it wakes, unless a night has been opened in the new game, or the player has started over there. Then the new game stands.
 - **A tab whose game loses says so:** "The game that was open here has been replaced by another tab's." It's silent only about a game that it made for want of a save, and that nobody has changed.
 

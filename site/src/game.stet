@@ -1,6 +1,6 @@
 // The game's state, and everything that changes it.
-import extra/undo
 import page
+import extra/undo
 import widgets/dialog
 
 import ./rules/career { Career }
@@ -177,11 +177,23 @@ pub fn stop_standing_in() { @is_stand_in = false }
 
 pub fn fresh_start() -> Snapshot {
   fresh = new_career()
-  Snapshot { career: fresh, stack: fresh.suggested_stack(), opening_price: usual_price, origin: @origin }
+  Snapshot {
+    career: fresh,
+    stack: fresh.suggested_stack(),
+    opening_price: usual_price,
+    origin: @origin,
+  }
 }
 
 pub fn snapshot() -> Snapshot {
-  Snapshot { career: @career, stack: @stack, opening_price: @opening_price, night: @night, origin: @origin, is_stand_in: @is_stand_in }
+  Snapshot {
+    career: @career,
+    stack: @stack,
+    opening_price: @opening_price,
+    night: @night,
+    origin: @origin,
+    is_stand_in: @is_stand_in,
+  }
 }
 
 pub fn restore(saved: Snapshot) {

@@ -312,8 +312,7 @@ fn play_until(stage: Stage) -> BrowserTab {
   tab
 }
 
-// The forecast tells one new game from another.
-fn game_shown(tab: BrowserTab) -> List<Text> { tab.texts(css(".top-bar p, figcaption, h2, dd")) }
+fn game_shown(tab: BrowserTab) -> List<Text> { tab.texts(css(".top-bar p, h2, dd")) }
 
 test "whatever became of the save, opening a tab shows the open game and never changes it" {
   set_time_limit(180s)
@@ -330,6 +329,9 @@ test "whatever became of the save, opening a tab shows the open game and never c
       second = new_game()
       wait(1s)
       for tab in [first, second] { expect game_shown(tab) == shown and alerts(tab).is_empty() }
+
+      // Two new games look alike, but a save begins with its seed.
+      expect saved_text(first).starts_with(text[..40])
       second.reload()
       expect game_shown(second) == shown and first.is_visible("Pause") == (stage == :running)
       second.close()

@@ -18,8 +18,7 @@ pub data Snapshot {
   origin: Text = "",
   // A tab made this game for want of a save, and it still gives way to one that's open elsewhere.
   is_stand_in: Bool = false,
-}
-  where stack.tiers.size == career.spits() * tiers_a_spit and fits(night, career)
+} where stack.tiers.size == career.spits() * tiers_a_spit and fits(night, career)
 
 pub Snapshot is Json { is_saved = true }
 

@@ -1,6 +1,6 @@
 import test_tabs { css, wait }
 
-import ./helpers { close_early, game_with, new_game, open_stand }
+import ./helpers { close_early, first_morning, game_with, new_game, open_stand }
 
 with test_tabs
 
@@ -31,6 +31,16 @@ test "keys set the price and the burners, and pause the night" {
     tab.press("{key}")
     expect tab.texts(css(".knob [aria-pressed=true]")) == List<Text>.filled(4, name)
   }
+}
+
+test "in the morning, keys set the price, but neither the burners nor the pause" {
+  tab = first_morning()
+  for key in ["w", "w", "s", "0", "p"] { tab.press(key) }
+  open_stand(tab)
+  expect tab.texts(css(".price b")) == ["$9.00"]
+  expect tab.texts(css(".knob [aria-pressed=true]")) == List<Text>.filled(4, "Med")
+  wait(2s)
+  expect tab.is_visible("6:06 pm")
 }
 
 test "a new game has to be confirmed, and can be started in the middle of a night" {

@@ -87,3 +87,44 @@ pub fn close_early(tab: BrowserTab) {
   tab.click("Close early")
   tab.click("Close now")
 }
+
+pub fn choose_meat(tab: BrowserTab, meat: Str) { tab.click(css(".meat", showing: meat)) }
+
+// Starts bare, and wraps a cone of one meat.
+pub fn wrap_cone(tab: BrowserTab, meat: Str, layers: Int) {
+  tab.click("Start bare")
+  choose_meat(tab, meat)
+  for _ in 0..layers { tab.click("Wrap a layer") }
+}
+
+pub fn open_at(tab: BrowserTab, cents: Int) {
+  tab.type("Price of a kebab", "{cents}")
+  open_stand(tab)
+}
+
+// A whole night takes 40 seconds at this speed.
+pub fn play_to_closing(tab: BrowserTab) {
+  tab.click("4×")
+  wait(41s)
+}
+
+// A second click at once would be taken for a double click, so this waits after each.
+pub fn buy(tab: BrowserTab, upgrades: [Str]) {
+  tab.click(css("[role=tab]", showing: "Shop"))
+  for upgrade in upgrades {
+    tab.click(css(".shop [aria-label^='Buy {upgrade} for']"))
+    wait(1s)
+  }
+}
+
+// On the morning of day 6, this owner has spent $1,560 of $2,200 on all but the restaurant.
+pub fn fully_equipped() -> BrowserTab {
+  tab = game_with([200_000, 0, 0, 0, 0])
+  buy(tab, ["Sharp knife", "Electric carver", "Station Steps", "Second spit", "Arena Gate"])
+  tab
+}
+
+pub fn figures(tab: BrowserTab, names: [Str]) -> List<Text> { names.map(name => figure(tab, name)) }
+
+// What the strip says during a night, or the report after it.
+pub fn advice(tab: BrowserTab) -> Text { tab.texts(css(".tip"))[0] }

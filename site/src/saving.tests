@@ -1,7 +1,7 @@
 import test_tabs { BrowserTab, css, open_blank_tab, role, wait }
 
 import ./helpers {
-  close_early, figure, game_with, new_game, open_before_tips, open_stand, saved_game, tray,
+  buy, close_early, figure, game_with, new_game, open_before_tips, open_stand, saved_game, tray,
 }
 
 with test_tabs
@@ -367,6 +367,17 @@ test "a tab that wakes gets its game back if no night has been opened in the new
   other.store(:local, "game", saved_text(sleeper))
   expect top_bar(sleeper) == day_four and top_bar(other) == day_four and alerts(sleeper).is_empty()
   expect alerts(other) == if was_touched { [replacement] } else { [] }
+}
+
+test "a purchase in the new game doesn't save it from a tab that wakes, but the player is told" {
+  set_time_limit(120s)
+  (sleeper, other) = (game_with([40_000, 40_000, 40_000]), tab_apart())
+  buy(other, ["Sharp knife"])
+  expect alerts(other) == [refusal] and other.is_visible("Yours: Sharp knife.")
+  wake(sleeper, saved_text(other), true)
+  other.store(:local, "game", saved_text(sleeper))
+  expect top_bar(other) == day_four and other.is_enabled("Buy Sharp knife for $90")
+  expect alerts(other) == [replacement]
 }
 
 test "after a night is opened in the new game, or it's started over, a tab that wakes says so" {

@@ -1,6 +1,9 @@
 import test_tabs { BrowserTab, becomes_true, css, role, wait }
 
-import ../helpers { close_early, color, figure, game_with, hex, new_game, open_stand, point }
+import ../helpers {
+  advice, choose_meat, figures, first_morning, fully_equipped, open_at, play_to_closing, wrap_cone,
+  close_early, color, figure, game_with, hex, new_game, open_stand, point,
+}
 
 with test_tabs
 
@@ -170,4 +173,76 @@ test "the stand closes by itself at two, and what nobody bought is lost" {
   expect tab.texts(css(".top-bar p")) == ["Day 2 · Tuesday", "Cash box $139.60"]
   tab.click("Books")
   expect tab.texts(css("dialog tbody tr", showing: "$")) == ["1 900 g 0 822 g −$60.40"]
+}
+
+test "a small cone on a rainy night is well judged" {
+  set_time_limit(180s)
+  tab = game_with(List.filled(7, 0))
+  expect tab.texts(css("figcaption > *"))
+    == ["Forecast: rain, so fewer people", "Office workers 23", "Concertgoers 21", "Regulars 26"]
+  wrap_cone(tab, "Beef", 6)
+  open_at(tab, 800)
+  tab.click("All burners low")
+  play_to_closing(tab)
+  expect tab.is_visible("You closed at 2:00 am.")
+  expect figures(tab, ["Served", "Profit", "Discarded at closing"]) == ["33", "$160.28", "358 g"]
+  expect advice(tab) == "That was well judged: little was wasted, and few went hungry."
+}
+
+test "two spits that are left on Medium at the arena make a profit, but are blamed for burning" {
+  set_time_limit(180s)
+  tab = fully_equipped()
+  for button in ["Cone", "Start bare"] { tab.click(button) }
+  for (meat, button) in [("Lamb", "Wrap left"), ("Beef", "Wrap right")] {
+    choose_meat(tab, meat)
+    for _ in 0..10 { tab.click(button) }
+  }
+
+  expect figures(tab, ["Weight", "Makes up to"]) == ["23,400 g", "168 kebabs"]
+  expect tab.is_enabled("Bet $526.50 and open")
+  open_at(tab, 1100)
+  tab.click("Hand out coupons")
+  play_to_closing(tab)
+  expect tab.is_visible("You closed at 2:00 am.")
+  expect figures(tab, ["Coupons used", "Takings", "Tips", "Gas", "Profit"])
+    == ["10", "$914.00", "$113.50", "−$48.00", "$313.00"]
+  expect tab.texts(css(".grams dd")) == ["10,080 g", "5,257 g", "5,577 g", "2,486 g", "23,400 g"]
+  expect advice(tab)
+    == "A lot of meat burnt. Turn the burners down to Low when the street is quiet."
+  expect tab.texts(css(".crowds tbody tr")) == [
+    "Office workers 3 0 5 1 0 3 to 3",
+    "Concertgoers 72 37 37 68 0 3 to 2",
+    "Regulars 9 5 150 0 0 3 to 3",
+  ]
+}
+
+test "people are too late once the last of the meat is spoken for, and the report blames that" {
+  set_time_limit(120s)
+  tab = first_morning()
+  wrap_cone(tab, "Chicken", 1)
+  open_at(tab, 300)
+  wait(8s)
+  expect tab.is_visible("6:24 pm")
+  expect tab.texts(css(".tally > *")) == ["Served 0", "Too pricey 0", "Too slow 1"]
+  wait(1s)
+  expect tab.is_visible("6:27 pm") and figures(tab, ["Served", "Too late"]) == ["1", "1"]
+  wait(2s)
+  expect tab.is_visible("The meat ran out at 6:31 pm.")
+  expect figures(tab, ["Served", "Too late", "Profit"]) == ["2", "132", "−$22.75"]
+  expect advice(tab) == "Many came after the meat had gone. Stack more, or charge more."
+}
+
+test "the house cone on Low is too slow, as the advice and then the report say" {
+  set_time_limit(180s)
+  tab = first_morning()
+  open_at(tab, 850)
+  for button in ["All burners low", "4×"] { tab.click(button) }
+  wait(6s)
+  expect tab.is_visible("7:12 pm")
+  expect advice(tab) == "People won't wait this long. Turn up the burners, or charge more."
+  play_to_closing(tab)
+  expect tab.is_visible("You closed at 2:00 am.")
+  expect figures(tab, ["Too slow", "Discarded at closing"]) == ["49", "1,736 g"]
+  expect advice(tab)
+    == "Many wouldn't wait. Keep the cone fat for the rush, turn up the heat, or get a better knife."
 }

@@ -1,7 +1,8 @@
 import test_tabs { BrowserTab, css, wait }
 
 import ../helpers {
-  close_early, color, figure, game_with, hex, new_game, open_stand, point, stage, touch,
+  close_early, color, figure, figures, first_morning, game_with, hex, new_game, open_stand, point,
+  stage, touch,
 }
 
 with test_tabs
@@ -68,6 +69,18 @@ test "the stand won't open on a bare spit, or on more meat than the cash box cov
   tab.click("Undo")
   tab.click("Bet $194.40 and open")
   expect tab.texts(css(".cash b")) == ["$5.60"]
+}
+
+test "the stand won't open on a cone that drips to less than a kebab" {
+  tab = first_morning()
+  tab.click("Start bare")
+  drag(tab, [(264.0, 366.5), (264.0, 304.5)])
+  expect figures(tab, ["Weight", "Makes up to"]) == ["120 g", "0 kebabs"]
+  expect tab.is_visible("Wrap some meat round the spit first.")
+  expect tab.is_disabled("Bet $2.40 and open")
+  drag(tab, [(264.0, 273.5)])
+  expect figures(tab, ["Weight", "Makes up to"]) == ["160 g", "1 kebab"]
+  expect tab.is_enabled("Bet $3.20 and open")
 }
 
 fn swap_to(tab: BrowserTab, meat: Str) {

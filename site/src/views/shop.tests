@@ -1,6 +1,6 @@
 import test_tabs { css, role, wait }
 
-import ../helpers { color, figure, game_with, hex, new_game, open_stand, point }
+import ../helpers { color, figure, fully_equipped, game_with, hex, new_game, open_stand, point }
 
 with test_tabs
 
@@ -61,4 +61,13 @@ test "buying the restaurant wins the game, which can then go on" {
   expect tab.texts(css("dd")) == ["30", "6,000 g", "900 g", "$3,000.00"]
   tab.click("Keep the stand going")
   expect tab.is_visible("Stack tonight's cone") and tab.texts(css(".cash b")) == ["$400.00"]
+}
+
+test "once all the gear is bought, the shop lists it and offers only the restaurant" {
+  tab = fully_equipped()
+  expect tab.texts(css(".cash b")) == ["$640.00"]
+  expect tab.texts(css(".shop :is(b, small)")) == ["Your own restaurant", "$3,460 to go"]
+  expect tab.is_visible(
+    "Yours: Sharp knife, Electric carver, Station Steps, Second spit, Arena Gate."
+  )
 }

@@ -6,8 +6,9 @@ import widgets/dialog
 import ./rules/career { Career }
 import ./rules/flame { Flame }
 import ./rules/meat { Meat }
-import ./rules/night { Night, Price, highest_price, lowest_price }
-import ./rules/snapshot { Snapshot, usual_price }
+import ./rules/night { Night }
+import ./rules/price { Price, highest_price, lowest_price, usual_price }
+import ./rules/snapshot { Snapshot }
 import ./rules/stack { Stack }
 import ./rules/gear { Upgrade }
 

@@ -1,6 +1,6 @@
 import ./career { Career }
 import ./flame { Flame }
-import ./night { Price }
+import ./price { Price }
 import ./stack { house_cone }
 
 fn played(price: Price, flame: Flame, ticks: Int) -> Night {

@@ -4,7 +4,8 @@ import json { Json }
 
 import ./crowd { Crowd }
 import ./gear { Corner, Knife, Upgrade, prerequisite }
-import ./night { Night, Price }
+import ./night { Night }
+import ./price { Price }
 import ./stack { Stack, house_cone }
 import ./stars { Rating, Stars, next_stars }
 import ./street { Street }

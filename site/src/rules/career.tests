@@ -1,7 +1,7 @@
 import ./flame { Flame }
-import ./night { Turnout }
 import ./tier { cooked_heat }
 import ./units { clock_text, closing_tick, ticks_a_minute }
+import ./visit { Turnout }
 import ./wait { knife_pace }
 
 fn career_with(cash: Int) -> Career {

@@ -1,5 +1,4 @@
 // One night's trade, a tick at a time.
-import fields
 import json { Json }
 
 import ./crowd { Crowd, Customer, Miss, objection }
@@ -7,16 +6,14 @@ import ./flame { Flame }
 import ./gear { Knife }
 import ./grill { Grill, only_cooked_meat_shaved, only_outsides_changed, shavings_keep_their_kind }
 import ./meat { Meat }
+import ./price { Price }
 import ./stack { Stack, tiers_a_spit }
 import ./stars { Stars }
 import ./street { Street, ticks_a_slot }
-import ./tray { Mix, is_filled_in_order, tray_grams }
+import ./tray { is_filled_in_order, tray_grams }
 import ./units { closing_tick, kebab_grams, ticks_a_minute, ticks_an_hour }
+import ./visit { Turnout, Visit, missed_visit }
 import ./wait { expected_wait, ticks_a_stroke, ticks_a_wrap }
-
-pub const lowest_price = 300
-pub const highest_price = 1600
-pub type Price = Int where lowest_price <= it <= highest_price
 
 // Someone in line gives up once they've waited this much longer than they were willing to.
 pub const grace_ticks = 10 * ticks_a_minute
@@ -38,32 +35,6 @@ pub type Ticket {
   claim @price <= @top_price and @quoted_wait <= @customer.patience
 
 pub Ticket is Json
-
-pub type Outcome = paid(Int) | missed(Miss)
-pub Outcome is Json
-
-// Someone tips if their kebab has this much of their favorite.
-pub const tipping_grams = kebab_grams / 2
-
-// How someone's visit ended, and when. A sale from before there were tips has no `kebab`.
-pub data Visit { customer: Customer, tick: Int, outcome: Outcome, kebab: Mix? = none }
-  where kebab is none or outcome is :paid(_)
-
-pub Visit is Json
-
-fn missed(customer: Customer, tick: Int, why: Miss) -> Visit {
-  Visit { customer, tick, outcome: :missed(why) }
-}
-
-fn Visit.cents(self) -> Int {
-  if @outcome is :paid(price) { price } else { 0 }
-}
-
-pub fn Visit.tip(self) -> Int {
-  if @grams_of(@customer.crowd.favorite) >= tipping_grams { @customer.crowd.tip } else { 0 }
-}
-
-fn Visit.grams_of(self, meat: Meat) -> Int { @kebab?.grams_of(meat) else 0 }
 
 pub type Night {
   pub readonly street: Street,
@@ -133,10 +104,6 @@ pub fn Night.served_in(self, slot: Int) -> Int {
 pub fn Night.missed(self, why: Miss) -> Int {
   @visits.count(visit => visit.outcome == :missed(why))
 }
-
-// What became of one crowd's people. Those who gave up are among the `too_slow`.
-pub data Turnout { served: Int, tipped: Int, too_dear: Int, too_slow: Int, too_late: Int }
-pub Turnout is fields.Fields
 
 pub fn Night.turnout(self, crowd: Crowd) -> Turnout {
   claim result.served + result.too_slow + result.too_late
@@ -519,7 +486,7 @@ fn Night.lose_patience(edit self) {
   claim @visits
     == old @visits + (old @line)
       .filter(ticket => is_overdue(ticket.customer, @tick))
-      .map(ticket => missed(ticket.customer, @tick, :gave_up))
+      .map(ticket => missed_visit(ticket.customer, @tick, :gave_up))
   claim identical(self, Night { ..old self, line: @line, visits: @visits })
 
   now = @tick
@@ -548,14 +515,14 @@ pub fn Night.close(edit self) {
 
   // Nobody goes uncounted.
   claim @headcount() == old @headcount() and @visits.starts_with(old @visits)
-  claim every ticket in old @line { @visits.has(missed(ticket.customer, @tick, :no_meat)) }
+  claim every ticket in old @line { @visits.has(missed_visit(ticket.customer, @tick, :no_meat)) }
 
   if @is_closed { return }
   while @line.pop() is some(ticket) {
     invariant @has_sales_of(old self)
     invariant (old @line).starts_with(@line)
     invariant every at in @line.size..old @line.size {
-      @visits.has(missed((old @line)[at].customer, @tick, :no_meat))
+      @visits.has(missed_visit((old @line)[at].customer, @tick, :no_meat))
     }
 
     @turn_away(ticket.customer, :no_meat)
@@ -563,7 +530,9 @@ pub fn Night.close(edit self) {
 
   for tick in @tick..closing_tick {
     invariant @has_sales_of(old self)
-    invariant every ticket in old @line { @visits.has(missed(ticket.customer, @tick, :no_meat)) }
+    invariant every ticket in old @line {
+      @visits.has(missed_visit(ticket.customer, @tick, :no_meat))
+    }
 
     if @street.passer_by(tick) is some(customer) { @turn_away(customer, :no_meat) }
   }

@@ -2,6 +2,8 @@ import ./crowd { Crowd }
 import ./gear { Corner }
 import ./meat { Meat }
 import ./stack { house_cone }
+import ./tray { Mix }
+import ./visit { Outcome }
 
 fn night_of(meat: Meat, layers: Int, price: Price, seed: Int = 1) -> Night {
   var stack = Stack.bare(1)

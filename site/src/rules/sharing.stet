@@ -1,5 +1,6 @@
 // What a tab does with its open game when another tab has saved one.
-import ./snapshot { Snapshot, usual_price }
+import ./price { usual_price }
+import ./snapshot { Snapshot }
 
 pub type Response =
   // It's the same game, further on or started over.

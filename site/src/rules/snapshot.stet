@@ -3,11 +3,10 @@ import json { Json }
 
 import ./career { Career }
 import ./flame { burners_a_spit }
-import ./night { Night, Price }
+import ./night { Night }
+import ./price { Price }
 import ./stack { Stack, tiers_a_spit }
 import ./units { closing_tick }
-
-pub const usual_price = 850
 
 pub data Snapshot {
   career: Career,

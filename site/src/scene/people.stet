@@ -3,8 +3,9 @@
 import browser
 
 import ../rules/crowd { Crowd, Miss }
-import ../rules/night { Outcome, coupon_cents }
+import ../rules/night { coupon_cents }
 import ../rules/units { dollars, short_dollars }
+import ../rules/visit { Outcome }
 import ./chart { crowd_color }
 import ./layout { hatch_x }
 import ./pen { Pen, box, cream, disc, ink, label, line, noise, oval, polygon, rgb }

@@ -1,6 +1,7 @@
 // Moves people about the pavement. They only act out what the night has decided.
 import ../rules/crowd { Customer }
-import ../rules/night { Night, Outcome }
+import ../rules/night { Night }
+import ../rules/visit { Outcome }
 import ./layout { hatch_x }
 
 // People set off this many ticks before they reach the stand, from beyond the edge of the picture.

@@ -4,9 +4,10 @@ import extra/data_table { Column, column }
 
 import ../game
 import ../rules/crowd { Crowd }
-import ../rules/night { Night, Turnout }
+import ../rules/night { Night }
 import ../rules/stars { most_stars }
 import ../rules/units { short_dollars }
+import ../rules/visit { Turnout }
 
 data Prospect { crowd: Crowd, stars: Int, tip: Text, range: Text }
 Prospect is fields.Fields

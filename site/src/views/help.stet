@@ -7,9 +7,10 @@ import ../keys
 import ../rules/career { least_cash }
 import ../rules/crowd { Crowd }
 import ../rules/gear { Upgrade }
-import ../rules/night { coupon_cents, coupons_a_night, tipping_grams }
+import ../rules/night { coupon_cents, coupons_a_night }
 import ../rules/stars { cents_a_star, quorum }
 import ../rules/units { kebab_grams, short_dollars }
+import ../rules/visit { tipping_grams }
 import ../saving
 
 pub view Help(on.close) {

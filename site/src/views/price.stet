@@ -2,7 +2,7 @@
 import icons { Icon }
 
 import ../game
-import ../rules/night { highest_price, lowest_price }
+import ../rules/price { highest_price, lowest_price }
 import ../rules/units { dollars }
 
 pub const price_step = 50

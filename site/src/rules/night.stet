@@ -1,4 +1,7 @@
-// One night's trade, a tick at a time.
+// One night's trade, a tick at a time. This file has the night itself, its tick and its closing.
+// The steps of a tick are in its parts.
+part night/line, night/coupons, night/shaving, night/accounts, night/specs
+
 import json { Json }
 
 import ./crowd { Crowd, Customer, Miss, objection }
@@ -14,27 +17,6 @@ import ./tray { is_filled_in_order, tray_grams }
 import ./units { closing_tick, kebab_grams, ticks_a_minute, ticks_an_hour }
 import ./visit { Turnout, Visit, missed_visit }
 import ./wait { expected_wait, ticks_a_stroke, ticks_a_wrap }
-
-// Someone in line gives up once they've waited this much longer than they were willing to.
-pub const grace_ticks = 10 * ticks_a_minute
-
-pub const coupons_a_night = 10
-pub const coupon_cents = 100
-
-// The player's own strokes tire their arm, which regains one point at each tick.
-const stroke_effort = 6
-pub const rested_arm = tiers_a_spit * stroke_effort
-
-// A place in line. It keeps what was on offer, and its holder pays that price whatever comes later.
-pub type Ticket {
-  pub readonly customer: Customer,
-  pub readonly price: Int,
-  top_price: Int,
-  pub readonly quoted_wait: Int,
-}
-  claim @price <= @top_price and @quoted_wait <= @customer.patience
-
-pub Ticket is Json
 
 pub type Night {
   pub readonly street: Street,
@@ -87,185 +69,13 @@ pub fn Night.new(
   Night { street, knife, grill: Grill(stack), meat_bill: stack.cost(), price, stars }
 }
 
-// Everyone who passes tonight has been dealt with, is in line, or is yet to come.
-spec fn Night.headcount(self) -> Int {
-  @visits.size + @line.size + (if @is_closed { 0 } else { @street.yet_to_come(@tick) })
-}
-
-pub fn Night.served(self) -> Int { @grill.sold / kebab_grams }
-
-// The kebabs that were sold to those who arrived in one of the forecast's half hours.
-pub fn Night.served_in(self, slot: Int) -> Int {
-  @visits.count(
-    visit => visit.outcome is :paid(_) and visit.customer.arrival / ticks_a_slot == slot
-  )
-}
-
-pub fn Night.missed(self, why: Miss) -> Int {
-  @visits.count(visit => visit.outcome == :missed(why))
-}
-
-pub fn Night.turnout(self, crowd: Crowd) -> Turnout {
-  claim result.served + result.too_slow + result.too_late
-    == @visits.count(visit => visit.customer.crowd == crowd and visit.outcome != :missed(:too_dear))
-  claim result.tipped == @visits.count(visit => visit.customer.crowd == crowd and visit.tip() > 0)
-
-  visits = @visits.filter(visit => visit.customer.crowd == crowd)
-  Turnout {
-    served: visits.count(visit => visit.outcome is :paid(_)),
-    tipped: visits.count(visit => visit.tip() > 0),
-    too_dear: visits.count(visit => visit.outcome is :missed(:too_dear)),
-    too_slow: visits.count(visit => visit.outcome is :missed(:too_slow | :gave_up)),
-    too_late: visits.count(visit => visit.outcome is :missed(:no_meat)),
-  }
-}
-
-pub fn Night.takings(self) -> Int { @visits.sum(visit => visit.cents()) }
-
-pub fn Night.tips(self) -> Int { @visits.sum(visit => visit.tip()) }
-
-pub fn Night.gas_bill(self) -> Int { @gas_meter / ticks_an_hour }
-
-// Claims count the takings by this, since a sum in a spec function can't overflow.
-spec fn Night.paid_in(self) -> Int {
-  @visits.sum(visit => if visit.outcome is :paid(price) { price } else { 0 })
-}
-
-spec fn Night.tipped_in(self) -> Int { @visits.sum(visit => visit.tip()) }
-
-spec fn Night.sales(self) -> [Visit] { @visits.filter(visit => visit.outcome is :paid(_)) }
-
-// How much of a meat has gone into tonight's kebabs.
-spec fn Night.eaten(self, meat: Meat) -> Int { @visits.sum(visit => visit.grams_of(meat)) }
-
-pub fn Night.profit(self) -> Int {
-  claim result + @meat_bill + @gas_meter / ticks_an_hour + @street.corner.rent
-    == @paid_in() + @tipped_in()
-
-  @takings() + @tips() - @meat_bill - @gas_bill() - @street.corner.rent
-}
-
 pub fn Night.is_out_of_meat(self) -> Bool { @grill.unsold() + @grill.left_over < kebab_grams }
-
-// The wait for someone who joins now, or none if they wouldn't be served by closing time.
-pub fn Night.quoted_wait(self) -> Int? {
-  claim result == expected_wait(@grill, @knife, @line.size, @tick)
-  claim if result is some(wait) { wait > 0 and @tick + wait <= closing_tick }
-
-  expected_wait(@grill, @knife, @line.size, @tick)
-}
-
-pub fn Night.top_price(self, customer: Customer) -> Int {
-  spec usual = customer.budget + @street.corner.premium + 50 * (@stars.from(customer.crowd) - 3)
-  claim result == usual + customer.crowd.bonus * @grill.showing(customer.crowd.favorite) / 100
-
-  // No cone puts anyone off, or gets more out of them than their crowd's bonus.
-  claim usual <= result <= usual + customer.crowd.bonus
-
-  customer.top_price(@grill.showing(customer.crowd.favorite))
-    + @stars.premium(customer.crowd, @street.corner)
-}
-
-pub fn Night.coupons_left(self) -> Int { coupons_a_night - @coupon_holders.size }
-
-// The switch is on, a coupon is left, and they find the price too high by $1 or less.
-spec fn Night.is_due_coupon(self, customer: Customer) -> Bool {
-  @offers_coupons and @coupon_holders.size < 10 and 0 < @price - @top_price(customer) <= 100
-}
-
-spec fn Night.price_for(self, customer: Customer) -> Int {
-  if @is_due_coupon(customer) { @price - 100 } else { @price }
-}
-
-spec fn Night.suits(self, customer: Customer) -> Bool {
-  @price_for(customer) <= @top_price(customer)
-    and @quoted_wait() is some(ticks)
-    and ticks <= customer.patience
-}
-
-// Who is waiting, and what they'll pay.
-data Order { customer: Customer, price: Int }
-
-spec fn Night.orders(self) -> [Order] {
-  @line.map(ticket => Order { customer: ticket.customer, price: ticket.price })
-}
-
-// Whoever is passing joins the back of the line, just if the price and the wait both suit them.
-spec fn Night.orders_with_passer_by(self) -> [Order] {
-  if @street.passer_by(@tick) is some(customer) and @suits(customer) {
-    @orders() + [Order { customer, price: @price_for(customer) }]
-  } else {
-    @orders()
-  }
-}
-
-// Whoever is passing uses a coupon just if they're due one and they join the line.
-spec fn Night.holders_with_passer_by(self) -> [Customer] {
-  if @street.passer_by(@tick) is some(customer) and @suits(customer) and @is_due_coupon(customer) {
-    @coupon_holders + [customer]
-  } else {
-    @coupon_holders
-  }
-}
 
 pub fn Night.set_flame(edit self, burner: Int, flame: Flame) {
   claim @grill.tiers == old @grill.tiers and @grill.tray == old @grill.tray
   claim identical(self, Night { ..old self, grill: @grill })
 
   @grill.set_flame(burner, flame)
-}
-
-// A stroke of the player's own, on top of those that the owner makes. Returns the grams that fell.
-pub fn Night.shave_by_hand(edit self, tier: Int) -> Int {
-  claim only_cooked_meat_shaved(old @grill, @grill)
-    and shavings_keep_their_kind(old @grill, @grill)
-    and @grill.tray.grams() == old @grill.tray.grams() + result
-  claim every at, before in old @grill.tiers { at == tier or @grill.tiers[at] == before }
-  claim identical(self, Night { ..old self, grill: @grill, arm: @arm })
-
-  // It takes all that the knife, the cooked meat and the room in the tray allow.
-  claim result
-    == if @is_closed or old @arm < stroke_effort {
-      0
-    } else {
-      min(
-        min(@knife.stroke_grams, tray_grams - old @grill.tray.grams()),
-        old @grill.tiers[tier].cooked_mass(),
-      )
-    }
-
-  if @is_closed or @arm < stroke_effort { return 0 }
-  grams = @grill.shave(tier, @knife.stroke_grams)
-  if grams > 0 { @arm -= stroke_effort }
-  grams
-}
-
-spec fn Night.has_terms_of(self, other: Night) -> Bool {
-  @street == other.street
-    and @knife == other.knife
-    and @meat_bill == other.meat_bill
-    and @price == other.price
-    and @stars == other.stars
-    and @offers_coupons == other.offers_coupons
-}
-
-spec fn Night.has_sales_of(self, other: Night) -> Bool {
-  @sales() == other.sales()
-    and @paid_in() == other.paid_in()
-    and @tipped_in() == other.tipped_in()
-    and every meat: Meat { @eaten(meat) == other.eaten(meat) }
-}
-
-// There's one more sale, to this customer, who tipped just if half their kebab was their favorite.
-spec fn Night.has_fed(self, customer: Customer, before: Night) -> Bool {
-  sale = @sales().last() else return false
-  kebab = sale.kebab else return false
-  crowd = customer.crowd
-  tip = if 2 * kebab.grams_of(crowd.favorite) >= kebab_grams { crowd.tip } else { 0 }
-  @sales() == before.sales() + [sale]
-    and sale.customer == customer
-    and is_filled_in_order(kebab, crowd.favorite, @grill.tray)
-    and @tipped_in() == before.tipped_in() + tip
 }
 
 // Plays one tick, and returns the tier that the owner shaved in it, if any.
@@ -374,134 +184,6 @@ pub fn Night.advance(edit self) -> Int? {
 
   if @tick >= closing_tick or @is_out_of_meat() { @close() }
   shaved
-}
-
-// This is the only way into the line.
-fn Night.greet(edit self, customer: Customer) {
-  spec is_suited = old @suits(customer)
-  spec order = Order { customer, price: old @price_for(customer) }
-  claim @line.size == old @line.size + (if is_suited { 1 } else { 0 })
-  claim every place, ticket in old @line { @line[place] == ticket }
-  claim if is_suited {
-    @line.last()?.customer == customer and @line.last()?.price == order.price
-  }
-
-  claim @orders() == if is_suited { old @orders() + [order] } else { old @orders() }
-  claim @coupon_holders
-    == if is_suited and old @is_due_coupon(customer) {
-      old @coupon_holders + [customer]
-    } else {
-      old @coupon_holders
-    }
-
-  claim @visits.size + @line.size == old @visits.size + old @line.size + 1
-  claim @has_sales_of(old self)
-  claim identical(self, Night {
-    ..old self,
-    line: @line,
-    visits: @visits,
-    coupon_holders: @coupon_holders,
-  })
-
-  (top_price, wait) = (@top_price(customer), @quoted_wait())
-  gets_coupon =
-    @offers_coupons and @coupons_left() > 0 and @price - coupon_cents <= top_price < @price
-  price = if gets_coupon { @price - coupon_cents } else { @price }
-  if objection(price, top_price, wait, customer.patience) is some(why) {
-    is_spoken_for = @grill.unsold() < (@line.size + 1) * kebab_grams
-    @turn_away(customer, if is_spoken_for { :no_meat } else { why })
-  } else if wait is some(quoted_wait) {
-    @line.push(Ticket { customer, price, top_price, quoted_wait })
-    if gets_coupon { @coupon_holders.push(customer) }
-  }
-}
-
-fn Night.turn_away(edit self, customer: Customer, why: Miss) {
-  @visits.push(Visit { customer, tick: @tick, outcome: :missed(why) })
-}
-
-// The owner shaves only what the line needs.
-fn Night.carve(edit self) -> Int? {
-  require not @is_closed
-  claim only_cooked_meat_shaved(old @grill, @grill) and shavings_keep_their_kind(old @grill, @grill)
-  claim @grill.sold == old @grill.sold
-  claim identical(self, Night { ..old self, grill: @grill })
-
-  // When a stroke is due and the line is short of meat, he cuts all that he can.
-  spec is_wanted =
-    old @tick % ticks_a_stroke == 0 and old @grill.tray.grams() < old @line.size * kebab_grams
-  spec most = min(
-    min(old @knife.stroke_grams, tray_grams - old @grill.tray.grams()),
-    old @grill.cooked_mass(),
-  )
-  claim @grill.tray.grams() == old @grill.tray.grams() + (if is_wanted { most } else { 0 })
-
-  if @tick % ticks_a_stroke != 0 or @grill.tray.grams() >= @line.size * kebab_grams { return none }
-  @grill.carve(@knife.stroke_grams)
-}
-
-fn Night.serve(edit self) {
-  require not @is_closed
-
-  // Nobody is served out of turn, or charged more than they were willing to pay.
-  claim if @visits.size > old @visits.size and (old @line).first() is some(first) {
-    @visits.last() is some(visit)
-      and visit.customer == first.customer
-      and visit.outcome == :paid(first.price)
-      and first.price <= first.top_price
-  }
-
-  spec is_ready =
-    old @tick % ticks_a_wrap == 0 and old @line.size > 0 and old @grill.tray.grams() >= kebab_grams
-  claim if is_ready {
-    @line == (old @line)[1..]
-      and @visits.size == old @visits.size + 1
-      and @grill.sold == old @grill.sold + kebab_grams
-      and @has_fed((old @line)[0].customer, old self)
-      and @paid_in() == old @paid_in() + (old @line)[0].price
-  } else {
-    identical(self, old self)
-  }
-
-  claim every meat: Meat {
-    @grill.tray.grams_of(meat) + @eaten(meat) == old @grill.tray.grams_of(meat) + old @eaten(meat)
-  }
-
-  if @tick % ticks_a_wrap != 0 or @line.is_empty() { return }
-  kebab = @grill.fill_kebab(@line[0].customer.crowd.favorite) else return
-  ticket = @line.remove(0)
-  @visits.push(Visit {
-    customer: ticket.customer,
-    tick: @tick,
-    outcome: :paid(ticket.price),
-    kebab,
-  })
-}
-
-fn Night.lose_patience(edit self) {
-  claim @line == (old @line).filter(ticket => not is_overdue(ticket.customer, @tick))
-  claim @orders() == (old @orders()).filter(order => not is_overdue(order.customer, @tick))
-  claim @visits.size + @line.size == old @visits.size + old @line.size
-  claim @has_sales_of(old self)
-  claim @visits
-    == old @visits + (old @line)
-      .filter(ticket => is_overdue(ticket.customer, @tick))
-      .map(ticket => missed_visit(ticket.customer, @tick, :gave_up))
-  claim identical(self, Night { ..old self, line: @line, visits: @visits })
-
-  now = @tick
-  leaving = @line.filter(ticket => ticket.ticks_left(now) < 0)
-  @line.retain(ticket => ticket.ticks_left(now) >= 0)
-  for ticket in leaving { @turn_away(ticket.customer, :gave_up) }
-}
-
-// They've been kept for more than ten minutes past their patience.
-spec fn is_overdue(customer: Customer, now: Int) -> Bool {
-  now - customer.arrival > customer.patience + 10 * ticks_a_minute
-}
-
-pub fn Ticket.ticks_left(self, now: Int) -> Int {
-  @customer.arrival + @customer.patience + grace_ticks - now
 }
 
 // Anyone who is still in line or yet to come goes without, and the leftovers are thrown away.

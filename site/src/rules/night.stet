@@ -1,6 +1,7 @@
 // One night's trade, a tick at a time. This file has the night itself, its tick and its closing.
 // The steps of a tick are in its parts.
-part night/line, night/coupons, night/shaving, night/accounts, night/specs
+part night/line, night/coupons, night/shaving, night/accounts
+part night/specs, night/tick_specs
 
 import json { Json }
 
@@ -80,110 +81,43 @@ pub fn Night.set_flame(edit self, burner: Int, flame: Flame) {
 
 // Plays one tick, and returns the tier that the owner shaved in it, if any.
 pub fn Night.advance(edit self) -> Int? {
-  claim @grill.stacked == old @grill.stacked
   claim if old @is_closed { identical(self, old self) } else { @tick == old @tick + 1 }
-
-  // The heat comes first, and then the knife. Closing clears the spit and the tray, so the last
-  // tick's stroke shows only in what's sold.
-  spec roasted = old @grill.roasted()
-  claim if not @is_closed {
-    only_outsides_changed(old @grill, @grill) and only_cooked_meat_shaved(roasted, @grill)
-  }
-
-  // Once a minute, if the line is short of meat, the owner cuts all that he can.
-  spec waiting = old @orders_with_passer_by()
-  spec cut = if (old @tick + 1) % ticks_a_stroke == 0
-      and old @grill.tray.grams() < waiting.size * kebab_grams {
-    min(min(old @knife.stroke_grams, tray_grams - old @grill.tray.grams()), roasted.cooked_mass())
-  } else {
-    0
-  }
-
-  claim @is_closed or @grill.shaved() == old @grill.shaved() + cut
-
-  // Twice a minute he wraps a kebab, if someone is waiting and the tray has enough.
-  spec is_ready = (old @tick + 1) % ticks_a_wrap == 0
-    and waiting.size > 0
-    and old @grill.tray.grams() + cut >= kebab_grams
-  claim old @is_closed or @grill.sold == old @grill.sold + (if is_ready { kebab_grams } else { 0 })
-
-  // The line keeps its order, and loses only the person who's served and those who give up.
-  claim if not @is_closed {
-    @orders() == waiting[(if @grill.sold > old @grill.sold { 1 } else { 0 })..].filter(
-      order => not is_overdue(order.customer, @tick)
-    )
-  }
-
-  claim every ticket in @line { not is_overdue(ticket.customer, @tick) }
-  claim @headcount() == old @headcount()
-  claim old @is_closed or @coupon_holders == old @holders_with_passer_by()
-
-  // A newcomer's price is the board's, less $1 if a coupon went. None goes without a newcomer, with
-  // the switch off, or to someone who would have paid in full.
-  claim {
-    used = @coupon_holders.size - old @coupon_holders.size
-    if not old @is_closed and waiting.size > old @line.size and waiting.last() is some(newcomer) {
-      is_short = (old self).top_price(newcomer.customer) < @price
-      newcomer.price == @price - 100 * used
-        and (used == 0 or (used == 1 and @offers_coupons and is_short))
-    } else {
-      used == 0
-    }
-  }
-
-  // The only kebab goes to the person at the front.
-  claim if @grill.sold > old @grill.sold {
-    @has_fed(waiting[0].customer, old self)
-  } else {
-    @has_sales_of(old self)
-  }
-
-  // Each meat that's in the tray or in a kebab came off the cooked outside, and until closing none
-  // of it goes anywhere else.
-  claim old @is_closed or every meat: Meat {
-    had = old @grill.tray.grams_of(meat) + old @eaten(meat) + roasted.cooked_mass_of(meat)
-    has = @grill.tray.grams_of(meat) + @eaten(meat) + @grill.cooked_mass_of(meat)
-    if @is_closed { @eaten(meat) <= had } else { has == had }
-  }
-
-  // Apart from a tip, the only money that comes in is the price at which that person joined.
-  claim @paid_in()
-    == old @paid_in() + (if @grill.sold > old @grill.sold { waiting[0].price } else { 0 })
-  claim old @is_closed
-    or @gas_meter == old @gas_meter + (old @grill.flames).sum(flame => flame.cents_an_hour)
+  claim @grill.stacked == old @grill.stacked
   claim @has_terms_of(old self)
+  claim @headcount() == old @headcount()
+  claim every ticket in @line { not is_overdue(ticket.customer, @tick) }
 
-  // The stand closes at two, or when there isn't the meat for another kebab.
-  claim old @is_closed
-    or @is_closed
-      == (@tick >= closing_tick
-        or @grill.stacked - @grill.sold - @grill.dripped - @grill.burnt < kebab_grams)
+  // These are spelled out in night/tick_specs.stet.
+  claim only_cooked_outsides_are_cut(old self, self)
+  claim owner_cuts_all_he_can(old self, self)
+  claim owner_wraps_when_he_can(old self, self)
+  claim no_meat_changes_kind(old self, self)
+  claim line_keeps_its_order(old self, self)
+  claim front_of_line_is_fed(old self, self)
+  claim coupon_goes_to_whoever_is_due(old self, self)
+  claim coupon_takes_a_dollar_off(old self, self)
+  claim agreed_price_is_paid(old self, self)
+  claim gas_is_metered(old self, self)
+  claim closes_when_it_has_to(old self, self)
 
   if @is_closed { return none }
   if @street.passer_by(@tick) is some(customer) { @greet(customer) }
-  prove @orders() == waiting
+  @pass_time()
+  shaved = @carve()
+  @serve()
+  @lose_patience()
+  if @tick >= closing_tick or @is_out_of_meat() { @close() }
+  shaved
+}
+
+// The clock moves on, the player's arm rests, the gas burns and the outside cooks.
+fn Night.pass_time(edit self) {
+  require not @is_closed
+
   @tick += 1
-  prove @headcount() == old @headcount()
   @arm = min(@arm + 1, rested_arm)
   @gas_meter += @grill.flames.sum(flame => flame.cents_an_hour)
   @grill.roast()
-  shaved = @carve()
-  prove @orders() == waiting
-  prove @has_sales_of(old self)
-  @serve()
-  spec unserved = @orders()
-  prove unserved == waiting[(if @grill.sold > old @grill.sold { 1 } else { 0 })..]
-  @lose_patience()
-  prove @orders() == unserved.filter(order => not is_overdue(order.customer, @tick))
-  prove @headcount() == old @headcount()
-  prove if @grill.sold > old @grill.sold {
-    @has_fed(waiting[0].customer, old self)
-  } else {
-    @has_sales_of(old self)
-  }
-
-  if @tick >= closing_tick or @is_out_of_meat() { @close() }
-  shaved
 }
 
 // Anyone who is still in line or yet to come goes without, and the leftovers are thrown away.

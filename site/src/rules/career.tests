@@ -1,4 +1,7 @@
 import ./flame { Flame }
+import ./helpers {
+  house_night, open_house_cone, open_night, plain_cone, play, play_out, set_burners,
+}
 import ./tier { cooked_heat }
 import ./units { clock_text, closing_tick, ticks_a_minute }
 import ./visit { Turnout }
@@ -9,22 +12,16 @@ fn career_with(cash: Int) -> Career {
   Career { seed: 1, cash, books: [windfall] }
 }
 
-fn tonight(career: Career) -> Night {
-  career.open(career.suggested_stack(), 800) else panic("the stand didn't open")
-}
-
 test "a night can't open on a bare spit, or on a cone that the cash box won't cover" {
-  var stack = Stack.bare(1)
-  expect Career(1).open(stack, 800) is none
-  for _ in 0..2 { stack.wrap(0, :lamb) }
+  expect Career(1).open(Stack.bare(1), 800) is none
+  stack = plain_cone(:lamb, 2)
   expect career_with(2519).open(stack, 800) is none
   expect career_with(2520).open(stack, 800) is not none
 }
 
 test "a night is entered once, after it closes, and a lost bet can end the game" {
-  var career = career_with(5000), stack = Stack.bare(1)
-  for _ in 0..2 { stack.wrap(0, :lamb) }
-  var night = career.open(stack, 800) else panic("the stand didn't open")
+  var career = career_with(5000)
+  var night = open_night(career, plain_cone(:lamb, 2), 800)
   career.settle(night)
   expect career.day() == 2 and not career.is_bust()
   night.close()
@@ -34,11 +31,10 @@ test "a night is entered once, after it closes, and a lost bet can end the game"
 }
 
 test "the books count burnt meat and leftovers as discarded, but not drips" {
-  var career = Career(1), stack = Stack.bare(1)
-  for _ in 0..2 { stack.wrap(0, :chicken) }
-  var night = career.open(stack, 1600) else panic("the stand didn't open")
+  var career = Career(1)
+  var night = open_night(career, plain_cone(:chicken, 2), 1600)
   for burner, flame in [Flame.low, :low, :high] { night.set_flame(burner, flame) }
-  while not night.is_closed { _ = night.advance() }
+  play_out(edit night)
   career.settle(night)
   expect career.books
     == [Entry { day: 1, stacked: 900, served: 0, wasted: 246 + 576, profit: -6040 }]
@@ -54,10 +50,10 @@ test "a cash box of $20 is still in business, and has a cone that it can afford"
 test "each upgrade gives the next night what the shop promises" {
   var career = career_with(999_999)
   expect not career.buy(:arena)
-  var nights = [tonight(career)].list()
+  var nights = [open_house_cone(career, 800)].list()
   for upgrade in [Upgrade.sharp_knife, :carver, :station, :arena, :second_spit] {
     expect career.buy(upgrade)
-    nights.push(tonight(career))
+    nights.push(open_house_cone(career, 800))
   }
 
   expect nights.map(night => knife_pace(night.knife)) == [30, 55, 100, 100, 100, 100]
@@ -77,12 +73,13 @@ test "upgrades are bought once, in order, and leave something for meat" {
   expect (career.cash, career.knife()) == (10_000, :electric)
 }
 
-fn play_on_low(edit career: Career, stack: Stack, price: Price) -> Night {
-  var night = career.open(stack, price) else panic("the stand didn't open")
-  for burner in 0..3 { night.set_flame(burner, :low) }
+// Plays a night on Low, and tries to enter it in the books after every tick, as the page does.
+fn trade_on_low(edit career: Career, stack: Stack, price: Price) -> Night {
+  var night = open_night(career, stack, price)
+  set_burners(edit night, :low)
   while not night.is_closed {
     expect career.stars == night.stars
-    _ = night.advance()
+    play(edit night, 1)
     career.settle(night)
   }
 
@@ -99,7 +96,7 @@ fn turnouts(night: Night) -> List<(Int, Int, Int, Int, Int)> {
 
 test "the house cone earns tips, which are profit, and each crowd rates the night once" {
   var career = Career(1)
-  night = play_on_low(edit career, career.suggested_stack(), 850)
+  night = trade_on_low(edit career, career.suggested_stack(), 850)
   career.settle(night)
   expect (night.takings(), night.tips(), career.books[0].profit) == (31_450, 6000, 18_722)
   expect turnouts(night) == [(21, 21, 7, 22, 0), (16, 13, 0, 27, 0), (0, 0, 42, 0, 0)]
@@ -108,43 +105,33 @@ test "the house cone earns tips, which are profit, and each crowd rates the nigh
 
 test "plain beef wins over the regulars and puts the others off, which tells on the next night" {
   var career = Career(1)
-  stack = plain_beef()
-  first = play_on_low(edit career, stack, 700)
+  stack = plain_cone(:beef, 8)
+  first = trade_on_low(edit career, stack, 700)
   expect (first.takings(), first.tips(), first.profit()) == (36_400, 1200, 21_176)
   expect first.turnout(:regulars).tipped == 24
   expect career.stars == Stars { office: 2, concert: 2, regulars: 4 }
 
-  second = play_on_low(edit career, stack, 700)
+  second = trade_on_low(edit career, stack, 700)
   expect (second.takings(), second.tips(), second.profit()) == (37_800, 1700, 23_076)
   expect turnouts(second) == [(12, 0, 14, 21, 0), (8, 0, 2, 11, 0), (34, 34, 3, 15, 0)]
   expect career.stars == Stars { office: 1, concert: 1, regulars: 4 }
 }
 
 fn open_with_coupons(career: Career, stack: Stack, price: Price) -> Night {
-  var night = career.open(stack, price) else panic("the stand didn't open")
+  var night = open_night(career, stack, price)
   expect not night.offers_coupons and night.coupons_left() == 10
   night.offers_coupons = true
   night
 }
 
-fn play_until(edit night: Night, tick: Int) {
-  while not night.is_closed and night.tick < tick { _ = night.advance() }
-}
-
 fn money(night: Night) -> (Int, Int, Int) { (night.takings(), night.tips(), night.profit()) }
-
-fn plain_beef() -> Stack {
-  var stack = Stack.bare(1)
-  for _ in 0..8 { stack.wrap(0, :beef) }
-  stack
-}
 
 test "ten coupons sell the house cone at $11, and their holders tip and rate it like anyone else" {
   var career = Career(1)
   var night = open_with_coupons(career, career.suggested_stack(), 1100)
-  play_until(edit night, 105 * ticks_a_minute)
+  play(edit night, 105 * ticks_a_minute)
   expect night.coupons_left() == 0
-  play_until(edit night, closing_tick)
+  play_out(edit night)
   career.settle(night)
   expect (night.served(), night.visits.count(visit => visit.outcome == :paid(1000))) == (29, 10)
   expect money(night) == (30_900, 4500, 15_232)
@@ -153,15 +140,14 @@ test "ten coupons sell the house cone at $11, and their holders tip and rate it 
 }
 
 test "with the switch left off, the house cone sells less at $11" {
-  career = Career(1)
-  night = play(career, career.suggested_stack(), 1100, minds_burners: false)
+  night = house_night(Career(1), 1100, :medium, closing_tick)
   expect (night.served(), night.coupons_left()) == (18, 10)
   expect money(night) == (19_800, 3500, 3132)
 }
 
 test "with coupons, plain beef sells out at $8.50" {
-  var night = open_with_coupons(Career(1), plain_beef(), 850)
-  play_until(edit night, closing_tick)
+  var night = open_with_coupons(Career(1), plain_cone(:beef, 8), 850)
+  play_out(edit night)
   expect (night.served(), night.coupons_left()) == (47, 0)
   expect night.is_out_of_meat() and clock_text(night.tick) == "1:18 am"
   expect money(night) == (38_950, 700, 21_996)
@@ -169,29 +155,30 @@ test "with coupons, plain beef sells out at $8.50" {
 
 test "coupons that are left over don't carry over, and neither does the switch" {
   var career = Career(1)
-  var night = open_with_coupons(career, plain_beef(), 1100)
-  for burner in 0..3 { night.set_flame(burner, :low) }
-  play_until(edit night, closing_tick)
+  var night = open_with_coupons(career, plain_cone(:beef, 8), 1100)
+  set_burners(edit night, :low)
+  play_out(edit night)
   career.settle(night)
   expect (night.served(), night.turnout(:concert).served, night.coupons_left()) == (6, 6, 4)
   expect night.takings() == 6000
-  expect not tonight(career).offers_coupons and tonight(career).coupons_left() == 10
+  expect not open_house_cone(career, 800).offers_coupons
+    and open_house_cone(career, 800).coupons_left() == 10
 }
 
 test "stars follow the stand to a new corner, and don't change who comes by" {
   var usual = career_with(99_999)
   var rated = Career { ..usual, stars: Stars { office: 5, regulars: 1 } }
   expect usual.buy(:station) and rated.buy(:station)
-  expect tonight(rated).stars == Stars { office: 5, regulars: 1 }
-  expect tonight(rated).street == tonight(usual).street
+  expect open_house_cone(rated, 800).stars == Stars { office: 5, regulars: 1 }
+  expect open_house_cone(rated, 800).street == open_house_cone(usual, 800).street
 }
 
-// Plays as an attentive owner would, who turns a burner down when its meat is waiting.
-fn play(career: Career, stack: Stack, price: Price, minds_burners: Bool = true) -> Night {
-  var night = career.open(stack, price) else panic("the stand didn't open")
+// Plays the house cone as an attentive owner would, who turns a burner down when its meat is
+// waiting.
+fn attentive_night(career: Career, price: Price) -> Night {
+  var night = open_house_cone(career, price)
   while not night.is_closed {
-    _ = night.advance()
-    if not minds_burners or night.tick % 40 != 0 { continue }
+    play(edit night, 40)
     for burner in 0..night.grill.flames.size {
       is_waiting =
         night.grill.tiers[burner * 3..burner * 3 + 3].any(tier => tier.heat >= cooked_heat)
@@ -208,12 +195,10 @@ fn play(career: Career, stack: Stack, price: Price, minds_burners: Bool = true) 
 test "the game rewards a fair price and minded burners" {
   careers = List.filled_by(4, seed => Career(seed))
   [cheap, fair, dear] = [500, 850, 1300].map(price => {
-    careers.sum(career => play(career, career.suggested_stack(), price).profit())
+    careers.sum(career => attentive_night(career, price).profit())
   }) else panic("there are three prices")
 
-  careless = careers.sum(
-    career => play(career, career.suggested_stack(), 850, minds_burners: false).profit()
-  )
+  careless = careers.sum(career => house_night(career, 850, :medium, closing_tick).profit())
   expect dear < 0 < careless < fair and cheap < careless
 }
 
@@ -222,7 +207,7 @@ test "an attentive owner has a restaurant in about two weeks" {
   while not career.owned.has(:restaurant) {
     expect career.day() <= 18
     price = 850 + career.street().corner.premium
-    career.settle(play(career, career.suggested_stack(), price))
+    career.settle(attentive_night(career, price))
     next = Upgrade.all[career.owned.size]
     if career.cash >= next.cost + 25_000 { expect career.buy(next) }
   }

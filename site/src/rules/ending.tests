@@ -1,5 +1,6 @@
 import ./career { Career }
 import ./flame { Flame }
+import ./helpers { open_night, play, set_burners }
 import ./meat { Meat }
 import ./stack { Stack }
 import ./units { closing_tick }
@@ -13,9 +14,9 @@ test "the sign's words follow what became of a cone of one layer" {
   )
   var stack = Stack.bare(1)
   for tier in 0..tiers { stack.shape(tier, 1, meat) }
-  var night = Career(1).open(stack, price) else panic("the stand didn't open")
-  for burner in 0..3 { night.set_flame(burner, flame) }
-  for _ in 0..ticks { _ = night.advance() }
+  var night = open_night(Career(1), stack, price)
+  set_burners(edit night, flame)
+  play(edit night, ticks)
   night.close()
   expect ending(night).sign == sign
 }

@@ -1,17 +1,7 @@
-fn grill_of(wraps: [Meat], flame: Flame) -> Grill {
-  var stack = Stack.bare(1)
-  for meat in wraps { stack.wrap(0, meat) }
-  var grill = Grill(stack)
-  for burner in 0..3 { grill.set_flame(burner, flame) }
-  grill
-}
-
-fn roast_for(edit grill: Grill, ticks: Int) {
-  for _ in 0..ticks { grill.roast() }
-}
+import ./helpers { grill_on, plain_cone, roast_for }
 
 test "the top of the cone cooks first" {
-  var grill = grill_of([:beef], :medium)
+  var grill = grill_on(plain_cone(:beef, 1), :medium)
 
   // The top tier takes 96 of its 10,000 in a tick.
   roast_for(edit grill, 104)
@@ -23,8 +13,7 @@ test "the top of the cone cooks first" {
 
 test "a tier cooks at the speed of its outer meat, and alike on both spits" {
   (meat, heats) = each((Meat.chicken, [119, 179]), (Meat.beef, [104, 156]), (Meat.lamb, [93, 140]))
-  var grill = Grill(Stack { tiers: List.filled_by(18, _ => [:beef, meat]) })
-  for burner in 0..6 { grill.set_flame(burner, :high) }
+  var grill = grill_on(Stack { tiers: List.filled_by(18, _ => [:beef, meat]) }, :high)
   grill.roast()
   for foot in [0, 9] {
     expect [grill.tiers[foot].heat, grill.tiers[foot + 8].heat] == heats
@@ -32,14 +21,14 @@ test "a tier cooks at the speed of its outer meat, and alike on both spits" {
 }
 
 test "a burner heats only the three tiers that it faces" {
-  var grill = grill_of([:beef], :off)
+  var grill = grill_on(plain_cone(:beef, 1), :off)
   grill.set_flame(1, :medium)
   grill.roast()
   expect grill.tiers.map(tier => tier.heat) == [0, 0, 0, 76, 80, 84, 0, 0, 0]
 }
 
 test "a low flame never burns a cone, and a high one burns all of it" {
-  var low = grill_of([:beef, :beef], :low), high = grill_of([:beef, :beef], :high)
+  var low = grill_on(plain_cone(:beef, 2), :low), high = grill_on(plain_cone(:beef, 2), :high)
   roast_for(edit low, 1000)
   roast_for(edit high, 1000)
   expect (low.dripped, low.burnt, low.unsold()) == (9 * 7, 0, 900 - 9 * 7)
@@ -47,7 +36,7 @@ test "a low flame never burns a cone, and a high one burns all of it" {
 }
 
 test "the knife stops when the tray is full, and what's in the tray is lost at closing" {
-  var grill = grill_of([:beef, :beef, :beef, :beef], :low)
+  var grill = grill_on(plain_cone(:beef, 4), :low)
   roast_for(edit grill, 400)
   for index in 0..9 { _ = grill.shave(index, 500) }
   expect grill.tray.grams() == 600 and grill.fill_kebab(:beef) is not none
@@ -57,7 +46,9 @@ test "the knife stops when the tray is full, and what's in the tray is lost at c
 }
 
 test "only the outside shows" {
-  var grill = grill_of([:lamb, :beef], :low)
+  var stack = plain_cone(:lamb, 1)
+  stack.wrap(0, :beef)
+  var grill = grill_on(stack, :low)
   expect (grill.showing(:beef), grill.showing(:lamb)) == (100, 0)
   roast_for(edit grill, 400)
   for index in 0..3 { _ = grill.shave(index, 500) }

@@ -1,29 +1,26 @@
 import ./crowd { Crowd }
 import ./gear { Corner }
+import ./helpers {
+  count_missed, first_street, passers_by, plain_cone, play, play_out, roast_for, set_burners,
+}
 import ./meat { Meat }
 import ./stack { house_cone }
 import ./tray { Mix }
 import ./visit { Outcome }
 
-fn night_of(meat: Meat, layers: Int, price: Price, seed: Int = 1) -> Night {
-  var stack = Stack.bare(1)
-  for _ in 0..layers { stack.wrap(0, meat) }
-  Night(Street { seed, day: 1, corner: :alley }, :old, stack, price)
+fn plain_night(meat: Meat, layers: Int, price: Price, seed: Int = 1) -> Night {
+  Night(first_street(seed: seed), :old, plain_cone(meat, layers), price)
 }
 
 // A night whose outside is cooked, before anyone has come.
 fn ready(meat: Meat, price: Price) -> Night {
-  var night = night_of(meat, 10, price)
-  for _ in 0..180 { night.grill.roast() }
+  var night = plain_night(meat, 10, price)
+  roast_for(edit night.grill, 180)
   night
 }
 
 fn person(crowd: Crowd, budget: Int, patience: Int) -> Customer {
   Customer { arrival: -1, crowd, budget, patience }
-}
-
-fn run(edit night: Night, ticks: Int) {
-  for _ in 0..ticks { _ = night.advance() }
 }
 
 test "someone joins only if the price and the wait both suit them" {
@@ -54,10 +51,9 @@ test "everyone pays $0.75 more at the station, and another $1 at the arena" {
 test "each star is worth $0.50 to its own crowd, on top of the bonus" {
   (stars, price, joins) = each((2, 850, true), (2, 900, false), (5, 1000, true), (5, 1050, false))
   stack = Stack { tiers: [Meat.chicken, :beef].map(meat => List.filled(12, meat)) }
-  street = Street { seed: 1, day: 1, corner: :alley }
-  var night = Night(street, :old, stack, price, stars: Stars { office: stars })
+  var night = Night(first_street(), :old, stack, price, stars: Stars { office: stars })
   night.greet(person(:office, 800, 999))
-  expect (night.line.size, night.missed(:too_dear)) == if joins { (1, 0) } else { (0, 1) }
+  expect (night.line.size, count_missed(night, :too_dear)) == if joins { (1, 0) } else { (0, 1) }
   expect night.top_price(person(:concert, 800, 999)) == 800
 }
 
@@ -68,11 +64,11 @@ test "the last order is one that will be ready at two" {
   expect night.quoted_wait() == 5
   night.tick += 1
   night.greet(person(:regulars, 1600, 99))
-  expect night.quoted_wait() is none and (night.line.size, night.missed(:too_slow)) == (0, 1)
+  expect night.quoted_wait() is none and (night.line.size, count_missed(night, :too_slow)) == (0, 1)
 }
 
 test "someone is too late if the line will eat all the meat, whatever the price" {
-  var night = night_of(:beef, 1, 800)
+  var night = plain_night(:beef, 1, 800)
   night.grill = Grill(Stack { tiers: [[:beef, :beef, :beef]] })
   night.greet(person(:office, 700, 999))
   night.greet(person(:office, 900, 999))
@@ -85,15 +81,15 @@ test "those in line pay the price at which they joined" {
   var night = ready(:beef, 500)
   night.greet(person(:office, 500, 99))
   night.price = 1600
-  run(edit night, 8)
+  play(edit night, 8)
   expect (night.served(), night.takings()) == (1, 500)
 }
 
 // Shaves just these grams into the tray, and leaves the rest of the cone raw.
 fn night_with_tray(beef: Int, chicken: Int, lamb: Int) -> Night {
   stack = Stack { tiers: [Meat.beef, :chicken, :lamb].map(meat => List.filled(12, meat)) }
-  var night = Night(Street { seed: 1, day: 1, corner: :alley }, :old, stack, 800)
-  for _ in 0..180 { night.grill.roast() }
+  var night = Night(first_street(), :old, stack, 800)
+  roast_for(edit night.grill, 180)
   for tier, grams in [beef, chicken, lamb] { expect night.grill.shave(tier, grams) == grams }
   night
 }
@@ -108,9 +104,9 @@ test "someone tips on top of the price for 60 g of their favorite, and not for 5
   )
   var night = night_with_tray(beef, chicken, lamb)
   night.greet(person(crowd, 800, 99))
-  run(edit night, 2)
+  play(edit night, 2)
   expect (night.takings(), night.tips(), night.grill.tray) == (800, tip, left)
-  run(edit night, 8)
+  play(edit night, 8)
   night.close()
   expect night.tips() == tip
 }
@@ -118,8 +114,8 @@ test "someone tips on top of the price for 60 g of their favorite, and not for 5
 // The tray is full, half the outside is chicken, and the switch is on.
 fn coupon_night(price: Price, stars: Stars = Stars {}) -> Night {
   stack = Stack { tiers: [Meat.chicken, :beef, :chicken, :beef].map(meat => List.filled(12, meat)) }
-  var night = Night(Street { seed: 1, day: 1, corner: :alley }, :old, stack, price, stars: stars)
-  for _ in 0..180 { night.grill.roast() }
+  var night = Night(first_street(), :old, stack, price, stars: stars)
+  roast_for(edit night.grill, 180)
 
   // More of the beef has dripped away, so less of it is shaved.
   for tier, grams in [156, 145, 155, 144] { _ = night.grill.shave(tier, grams) }
@@ -130,7 +126,7 @@ fn coupon_night(price: Price, stars: Stars = Stars {}) -> Night {
 
 fn outcome_for(edit night: Night, customer: Customer) -> Outcome? {
   night.greet(customer)
-  run(edit night, 2)
+  play(edit night, 2)
   night.visits.last()?.outcome
 }
 
@@ -167,7 +163,7 @@ test "the stars and the bonus count toward how short someone is" {
   expect night.coupons_left() == left
 }
 
-test "so does the corner" {
+test "the corner counts toward how short someone is" {
   (budget, outcome) =
     each((725, Outcome.paid(900)), (625, Outcome.paid(800)), (624, Outcome.missed(:too_dear)))
   var night = Night { ..coupon_night(900), street: Street { seed: 1, day: 1, corner: :arena } }
@@ -185,18 +181,18 @@ test "a coupon's holder pays $1 less than they joined for, whatever changes afte
   night.greet(person(:concert, 850, 99))
   night.price = 1200
   night.offers_coupons = false
-  run(edit night, 2)
+  play(edit night, 2)
   expect (night.served(), night.takings(), night.coupons_left()) == (1, 800, 9)
 }
 
 test "a coupon doesn't come back if its holder gives up, or the stand closes on them" {
   why = each(Miss.gave_up, Miss.no_meat)
   holder = person(:office, 1550, 120)
-  var night = night_of(:beef, 10, 1600)
+  var night = plain_night(:beef, 10, 1600)
   night.offers_coupons = true
   night.greet(holder)
-  for burner in 0..3 { night.set_flame(burner, :off) }
-  if why == :gave_up { run(edit night, 160) } else { night.close() }
+  set_burners(edit night, :off)
+  if why == :gave_up { play(edit night, 160) } else { night.close() }
   expect night.visits.first_where(visit => visit.customer == holder)?.outcome == :missed(why)
   expect (night.takings(), night.coupons_left()) == (0, 9)
 }
@@ -204,81 +200,81 @@ test "a coupon doesn't come back if its holder gives up, or the stand closes on 
 test "a sale is charted in the half hour when its buyer came" {
   var night = Night { ..ready(:beef, 1600), tick: ticks_a_slot - 1 }
   night.greet(Customer { ..person(:office, 1600, 99), arrival: night.tick })
-  run(edit night, 8)
+  play(edit night, 8)
   expect (night.served_in(0), night.served_in(1)) == (1, 0)
 }
 
 test "someone who is kept waiting gives up, and pays nothing" {
-  var night = night_of(:beef, 10, 1600)
+  var night = plain_night(:beef, 10, 1600)
   night.greet(person(:regulars, 1600, 120))
-  for burner in 0..3 { night.set_flame(burner, :off) }
-  run(edit night, 159)
+  set_burners(edit night, :off)
+  play(edit night, 159)
   expect night.line.size == 1
-  run(edit night, 1)
-  expect (night.line.size, night.missed(:gave_up), night.takings()) == (0, 1, 0)
+  play(edit night, 1)
+  expect (night.line.size, count_missed(night, :gave_up), night.takings()) == (0, 1, 0)
   expect night.turnout(:regulars).too_slow == 1
 }
 
 test "people whose patience ends at the same moment all leave then" {
-  var night = night_of(:beef, 10, 1600)
+  var night = plain_night(:beef, 10, 1600)
   for (arrival, patience) in [(-9, 148), (-5, 144), (-1, 140)] {
     night.greet(Customer { arrival, crowd: :regulars, budget: 1600, patience })
   }
 
-  for burner in 0..3 { night.set_flame(burner, :off) }
-  run(edit night, 179)
+  set_burners(edit night, :off)
+  play(edit night, 179)
   expect night.line.size == 3
-  run(edit night, 1)
-  expect (night.line.size, night.missed(:gave_up)) == (0, 3)
+  play(edit night, 1)
+  expect (night.line.size, count_missed(night, :gave_up)) == (0, 3)
 }
 
 test "gas is charged by the burner and the hour" {
-  var night = night_of(:beef, 10, 800)
+  var night = plain_night(:beef, 10, 800)
   night.set_flame(0, :low)
   night.set_flame(2, :high)
-  run(edit night, 120)
+  play(edit night, 120)
   expect night.gas_bill() == (40 + 100 + 200) / 2
 }
 
 test "shaving by hand tires the arm, unless nothing comes off" {
-  var raw = night_of(:beef, 10, 1600)
+  var raw = plain_night(:beef, 10, 1600)
   expect raw.shave_by_hand(8) == 0 and raw.arm == rested_arm
-  run(edit raw, 6)
+  play(edit raw, 6)
   expect raw.arm == rested_arm
   var night = ready(:beef, 1600)
   for tier in 0..9 { expect night.shave_by_hand(tier) == 60 }
   expect night.shave_by_hand(0) == 0
-  run(edit night, 6)
+  play(edit night, 6)
   expect night.shave_by_hand(0) == 60
 }
 
 test "each knife cuts its own stroke, in the owner's hand and in the player's" {
   (knife, grams) = each((Knife.old, 60), (Knife.sharp, 110), (Knife.electric, 200))
-  var night = Night { ..night_of(:beef, 12, 1600), knife }
-  for _ in 0..180 { night.grill.roast() }
+  var night = Night { ..plain_night(:beef, 12, 1600), knife }
+  roast_for(edit night.grill, 180)
   night.greet(person(:regulars, 1600, 99))
-  run(edit night, 3)
+  play(edit night, 3)
   expect night.grill.tray.grams() == 0
   expect night.advance() == 8 and night.grill.tray.grams() + night.grill.sold == grams
   expect night.shave_by_hand(0) == grams
 }
 
 test "the owner's stroke goes on to the next tier, and he cuts no more once the line is fed" {
-  var night = night_of(:beef, 1, 1600)
-  for burner in 0..3 { night.set_flame(burner, :low) }
-  for _ in 0..400 { night.grill.roast() }
+  var night = plain_night(:beef, 1, 1600)
+  set_burners(edit night, :low)
+  roast_for(edit night.grill, 400)
   night.greet(person(:regulars, 1600, 99))
-  run(edit night, 4)
+  play(edit night, 4)
   expect night.grill.tiers[..3].map(tier => tier.grams()) == [0, 12, 36]
-  run(edit night, 40)
+  play(edit night, 40)
   expect (night.served(), night.grill.tray.grams()) == (1, 0)
 }
 
 test "a small cone sells out early, and everyone who passes is still counted once" {
-  var small = night_of(:beef, 3, 500), large = night_of(:beef, 12, 1600)
-  for burner in 0..3 { large.set_flame(burner, :low) }
-  run(edit small, closing_tick)
-  run(edit large, closing_tick)
+  var small = plain_night(:beef, 3, 500), large = plain_night(:beef, 12, 1600)
+  set_burners(edit large, :low)
+  play_out(edit small)
+  play_out(edit large)
   small.close()
   expect small.is_out_of_meat() and small.tick < closing_tick / 2
   expect large.is_closed and not large.is_out_of_meat()
@@ -300,8 +296,8 @@ test "whatever the price, closing early or running out makes everyone who's left
   minutes: u8,
 ) {
   runs_out = each(false, true)
-  var night = night_of(:beef, if runs_out { 2 } else { 8 }, price, seed: seed)
-  run(edit night, if runs_out { closing_tick } else { 4 * Int(minutes) })
+  var night = plain_night(:beef, if runs_out { 2 } else { 8 }, price, seed: seed)
+  play(edit night, if runs_out { closing_tick } else { 4 * Int(minutes) })
   expect night.is_out_of_meat() == runs_out
   waiting = night.line.map(ticket => ticket.customer)
   night.close()
@@ -311,10 +307,10 @@ test "whatever the price, closing early or running out makes everyone who's left
 }
 
 test "on a steady flame, nobody waits two minutes longer than they were told" {
-  var night = night_of(each(Meat.chicken, Meat.lamb), 9, 600, seed: each(1, 2))
-  for burner in 0..3 { night.set_flame(burner, :low) }
+  var night = plain_night(each(Meat.chicken, Meat.lamb), 9, 600, seed: each(1, 2))
+  set_burners(edit night, :low)
   while not night.is_closed {
-    _ = night.advance()
+    play(edit night, 1)
     for ticket in night.line {
       expect night.tick < ticket.customer.arrival + ticket.quoted_wait + 8
     }
@@ -324,13 +320,13 @@ test "on a steady flame, nobody waits two minutes longer than they were told" {
 }
 
 test "nobody joins the line for meat that will burn before the owner gets to it" {
-  var night = night_of(:beef, 10, 1600)
+  var night = plain_night(:beef, 10, 1600)
   night.grill = Grill(Stack { tiers: [List.filled(10, Meat.beef)] })
 
   // The only cooked layer is one tick from burnt, and the next takes 39 minutes to cook.
-  for _ in 0..374 { night.grill.roast() }
+  roast_for(edit night.grill, 374)
   night.greet(person(:office, 1600, 24))
-  run(edit night, 80)
+  play(edit night, 80)
   expect night.visits.filter(visit => visit.customer.arrival == -1).map(visit => visit.outcome)
     == [:missed(:too_slow)]
 }
@@ -343,7 +339,7 @@ fn make(edit night: Night, move: Move) {
     :price(price) => night.price = price
     :coupons(is_on) => night.offers_coupons = is_on
     :shave(tier) => _ = night.shave_by_hand(tier % 18)
-    :pass(ticks) => run(edit night, ticks)
+    :pass(ticks) => play(edit night, ticks)
   }
 }
 
@@ -364,9 +360,8 @@ test "whatever the player does, every gram and every person is accounted for" (
   }
 
   expect grill.unsold() == 0 and payments <= stack.kebabs()
-  passers_by =
-    List.filled_by(closing_tick, tick => tick).filter_map(tick => night.street.passer_by(tick))
-  expect night.visits.map(visit => visit.customer).sorted_by(it => it.arrival) == passers_by
+  expect night.visits.map(visit => visit.customer).sorted_by(it => it.arrival)
+    == passers_by(night.street)
 }
 
 // How long someone who joined now would really stand there, if the player touched nothing and
@@ -383,7 +378,7 @@ fn real_wait(take night: Night) -> Int? {
   night.line = List.filled(night.line.size + 1, patient)
   while night.served() < their_turn {
     if night.is_closed { return none }
-    _ = night.advance()
+    play(edit night, 1)
   }
 
   night.tick - start

@@ -1,5 +1,7 @@
 import json
 
+import ./helpers { play_out }
+
 // The first version of the game saved this at 6:31 pm, with one kebab sold and someone in line.
 const first_version: Str = embed "samples/first_version.json"
 
@@ -7,7 +9,7 @@ test "a night that the first version saved can be played to its end" {
   saved = json.decode<Snapshot>(first_version)
   var night = saved.night else panic("the night was lost")
   expect (night.tick, night.takings(), night.line.size) == (124, 600, 1)
-  while not night.is_closed { _ = night.advance() }
+  play_out(edit night)
   expect night.served() > 1
 }
 

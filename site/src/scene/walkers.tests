@@ -1,13 +1,13 @@
 import ../rules/career { Career }
+import ../rules/helpers { open_house_cone, play }
 import ../rules/stack { house_cone }
 import ../rules/street { Street }
 
 test "everyone in line is shown waiting, and leaves as their visit ended, with their tip" {
-  career = Career(each(1, 2))
-  var night = career.open(career.suggested_stack(), 700) else panic("the stand didn't open")
+  var night = open_house_cone(Career(each(1, 2)), 700)
   var pavement = Pavement(night), shown = Map<Int, (Outcome, Int)>()
   while not night.is_closed or not pavement.walkers.is_empty() {
-    _ = night.advance()
+    play(edit night, 1)
     pavement.advance(night, 1.0, 800.0)
     for ticket in night.line {
       expect pavement.walkers.count(it => it.customer == ticket.customer and it.errand == :waiting)
@@ -30,12 +30,11 @@ test "everyone in line is shown waiting, and leaves as their visit ended, with t
 }
 
 test "just those who use a coupon are shown with one, in line and as they leave" {
-  career = Career(1)
-  var night = career.open(career.suggested_stack(), 1100) else panic("the stand didn't open")
+  var night = open_house_cone(Career(1), 1100)
   night.offers_coupons = true
   var pavement = Pavement(night), shown = Set<Int>()
   while not night.is_closed {
-    _ = night.advance()
+    play(edit night, 1)
     pavement.advance(night, 1.0, 800.0)
     for walker in pavement.walkers {
       ticket = night.line.first_where(it => it.customer == walker.customer)
@@ -55,7 +54,7 @@ test "on a Saturday at the arena, nobody who walks on is ever in front of someon
   var night = Night(street, :old, house_cone(2, 100_000, 999), 1000)
   var pavement = Pavement(night), longest = 0
   while not night.is_closed {
-    for _ in 0..ticks_a_frame { _ = night.advance() }
+    play(edit night, ticks_a_frame)
     pavement.advance(night, F64(ticks_a_frame), board_x)
     longest = max(longest, night.line.size)
     for depth, walker in pavement.walkers {

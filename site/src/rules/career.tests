@@ -1,10 +1,9 @@
 import ./flame { Flame }
 import ./helpers {
-  house_night, open_house_cone, open_night, plain_cone, play, play_out, set_burners,
+  house_night, open_house_cone, open_night, plain_cone, play, play_out, set_burners, turnouts,
 }
 import ./tier { cooked_heat }
-import ./units { clock_text, closing_tick, ticks_a_minute }
-import ./visit { Turnout }
+import ./units { closing_tick }
 import ./wait { knife_pace }
 
 fn career_with(cash: Int) -> Career {
@@ -86,14 +85,6 @@ fn trade_on_low(edit career: Career, stack: Stack, price: Price) -> Night {
   night
 }
 
-// Each crowd's served, tipped, too pricey, too slow and too late.
-fn turnouts(night: Night) -> List<(Int, Int, Int, Int, Int)> {
-  Crowd.all.map(crowd => {
-    Turnout { served, tipped, too_dear, too_slow, too_late } = night.turnout(crowd)
-    (served, tipped, too_dear, too_slow, too_late)
-  })
-}
-
 test "the house cone earns tips, which are profit, and each crowd rates the night once" {
   var career = Career(1)
   night = trade_on_low(edit career, career.suggested_stack(), 850)
@@ -115,54 +106,6 @@ test "plain beef wins over the regulars and puts the others off, which tells on 
   expect (second.takings(), second.tips(), second.profit()) == (37_800, 1700, 23_076)
   expect turnouts(second) == [(12, 0, 14, 21, 0), (8, 0, 2, 11, 0), (34, 34, 3, 15, 0)]
   expect career.stars == Stars { office: 1, concert: 1, regulars: 4 }
-}
-
-fn open_with_coupons(career: Career, stack: Stack, price: Price) -> Night {
-  var night = open_night(career, stack, price)
-  expect not night.offers_coupons and night.coupons_left() == 10
-  night.offers_coupons = true
-  night
-}
-
-fn money(night: Night) -> (Int, Int, Int) { (night.takings(), night.tips(), night.profit()) }
-
-test "ten coupons sell the house cone at $11, and their holders tip and rate it like anyone else" {
-  var career = Career(1)
-  var night = open_with_coupons(career, career.suggested_stack(), 1100)
-  play(edit night, 105 * ticks_a_minute)
-  expect night.coupons_left() == 0
-  play_out(edit night)
-  career.settle(night)
-  expect (night.served(), night.visits.count(visit => visit.outcome == :paid(1000))) == (29, 10)
-  expect money(night) == (30_900, 4500, 15_232)
-  expect turnouts(night) == [(18, 18, 32, 0, 0), (11, 9, 24, 8, 0), (0, 0, 42, 0, 0)]
-  expect career.stars == Stars { office: 4 }
-}
-
-test "with the switch left off, the house cone sells less at $11" {
-  night = house_night(Career(1), 1100, :medium, closing_tick)
-  expect (night.served(), night.coupons_left()) == (18, 10)
-  expect money(night) == (19_800, 3500, 3132)
-}
-
-test "with coupons, plain beef sells out at $8.50" {
-  var night = open_with_coupons(Career(1), plain_cone(:beef, 8), 850)
-  play_out(edit night)
-  expect (night.served(), night.coupons_left()) == (47, 0)
-  expect night.is_out_of_meat() and clock_text(night.tick) == "1:18 am"
-  expect money(night) == (38_950, 700, 21_996)
-}
-
-test "coupons that are left over don't carry over, and neither does the switch" {
-  var career = Career(1)
-  var night = open_with_coupons(career, plain_cone(:beef, 8), 1100)
-  set_burners(edit night, :low)
-  play_out(edit night)
-  career.settle(night)
-  expect (night.served(), night.turnout(:concert).served, night.coupons_left()) == (6, 6, 4)
-  expect night.takings() == 6000
-  expect not open_house_cone(career, 800).offers_coupons
-    and open_house_cone(career, 800).coupons_left() == 10
 }
 
 test "stars follow the stand to a new corner, and don't change who comes by" {

@@ -1,6 +1,6 @@
 // Steps that the tests of the rules share. Those for the page are in ../helpers.tests.
 import ./career { Career }
-import ./crowd { Customer, Miss }
+import ./crowd { Crowd, Customer, Miss }
 import ./flame { Flame }
 import ./grill { Grill }
 import ./meat { Meat }
@@ -9,6 +9,7 @@ import ./price { Price }
 import ./stack { Stack }
 import ./street { Street }
 import ./units { closing_tick }
+import ./visit { Turnout }
 
 // One spit, with as many layers of one meat on every tier.
 pub fn plain_cone(meat: Meat, layers: Int) -> Stack {
@@ -65,4 +66,12 @@ pub fn house_night(career: Career, price: Price, flame: Flame, ticks: Int) -> Ni
 
 pub fn count_missed(night: Night, why: Miss) -> Int {
   night.visits.count(visit => visit.outcome == :missed(why))
+}
+
+// Each crowd's served, tipped, too pricey, too slow and too late.
+pub fn turnouts(night: Night) -> List<(Int, Int, Int, Int, Int)> {
+  Crowd.all.map(crowd => {
+    Turnout { served, tipped, too_dear, too_slow, too_late } = night.turnout(crowd)
+    (served, tipped, too_dear, too_slow, too_late)
+  })
 }

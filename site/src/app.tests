@@ -1,12 +1,14 @@
 import test_tabs { css, wait }
 
-import ./helpers { close_early, first_morning, game_with, new_game, open_stand }
+import ./helpers {
+  buy_second_spit, close_early, first_morning, game_with, new_game, open_stand, top_bar,
+}
 
 with test_tabs
 
 test "a new owner starts on Monday with $200" {
   tab = new_game()
-  expect tab.texts(css(".top-bar p")) == ["Day 1 · Monday", "Cash box $200.00"]
+  expect top_bar(tab) == ["Day 1 · Monday", "Cash box $200.00"]
 }
 
 test "the cash box and a profit are marked as a loss just when they're below zero" {
@@ -53,7 +55,7 @@ test "a new game has to be confirmed, and can be started in the middle of a nigh
   tab.click("New game")
   tab.click("Start over")
   wait(1s)
-  expect tab.texts(css(".top-bar p")) == ["Day 1 · Monday", "Cash box $200.00"]
+  expect top_bar(tab) == ["Day 1 · Monday", "Cash box $200.00"]
   expect tab.count(css("dialog")) == 0 and tab.is_visible("Stack tonight's cone")
 }
 
@@ -68,8 +70,7 @@ test "muting is remembered" {
 test "every part of the day fits a phone, with two spits" {
   tab = game_with([100_000])
   tab.resize(360, 740)
-  tab.click("Shop (3)")
-  tab.click("Buy Second spit for $350")
+  buy_second_spit(tab)
   tab.click("Cone")
   frames = css("html, .panel")
   expect not tab.overflows_horizontally(frames)

@@ -1,13 +1,14 @@
-import test_tabs { css, role, wait }
+import test_tabs { css, wait }
 
-import ./helpers { close_early, figure, game_with, new_game, open_stand, point, stage }
+import ./helpers {
+  buy_second_spit, close_early, figure, game_with, new_game, open_stand, point, stage,
+}
 
 with test_tabs
 
 test "a new game can be played with the pointer resting where the old one's second spit was" {
   tab = game_with([25_000])
-  tab.click(role(:tab, "Shop (3)"))
-  tab.click("Buy Second spit for $350")
+  buy_second_spit(tab)
   open_stand(tab)
   close_early(tab)
   point(tab, 400.0, 118.0)

@@ -1,15 +1,16 @@
-import test_tabs { BrowserTab, css, open_blank_tab, role, wait }
+import test_tabs { BrowserTab, css, wait }
 
 import ./helpers {
-  buy, close_early, figure, game_with, new_game, open_before_tips, open_stand, saved_game, tray,
+  alerts, buy, click_start_over, close_early, day_four, day_one, figure, fourth_morning, new_game,
+  open_before_tips, open_stand, refusal, reload_on, reload_with_forged_cash, saved_game, saved_text,
+  shows_refusal, top_bar, tray, wrap_cone,
 }
 
 with test_tabs
 
 test "a reload keeps the morning's stack and price" {
   tab = new_game()
-  tab.click("Start bare")
-  tab.click("Wrap a layer")
+  wrap_cone(tab, "Chicken", 1)
   tab.click("Raise the price")
   tab.reload()
   expect figure(tab, "Weight") == "360 g" and tab.texts(css(".price b")) == ["$9.00"]
@@ -53,8 +54,7 @@ test "a reload loses under three minutes, and nothing from before a pause or a b
 
 test "a night that two tabs both close is paid for once" {
   (first, second) = (new_game(), new_game())
-  first.click("Start bare")
-  first.click("Wrap a layer")
+  wrap_cone(first, "Chicken", 1)
   open_stand(first)
   for button in ["Close early", "Close now"] {
     for tab in [first, second] { tab.click(button) }
@@ -66,8 +66,7 @@ test "a night that two tabs both close is paid for once" {
 test "a yes to closing one night doesn't close the next, which another tab has opened" {
   set_time_limit(120s)
   (first, second) = (new_game(), new_game())
-  first.click("Start bare")
-  first.click("Wrap a layer")
+  wrap_cone(first, "Chicken", 1)
   open_stand(first)
   first.click("Close early")
   close_early(second)
@@ -117,40 +116,34 @@ test "whatever their speeds, the night runs in just the window that was last tol
 test "a save that can't be read, or whose books don't add up, starts a new game" {
   tab = new_game()
   tab.click("Start bare")
-  text = tab.stored(:local, "game") else panic("nothing was saved")
+  text = saved_text(tab)
   for at, damaged in [text[..40], text.replace(`"cash":20000`, `"cash":99999`)] {
-    tab.store(:local, "game", damaged, is_heard: false)
-    tab.reload()
+    reload_on(tab, damaged)
     expect tab.texts(css(".cash b")) == ["$200.00"] and figure(tab, "Weight") == "6,800 g"
     expect tab.stored(:local, ["game.unread", "game.unread.2"][at]) == damaged
   }
 }
 
-const refusal = "Your saved game couldn't be read, so a new one has started."
-
-fn has_notice(tab: BrowserTab) -> Bool { tab.texts(role(:alert)).has(refusal) }
-
 test "a refused save is announced until OK is pressed, and play goes on meanwhile" {
-  tab = game_with([40_000, 40_000, 40_000])
-  text = tab.stored(:local, "game") else panic("nothing was saved")
-  tab.store(:local, "game", text[..40], is_heard: false)
-  tab.reload()
-  expect tab.texts(css(".top-bar p")) == ["Day 1 · Monday", "Cash box $200.00"]
-  expect has_notice(tab) and tab.stored(:local, "game.unread") == text[..40]
+  tab = fourth_morning()
+  text = saved_text(tab)
+  reload_on(tab, text[..40])
+  expect top_bar(tab) == day_one
+  expect shows_refusal(tab) and tab.stored(:local, "game.unread") == text[..40]
   tab.click("Wrap a layer")
   wait(10s)
-  expect figure(tab, "Weight") == "8,460 g" and has_notice(tab)
+  expect figure(tab, "Weight") == "8,460 g" and shows_refusal(tab)
   tab.click("OK")
-  expect not has_notice(tab)
+  expect not shows_refusal(tab)
   tab.reload()
-  expect not has_notice(tab)
+  expect not shows_refusal(tab)
 }
 
 test "whatever was saved, the page opens with a notice just if it has replaced the game" {
   set_time_limit(180s)
-  tab = game_with([40_000, 40_000, 40_000])
+  tab = fourth_morning()
   open_stand(tab)
-  text = tab.stored(:local, "game") else panic("nothing was saved")
+  text = saved_text(tab)
   good: List<Text> = [text, " {text}\n", text.replace(`"career":`, `"newer":1,"career":`)]
   damaged: List<Text> = [
     text[..text.size - 1],
@@ -167,42 +160,34 @@ test "whatever was saved, the page opens with a notice just if it has replaced t
     `{}`,
   ]
   for saved in good + damaged {
-    tab.store(:local, "game", saved, is_heard: false)
-    tab.reload()
+    reload_on(tab, saved)
     is_replaced = tab.texts(css(".day")) != ["Day 4 · Thursday"]
-    expect is_replaced == damaged.has(saved) and has_notice(tab) == is_replaced
+    expect is_replaced == damaged.has(saved) and shows_refusal(tab) == is_replaced
   }
-}
-
-// The cash in a new game's save no longer matches its books.
-fn reload_with_forged_cash(tab: BrowserTab) {
-  text = tab.stored(:local, "game") else panic("nothing was saved")
-  tab.store(:local, "game", text.replace(`"cash":20000`, `"cash":99999`), is_heard: false)
-  tab.reload()
 }
 
 test "there's no notice on a first visit, after a good save loads, or after starting over" {
   set_time_limit(120s)
   tab = new_game()
-  expect not has_notice(tab)
+  expect not shows_refusal(tab)
   reload_with_forged_cash(tab)
-  expect has_notice(tab)
+  expect shows_refusal(tab)
   if each(true, false) {
     tab.reload()
-    expect not has_notice(tab)
+    expect not shows_refusal(tab)
   }
 
-  for button in ["How to play", "New game", "Start over"] { tab.click(button) }
-  expect not has_notice(tab)
+  click_start_over(tab)
+  expect not shows_refusal(tab)
 }
 
 test "a game that's open when its save is damaged goes on with no notice" {
-  tab = game_with([40_000, 40_000, 40_000])
+  tab = fourth_morning()
   tab.store(:local, "game", "junk")
-  expect top_bar(tab) == day_four and not has_notice(tab)
+  expect top_bar(tab) == day_four and not shows_refusal(tab)
   tab.click("Raise the price")
   tab.reload()
-  expect top_bar(tab) == day_four and not has_notice(tab)
+  expect top_bar(tab) == day_four and not shows_refusal(tab)
 }
 
 test "the notice stays in the tab that refused the save, while another plays the new game" {
@@ -212,7 +197,7 @@ test "the notice stays in the tab that refused the save, while another plays the
   second = new_game()
   open_stand(second)
   wait(1s)
-  expect first.is_visible("Resume") and has_notice(first) and not has_notice(second)
+  expect first.is_visible("Resume") and shows_refusal(first) and not shows_refusal(second)
 }
 
 test "the notice is in view on a phone, however far the page is scrolled" {
@@ -238,7 +223,7 @@ test "the game goes on if it can't be saved, and says so" {
 
 test "a night from before tips opens with a tray of beef, and only those served since then tip" {
   tab = saved_game(open_before_tips)
-  expect not has_notice(tab) and tab.texts(css(".cash b")) == ["$120.32"]
+  expect not shows_refusal(tab) and tab.texts(css(".cash b")) == ["$120.32"]
   expect tray(tab) == ["Chicken 0 g", "Beef 300 g", "Lamb 0 g"]
   tab.click("Resume")
   wait(250ms)
@@ -249,20 +234,9 @@ test "a night from before tips opens with a tray of beef, and only those served 
   expect (figure(tab, "Takings"), figure(tab, "Tips")) == ("$84.00", "$0.50")
 }
 
-const day_four: List<Text> = ["Day 4 · Thursday", "Cash box $1,400.00"]
-const day_one: List<Text> = ["Day 1 · Monday", "Cash box $200.00"]
-
-fn top_bar(tab: BrowserTab) -> List<Text> { tab.texts(css(".top-bar p")) }
-
-fn alerts(tab: BrowserTab) -> List<Text> { tab.texts(role(:alert)) }
-
-fn saved_text(tab: BrowserTab) -> Text {
-  tab.stored(:local, "game") else panic("nothing was saved")
-}
-
 test "a second tab doesn't wipe out an open game whose save was cut short" {
   set_time_limit(120s)
-  first = game_with([40_000, 40_000, 40_000])
+  first = fourth_morning()
   first.store(:local, "game", saved_text(first)[..40], is_heard: each(true, false))
   second = new_game()
   wait(1s)
@@ -273,7 +247,7 @@ test "a second tab doesn't wipe out an open game whose save was cut short" {
 
 test "nor one that's paused in mid-night" {
   set_time_limit(120s)
-  first = game_with([40_000, 40_000, 40_000])
+  first = fourth_morning()
   open_stand(first)
   wait(2s)
   first.click("Pause")
@@ -288,22 +262,22 @@ test "nor one that's paused in mid-night" {
 
 test "starting over in one tab starts both over, and with none open a damaged save is refused" {
   set_time_limit(120s)
-  tabs = [game_with([40_000, 40_000, 40_000]), new_game()]
+  tabs = [fourth_morning(), new_game()]
   used = tabs[each(1, 0)]
-  for button in ["How to play", "New game", "Start over"] { used.click(button) }
+  click_start_over(used)
   wait(1s)
   for tab in tabs { expect top_bar(tab) == day_one and alerts(tab).is_empty() }
   cut: Text = saved_text(used)[..40]
   for tab in tabs { tab.close() }
   third = saved_game(cut)
   wait(1s)
-  expect top_bar(third) == day_one and has_notice(third)
+  expect top_bar(third) == day_one and shows_refusal(third)
   expect third.stored(:local, "game.unread") == cut
 }
 
 type Stage = untouched | stacked | running | closed | next_morning
 
-fn play_until(stage: Stage) -> BrowserTab {
+fn game_at(stage: Stage) -> BrowserTab {
   tab = new_game()
   if stage != :untouched { tab.click("Peel a layer") }
   if stage is :running | :closed | :next_morning { open_stand(tab) }
@@ -317,7 +291,7 @@ fn game_shown(tab: BrowserTab) -> List<Text> { tab.texts(css(".top-bar p, h2, dd
 test "whatever became of the save, opening a tab shows the open game and never changes it" {
   set_time_limit(180s)
   stage = Stage.all[each(0..Stage.all.size)]
-  first = play_until(stage)
+  first = game_at(stage)
 
   // Without frames, a running night stays at the same minute.
   first.hide()
@@ -343,14 +317,6 @@ const replacement = "The game that was open here has been replaced by another ta
 
 // No test can put a tab to sleep. So the tab that finds the save damaged has a browser of its own,
 // and the test carries each one's save to the other.
-fn tab_apart() -> BrowserTab {
-  tab = open_blank_tab(browser: "apart")
-  tab.set_frame_rate(4)
-  tab.store(:local, "game", "junk")
-  tab.visit("/")
-  tab
-}
-
 // A tab hears of a save as it wakes, or else has to look for itself.
 fn wake(tab: BrowserTab, saved: Str, is_heard: Bool) {
   tab.hide()
@@ -360,7 +326,7 @@ fn wake(tab: BrowserTab, saved: Str, is_heard: Bool) {
 
 test "a tab that wakes gets its game back if no night has been opened in the new one" {
   set_time_limit(120s)
-  (sleeper, other) = (game_with([40_000, 40_000, 40_000]), tab_apart())
+  (sleeper, other) = (fourth_morning(), saved_game("junk", browser: "apart"))
   was_touched = each(false, true)
   if was_touched { other.click("Raise the price") }
   wake(sleeper, saved_text(other), each(true, false))
@@ -371,7 +337,7 @@ test "a tab that wakes gets its game back if no night has been opened in the new
 
 test "a purchase in the new game doesn't save it from a tab that wakes, but the player is told" {
   set_time_limit(120s)
-  (sleeper, other) = (game_with([40_000, 40_000, 40_000]), tab_apart())
+  (sleeper, other) = (fourth_morning(), saved_game("junk", browser: "apart"))
   buy(other, ["Sharp knife"])
   expect alerts(other) == [refusal] and other.is_visible("Yours: Sharp knife.")
   wake(sleeper, saved_text(other), true)
@@ -382,19 +348,11 @@ test "a purchase in the new game doesn't save it from a tab that wakes, but the 
 
 test "after a night is opened in the new game, or it's started over, a tab that wakes says so" {
   set_time_limit(120s)
-  sleeper = if each(true, false) {
-    game_with([40_000, 40_000, 40_000])
-  } else {
-    play_until(:stacked)
-  }
+  sleeper = if each(true, false) { fourth_morning() } else { game_at(:stacked) }
 
-  other = tab_apart()
+  other = saved_game("junk", browser: "apart")
   is_opened = each(true, false)
-  if is_opened {
-    open_stand(other)
-  } else {
-    for button in ["How to play", "New game", "Start over"] { other.click(button) }
-  }
+  if is_opened { open_stand(other) } else { click_start_over(other) }
 
   wake(sleeper, saved_text(other), is_opened)
   expect game_shown(sleeper) == game_shown(other) and alerts(sleeper) == [replacement]
@@ -403,7 +361,7 @@ test "after a night is opened in the new game, or it's started over, a tab that 
 }
 
 test "a tab whose saves are failing doesn't go back to an older one when it wakes" {
-  tab = game_with([40_000, 40_000, 40_000])
+  tab = fourth_morning()
   tab.set_storage_full(true)
   open_stand(tab)
   tab.hide()

@@ -2,10 +2,13 @@
 import json
 import test_tabs { BoundingBox, BrowserTab, becomes_true, css, wait }
 
-import ./helpers { close_early, figure, first_save, open_stand, save_with, saved_game, stage }
+import ./helpers {
+  close_early, figure, first_save, open_at, open_stand, save_with, saved_game, stage, wrap_cone,
+}
 import ./rules/advice { Tip, tip }
 import ./rules/career { Career }
 import ./rules/flame { Flame }
+import ./rules/helpers as rule_helpers { house_night, play }
 import ./rules/snapshot { Snapshot }
 import ./rules/units { dollars }
 
@@ -78,8 +81,7 @@ test "in any window, every night and morning begins with the scene in view" {
   // The notice leaves the least room. It stays until the second night has lost the cash box.
   tab = device("junk", screen)
   for way_on in ["Next morning", "Start over"] {
-    tab.click("Start bare")
-    for _ in 0..(if way_on == "Next morning" { 8 } else { 1 }) { tab.click("Wrap a layer") }
+    wrap_cone(tab, "Chicken", if way_on == "Next morning" { 8 } else { 1 })
     scroll_page(tab, 1.0, screen)
     open_stand(tab)
     expect is_in_clear_view(tab, stage(), screen)
@@ -108,8 +110,7 @@ fn is_readable(tab: BrowserTab, text: Str, screen: Screen) -> Bool {
 }
 
 fn open_to_burn(tab: BrowserTab) {
-  tab.type("Price of a kebab", "1600")
-  open_stand(tab)
+  open_at(tab, 1600)
   tab.click("All burners high")
 }
 
@@ -153,14 +154,13 @@ fn saves_for_advice() -> Map<Tip, Text> {
     (300, :low),
     (1600, :high),
   ] {
-    var night = career.open(stack, price) else panic("the stand didn't open")
-    for burner in 0..3 { night.set_flame(burner, flame) }
+    var night = house_night(career, price, flame, 0)
     while not night.is_closed {
       if not saves.has(tip(night)) {
         saves[tip(night)] = json.encode(Snapshot { career, stack, opening_price: 850, night })
       }
 
-      _ = night.advance()
+      play(edit night, 1)
     }
   }
 
@@ -271,9 +271,8 @@ test "at any width, the whole cash box can be read, and what's in it moves nothi
 test "the sale that ends a night doesn't move the scene" {
   set_time_limit(120s)
   tab = device(first_save(), each((1366, 650), (360, 800)))
-  for button in ["Start bare", "Wrap a layer"] { tab.click(button) }
-  tab.type("Price of a kebab", "300")
-  open_stand(tab)
+  wrap_cone(tab, "Chicken", 1)
+  open_at(tab, 300)
   for button in ["All burners low", "4×"] { tab.click(button) }
   scene = tab.bounding_box(stage())
   expect becomes_true(10s, () => tab.is_visible("Down to the spit!"))

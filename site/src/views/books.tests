@@ -1,6 +1,6 @@
 import test_tabs { css, wait }
 
-import ../helpers { close_early, game_with, new_game, open_stand }
+import ../helpers { close_early, game_with, new_game, open_stand, wrap_cone }
 
 with test_tabs
 
@@ -16,8 +16,7 @@ test "the books start empty, and stop the clock while they're read" {
 
 test "each night is entered in the books, which sort by profit" {
   tab = game_with([12_345, 900])
-  tab.click("Start bare")
-  tab.click("Wrap a layer")
+  wrap_cone(tab, "Chicken", 1)
   open_stand(tab)
   close_early(tab)
   tab.click("Books")

@@ -1,16 +1,12 @@
 import test_tabs { BrowserTab, becomes_true, css, role, wait }
 
 import ../helpers {
-  advice, choose_meat, figures, first_morning, fully_equipped, open_at, play_to_closing, wrap_cone,
-  close_early, color, figure, game_with, hex, new_game, open_stand, point,
+  advice, choose_meat, close_early, color, crowd_rows, day_one, drag, figure, figures,
+  first_morning, fully_equipped, game_with, hex, new_game, open_at, open_stand, play_to_closing,
+  top_bar, wrap_cone,
 }
 
 with test_tabs
-
-fn wrap_chicken(tab: BrowserTab, layers: Int) {
-  tab.click("Start bare")
-  for _ in 0..layers { tab.click("Wrap a layer") }
-}
 
 // A figure's digits, so that "−$1,234.50" is 123450.
 fn number(tab: BrowserTab, name: Str) -> Int {
@@ -20,7 +16,7 @@ fn number(tab: BrowserTab, name: Str) -> Int {
 
 test "closing early loses the cone, and the bills are paid once" {
   tab = new_game()
-  wrap_chicken(tab, 2)
+  wrap_cone(tab, "Chicken", 2)
   open_stand(tab)
   tab.click("Close early")
   wait(1s)
@@ -34,13 +30,13 @@ test "closing early loses the cone, and the bills are paid once" {
     == ["$0.00", "$0.00", "−$18.00", "−$0.15", "−$20.00", "−$38.15"]
   expect tab.texts(css(".grams dd")) == ["0 g", "0 g", "0 g", "900 g", "900 g"]
   tab.double_click("Next morning")
-  expect tab.texts(css(".top-bar p")) == ["Day 2 · Tuesday", "Cash box $161.85"]
+  expect top_bar(tab) == ["Day 2 · Tuesday", "Cash box $161.85"]
   expect figure(tab, "Weight") == "900 g"
 }
 
 test "the cash box pays the rent that the report shows for a better corner" {
   tab = game_with([180_000])
-  wrap_chicken(tab, 2)
+  wrap_cone(tab, "Chicken", 2)
   for (purchase, rent, profit, cash) in [
     ("Buy Station Steps for $300", "−$60.00", "−$78.00", "$1,622.00"),
     ("Buy Arena Gate for $600", "−$140.00", "−$158.00", "$864.00"),
@@ -58,10 +54,9 @@ test "the cash box pays the rent that the report shows for a better corner" {
 test "a cone that sells out ends the night, and the report adds up" {
   set_time_limit(120s)
   tab = new_game()
-  wrap_chicken(tab, 3)
+  wrap_cone(tab, "Chicken", 3)
   expect figure(tab, "Makes up to") == "12 kebabs"
-  tab.type("Price of a kebab", "700")
-  open_stand(tab)
+  open_at(tab, 700)
   tab.click("4×")
   expect becomes_true(20s, () => tab.is_visible("Down to the spit!"))
 
@@ -72,7 +67,7 @@ test "a cone that sells out ends the night, and the report adds up" {
   expect fates.sum(name => number(tab, name)) == 1620 and number(tab, "Stacked") == 1620
 
   // All but one of them are office workers, whose favorite this is.
-  expect tab.texts(css(".crowds tbody tr"))[0].starts_with("Office workers 11 11 ")
+  expect crowd_rows(tab)[0].starts_with("Office workers 11 11 ")
   expect number(tab, "Tips") == 100 * 11
   expect number(tab, "Profit")
     == 700 * served + number(tab, "Tips") - 3240 - number(tab, "Gas") - 2000
@@ -84,9 +79,8 @@ test "a cone that sells out ends the night, and the report adds up" {
   expect sold_share.is_near(F64(120 * served) / 1620.0, 0.01)
 }
 
-fn play_until_meat_runs_out(tab: BrowserTab, price: Str, flame: Str) {
-  tab.type("Price of a kebab", price)
-  open_stand(tab)
+fn play_until_meat_runs_out(tab: BrowserTab, price: Int, flame: Str) {
+  open_at(tab, price)
   tab.click("All burners {flame}")
   tab.click("4×")
   expect becomes_true(20s, () => tab.has_text(css("hgroup"), "The meat ran out at"))
@@ -94,8 +88,8 @@ fn play_until_meat_runs_out(tab: BrowserTab, price: Str, flame: Str) {
 
 test "a cone that burns away goes up in smoke" {
   tab = new_game()
-  wrap_chicken(tab, 1)
-  play_until_meat_runs_out(tab, "1600", "high")
+  wrap_cone(tab, "Chicken", 1)
+  play_until_meat_runs_out(tab, 1600, "high")
   expect tab.texts(css(".grams dd")) == ["0 g", "61 g", "198 g", "101 g", "360 g"]
   expect tab.texts(css("hgroup > *")) == ["Up in smoke", "The meat ran out at 6:42 pm."]
 }
@@ -103,12 +97,9 @@ test "a cone that burns away goes up in smoke" {
 test "a cone that drips away, with nothing sold and nothing burnt, goes up in smoke" {
   tab = new_game()
   tab.click("Start bare")
-  tab.click(css(".meat", showing: "Lamb"))
-  point(tab, 264.0, 366.5)
-  tab.pointer_down()
-  point(tab, 264.0, 273.5)
-  tab.pointer_up()
-  play_until_meat_runs_out(tab, "1600", "medium")
+  choose_meat(tab, "Lamb")
+  drag(tab, [(264.0, 366.5), (264.0, 273.5)])
+  play_until_meat_runs_out(tab, 1600, "medium")
   expect tab.texts(css(".grams dd")) == ["0 g", "41 g", "0 g", "119 g", "160 g"]
   expect tab.texts(css("hgroup > *")) == ["Up in smoke", "The meat ran out at 7:11 pm."]
 }
@@ -123,13 +114,13 @@ test "the sign tells selling out from going up in smoke, even on the way out of 
   tab = game_with([-10_000])
   var signs = List<List<Text>>()
   for (price, flame, headline, sold, burnt) in [
-    ("300", "low", "Down to the spit!", 240, 0),
-    ("1600", "high", "Up in smoke", 0, 198),
-    ("1600", "high", "Out of business", 0, 198),
+    (300, "low", "Down to the spit!", 240, 0),
+    (1600, "high", "Up in smoke", 0, 198),
+    (1600, "high", "Out of business", 0, 198),
   ] {
     if not signs.is_empty() { tab.click("Next morning") }
     wait(1s)
-    wrap_chicken(tab, 1)
+    wrap_cone(tab, "Chicken", 1)
     play_until_meat_runs_out(tab, price, flame)
     expect (number(tab, "Sold"), number(tab, "Discarded, burnt")) == (sold, burnt)
     expect tab.texts(css("hgroup h2")) == [headline]
@@ -141,27 +132,25 @@ test "the sign tells selling out from going up in smoke, even on the way out of 
 
 test "losing the whole cash box ends the game" {
   tab = new_game()
-  wrap_chicken(tab, 9)
+  wrap_cone(tab, "Chicken", 9)
   open_stand(tab)
   close_early(tab)
   expect tab.is_visible("Out of business") and tab.texts(css(".cash b")) == ["−$14.40"]
   expect tab.texts(css(".bad")) == ["−$14.40", "−$214.40"]
   tab.click("Start over")
   expect tab.texts(css(".cash .good")) == ["$200.00"]
-  expect tab.texts(css(".top-bar p")) == ["Day 1 · Monday", "Cash box $200.00"]
+  expect top_bar(tab) == day_one
   expect tab.is_disabled("Undo")
 }
 
 test "the stand closes by itself at two, and what nobody bought is lost" {
   set_time_limit(180s)
   tab = new_game()
-  wrap_chicken(tab, 2)
-  tab.type("Price of a kebab", "1600")
-  open_stand(tab)
+  wrap_cone(tab, "Chicken", 2)
+  open_at(tab, 1600)
   tab.click("All burners low")
   tab.click("Top burner high")
-  tab.click("4×")
-  wait(41s)
+  play_to_closing(tab)
   expect tab.is_visible("You closed at 2:00 am.")
 
   // Six tiers drip 4 g each and stay warm. The top three drip 11 g and then 7 g, and the rest
@@ -170,7 +159,7 @@ test "the stand closes by itself at two, and what nobody bought is lost" {
   expect tab.texts(css(".money dd"))
     == ["$0.00", "$0.00", "−$18.00", "−$22.40", "−$20.00", "−$60.40"]
   tab.click("Next morning")
-  expect tab.texts(css(".top-bar p")) == ["Day 2 · Tuesday", "Cash box $139.60"]
+  expect top_bar(tab) == ["Day 2 · Tuesday", "Cash box $139.60"]
   tab.click("Books")
   expect tab.texts(css("dialog tbody tr", showing: "$")) == ["1 900 g 0 822 g −$60.40"]
 }
@@ -209,7 +198,7 @@ test "two spits that are left on Medium at the arena make a profit, but are blam
   expect tab.texts(css(".grams dd")) == ["10,080 g", "5,257 g", "5,577 g", "2,486 g", "23,400 g"]
   expect advice(tab)
     == "A lot of meat burnt. Turn the burners down to Low when the street is quiet."
-  expect tab.texts(css(".crowds tbody tr")) == [
+  expect crowd_rows(tab) == [
     "Office workers 3 0 5 1 0 3 to 3",
     "Concertgoers 72 37 37 68 0 3 to 2",
     "Regulars 9 5 150 0 0 3 to 3",

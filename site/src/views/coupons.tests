@@ -1,14 +1,11 @@
 import test_tabs { BrowserTab, css, role, wait }
 
 import ../helpers {
-  close_early, color, figure, first_morning, hex, new_game, open_stand, saved_game,
+  before_coupons, close_early, color, crowd_rows, figures, first_morning, hex, new_game, open_at,
+  open_stand, saved_game, wrap_cone,
 }
 
 with test_tabs
-
-// The version before coupons saved this at 7:36 pm. It has sold 11 kebabs at $8.50, and two office
-// workers joined the line at that price before it went up to $9.
-const before_coupons: Str = embed "../rules/samples/before_coupons.json"
 
 const switch = "Hand out coupons"
 
@@ -16,8 +13,6 @@ const switch = "Hand out coupons"
 fn coupons(tab: BrowserTab) -> (Bool, Text) {
   (tab.is_checked(switch), tab.texts(css(".coupons b"))[0])
 }
-
-fn report(tab: BrowserTab, names: [Str]) -> List<Text> { names.map(name => figure(tab, name)) }
 
 test "the switch works while paused, survives a reload, and is off again the next night" {
   set_time_limit(120s)
@@ -38,8 +33,7 @@ test "the switch works while paused, survives a reload, and is off again the nex
   expect coupons(tab) == (true, "9 left")
   close_early(tab)
   tab.click("Next morning")
-  tab.click("Start bare")
-  tab.click("Wrap a layer")
+  wrap_cone(tab, "Chicken", 1)
   open_stand(tab)
   expect coupons(tab) == (false, "10 left")
 }
@@ -58,8 +52,7 @@ test "the keys still work after the switch has been pressed" {
 // That's between two of the saves that go by the clock.
 fn first_coupon_at_nine_dollars() -> BrowserTab {
   tab = first_morning()
-  tab.type("Price of a kebab", "900")
-  open_stand(tab)
+  open_at(tab, 900)
   tab.click(switch)
   tab.click("4×")
   wait(3s)
@@ -108,7 +101,7 @@ test "a night from before coupons opens with ten and the switch off, and its lin
   tab.click("4×")
   wait(750ms)
   close_early(tab)
-  expect report(tab, ["Served", "Takings", "Coupons used"]) == ["13", "$110.50", "{used}"]
+  expect figures(tab, ["Served", "Takings", "Coupons used"]) == ["13", "$110.50", "{used}"]
 }
 
 test "the first coupon's holder pays $8 after the price goes up, or nothing if the stand closes" {
@@ -125,18 +118,16 @@ test "the first coupon's holder pays $8 after the price goes up, or nothing if t
 
   // Four have paid $9 already.
   close_early(tab)
-  expect report(tab, ["Served", "Takings", "Coupons used"])
+  expect figures(tab, ["Served", "Takings", "Coupons used"])
     == if is_served { ["5", "$44.00", "1"] } else { ["4", "$36.00", "1"] }
-  expect tab.texts(css(".crowds tbody tr"))[0]
+  expect crowd_rows(tab)[0]
     == "Office workers {if is_served { "5 5 0 0 45" } else { "4 4 0 0 46" }} 3 to 2"
 }
 
 test "a reload at 9 pm finds the switch on and no coupon left, and the night ends the same" {
   set_time_limit(180s)
   tab = first_morning()
-  tab.click("Start bare")
-  tab.click(css(".meat", showing: "Beef"))
-  for _ in 0..8 { tab.click("Wrap a layer") }
+  wrap_cone(tab, "Beef", 8)
   open_stand(tab)
   tab.click(switch)
   tab.click("4×")
@@ -146,7 +137,7 @@ test "a reload at 9 pm finds the switch on and no coupon left, and the night end
   tab.click("4×")
   wait(22s)
   expect tab.is_visible("The meat ran out at 1:18 am.")
-  expect report(tab, ["Coupons used", "Served", "Takings", "Tips", "Profit"])
+  expect figures(tab, ["Coupons used", "Served", "Takings", "Tips", "Profit"])
     == ["10", "47", "$389.50", "$7.00", "$219.96"]
 }
 

@@ -1,15 +1,12 @@
 import test_tabs { BrowserTab, css, role, wait }
 
 import ../helpers {
-  close_early, figure, first_morning, game_with, new_game, open_before_tips, open_stand, saved_game,
+  buy_both_corners, click_start_over, close_early, closed_before_tips, crowd_rows, figure,
+  first_morning, game_with, new_game, open_at, open_before_tips, open_stand, play_to_closing,
+  saved_game, saved_text,
 }
 
 with test_tabs
-
-// The version before tips saved this when the night in `open_before_tips` was closed early.
-const closed_before_tips: Str = embed "../rules/samples/before_tips_closed.json"
-
-fn rows(tab: BrowserTab) -> List<Text> { tab.texts(css(".crowds tbody tr")) }
 
 // The stars in the morning, as a screen reader gets them.
 fn spoken_stars(tab: BrowserTab) -> List<Text> { tab.texts(css(".crowds td .sr-only")) }
@@ -18,7 +15,7 @@ fn all_have(stars: Int) -> List<Text> { List.filled(3, "{stars} of 5 stars") }
 
 test "the first morning gives each crowd's stars, tip and range" {
   tab = first_morning()
-  expect rows(tab) == [
+  expect crowd_rows(tab) == [
     "Office workers ★★★☆☆ 3 of 5 stars $1 $6 to $10",
     "Concertgoers ★★★☆☆ 3 of 5 stars $3 $6.50 to $11",
     "Regulars ★★★☆☆ 3 of 5 stars $0.50 $4.50 to $8.50",
@@ -28,17 +25,12 @@ test "the first morning gives each crowd's stars, tip and range" {
 
 test "the range counts in the stars and the corner, as soon as that's bought" {
   tab = game_with([200_000])
-  text = tab.stored(:local, "game") else panic("nothing was saved")
+  text = saved_text(tab)
   tab.store(:local, "game", text.replace(`"seed": 1,`, `"seed": 1, "stars": {"regulars": 1},`))
-  expect rows(tab)[2] == "Regulars ★☆☆☆☆ 1 of 5 stars $0.50 $3.50 to $7.50"
-  tab.click("Shop (3)")
-  for purchase in ["Buy Station Steps for $300", "Buy Arena Gate for $600"] {
-    tab.click(purchase)
-    wait(1s)
-  }
-
+  expect crowd_rows(tab)[2] == "Regulars ★☆☆☆☆ 1 of 5 stars $0.50 $3.50 to $7.50"
+  buy_both_corners(tab)
   tab.click(role(:tab, "Cone"))
-  expect rows(tab)[2] == "Regulars ★☆☆☆☆ 1 of 5 stars $0.50 $5.25 to $9.25"
+  expect crowd_rows(tab)[2] == "Regulars ★☆☆☆☆ 1 of 5 stars $0.50 $5.25 to $9.25"
 }
 
 test "the report has the tips and a row for each crowd, and a reload moves no star again" {
@@ -46,14 +38,13 @@ test "the report has the tips and a row for each crowd, and a reload moves no st
   tab = first_morning()
   open_stand(tab)
   tab.click("All burners low")
-  tab.click("4×")
-  wait(41s)
+  play_to_closing(tab)
   for _ in 0..2 {
     expect tab.texts(css(".money > div"))[..2] == ["Takings $314.50", "Tips $60.00"]
     expect figure(tab, "Profit") == "$187.22" and tab.texts(css(".cash b")) == ["$387.22"]
     expect tab.texts(css(".crowds th"))
       == ["Crowd", "Served", "Tipped", "Too pricey", "Too slow", "Too late", "Stars"]
-    expect rows(tab) == [
+    expect crowd_rows(tab) == [
       "Office workers 21 21 7 22 0 3 to 3",
       "Concertgoers 16 13 0 27 0 3 to 2",
       "Regulars 0 0 42 0 0 3 to 3",
@@ -72,14 +63,14 @@ test "closing at once costs a star from every crowd, and a new game has three ag
   open_stand(tab)
   close_early(tab)
   expect figure(tab, "Tips") == "$0.00"
-  expect rows(tab) == [
+  expect crowd_rows(tab) == [
     "Office workers 0 0 0 0 50 3 to 2",
     "Concertgoers 0 0 0 0 43 3 to 2",
     "Regulars 0 0 0 0 42 3 to 2",
   ]
   tab.click("Next morning")
   expect spoken_stars(tab) == all_have(2)
-  for button in ["How to play", "New game", "Start over"] { tab.click(button) }
+  click_start_over(tab)
   expect spoken_stars(tab) == all_have(3)
 }
 
@@ -114,17 +105,14 @@ test "no figure is cut off on a laptop or a phone, after a Saturday at the arena
   set_time_limit(120s)
   tab = game_with([100_000, 100_000, 0, 0, 0])
   tab.resize(each(1366, 390, 320), 700)
-  tab.click("Shop (3)")
-  for button in ["Buy Station Steps for $300", "Buy Arena Gate for $600", "Cone"] {
-    tab.click(button)
-    wait(1s)
-  }
-
+  buy_both_corners(tab)
+  tab.click("Cone")
+  wait(1s)
   frames = css("html, .panel, .crowds, .crowds :is(th, td)")
   expect not tab.overflows_horizontally(frames)
   open_stand(tab)
   close_early(tab)
-  expect rows(tab).size == 3 and not tab.overflows_horizontally(frames)
+  expect crowd_rows(tab).size == 3 and not tab.overflows_horizontally(frames)
 }
 
 test "the report's headings Served and Tipped stand apart, on a laptop and a phone" {
@@ -150,8 +138,7 @@ test "How to play explains tips and stars" {
 test "the question before closing early warns of the stars, which it can cost at any price" {
   set_time_limit(180s)
   tab = first_morning()
-  tab.type("Price of a kebab", "1100")
-  open_stand(tab)
+  open_at(tab, 1100)
   tab.click("4×")
   wait(32500ms)
   expect tab.is_visible("12:30 am")
@@ -164,7 +151,7 @@ test "the question before closing early warns of the stars, which it can cost at
   }
 
   tab.click("Close now")
-  expect rows(tab) == [
+  expect crowd_rows(tab) == [
     "Office workers 8 8 42 0 0 3 to 4",
     "Concertgoers 10 9 14 13 6 3 to 2",
     "Regulars 0 0 36 0 6 3 to 2",
@@ -178,13 +165,11 @@ test "coupons can cost a star, since those who won't wait count as too slow" {
     (false, "$85.72", "Office workers 14 14 27 9 0 3 to 4"),
   )
   tab = first_morning()
-  tab.type("Price of a kebab", "1000")
-  open_stand(tab)
+  open_at(tab, 1000)
   if is_on { tab.click("Hand out coupons") }
   tab.click("All burners low")
-  tab.click("4×")
-  wait(41s)
-  expect figure(tab, "Profit") == profit and rows(tab)[0] == office
+  play_to_closing(tab)
+  expect figure(tab, "Profit") == profit and crowd_rows(tab)[0] == office
 }
 
 test "How to play says who counts as too late, and that a coupon can make someone too slow" {

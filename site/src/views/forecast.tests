@@ -1,6 +1,6 @@
 import test_tabs { BrowserTab, css, wait }
 
-import ../helpers { figure, game_with, hex, new_game, open_stand }
+import ../helpers { figure, game_with, hex, new_game, open_at, open_stand }
 import ../rules/street { Street }
 
 with test_tabs
@@ -27,8 +27,7 @@ test "the chart has the office rush early, and its peak when the concert is said
 
 test "sales are charted in their half hour, on the forecast's scale" {
   tab = new_game()
-  tab.type("Price of a kebab", "1600")
-  open_stand(tab)
+  open_at(tab, 1600)
   tab.click("4×")
   wait(2500ms)
   tab.type("Price of a kebab", "300")

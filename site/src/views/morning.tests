@@ -1,8 +1,8 @@
 import test_tabs { BrowserTab, css, wait }
 
 import ../helpers {
-  close_early, color, figure, figures, first_morning, game_with, hex, new_game, open_stand, point,
-  stage, touch,
+  buy_second_spit, choose_meat, click_start_over, close_early, color, drag, figure, figures,
+  first_morning, game_with, hex, new_game, point, stage, touch,
 }
 
 with test_tabs
@@ -11,7 +11,7 @@ test "layers are weighed, priced and drawn in the order that they were wrapped" 
   tab = new_game()
   tab.click("Start bare")
   for meat in ["Beef", "Lamb", "Chicken"] {
-    tab.click(css(".meat", showing: meat))
+    choose_meat(tab, meat)
     tab.click("Wrap a layer")
   }
 
@@ -25,10 +25,7 @@ test "layers are weighed, priced and drawn in the order that they were wrapped" 
 test "one quick drag shapes every tier that it crosses, and one Undo takes it back" {
   tab = new_game()
   tab.click("Start bare")
-  point(tab, 360.0, 118.0)
-  tab.pointer_down()
-  point(tab, 264.0, 366.0)
-  tab.pointer_up()
+  drag(tab, [(360.0, 118.0), (264.0, 366.0)])
 
   // The tiers have from 9 layers down to 1.
   expect figure(tab, "Weight") == "4,200 g"
@@ -84,17 +81,8 @@ test "the stand won't open on a cone that drips to less than a kebab" {
 }
 
 fn swap_to(tab: BrowserTab, meat: Str) {
-  tab.click(css(".meat", showing: meat))
+  choose_meat(tab, meat)
   tab.click("Swap meat")
-}
-
-fn drag(tab: BrowserTab, points: [(F64, F64)]) {
-  for at, (x, y) in points {
-    point(tab, x, y)
-    if at == 0 { tab.pointer_down() }
-  }
-
-  tab.pointer_up()
 }
 
 fn bet(tab: BrowserTab) -> Text {
@@ -133,10 +121,9 @@ test "one quick drag swaps every layer that it crosses, and one Undo takes it ba
 
 test "a drag swaps on both spits, and a press just beyond the widest tier swaps nothing" {
   tab = game_with([100_000])
-  for button in ["Start bare", "Shop (3)", "Buy Second spit for $350", "Cone", "Wrap right"] {
-    tab.click(button)
-  }
-
+  tab.click("Start bare")
+  buy_second_spit(tab)
+  for button in ["Cone", "Wrap right"] { tab.click(button) }
   drag(tab, [(228.0, 118.5)])
   swap_to(tab, "Beef")
   drag(tab, [(231.0, 118.5)])
@@ -175,6 +162,6 @@ test "nothing is swapped once the stand opens, and the switch is off the next mo
   wait(1s)
   expect not tab.is_checked("Swap meat") and bet(tab) == "$93.00"
   tab.click("Swap meat")
-  for button in ["How to play", "New game", "Start over"] { tab.click(button) }
+  click_start_over(tab)
   expect not tab.is_checked("Swap meat")
 }

@@ -1,8 +1,9 @@
 import test_tabs { BrowserTab, css, wait }
 
+import ../rules/helpers as rule_helpers { count_missed, first_street, play, set_burners }
 import ../helpers {
-  close_early, color, figure, game_with, hex, new_game, open_before_tips, open_stand, point,
-  saved_game, stage, tray,
+  buy_both_corners, buy_second_spit, choose_meat, clock, close_early, color, drag, figure,
+  game_with, hex, new_game, open_at, open_before_tips, open_stand, saved_game, stage, swipe, tray,
 }
 import ../rules/night { Night }
 import ../rules/stack { house_cone }
@@ -10,8 +11,6 @@ import ../rules/street { Street }
 import ../rules/units { dollars }
 
 with test_tabs
-
-fn clock(tab: BrowserTab) -> Text { tab.texts(css(".clock h2"))[0] }
 
 test "the clock runs at three minutes a second, and can be paused or sped up" {
   tab = new_game()
@@ -80,8 +79,7 @@ test "the board that people read follows the price and the wait" {
 
 test "each knob works its own burner, and the gauges show how the tiers are doing" {
   tab = new_game()
-  tab.type("Price of a kebab", "1600")
-  open_stand(tab)
+  open_at(tab, 1600)
   tab.click("All burners off")
   expect figure(tab, "The outside cooks") == "0 an hour" and figure(tab, "0 in line") == "no orders"
   expect figure(tab, "The outside is") == "100% chicken" and figure(tab, "Meat left") == "6,800 g"
@@ -97,8 +95,7 @@ test "each knob works its own burner, and the gauges show how the tiers are doin
 
 test "with two spits, each column of burners has its side's name over it" {
   tab = game_with([100_000])
-  tab.click("Shop (3)")
-  tab.click("Buy Second spit for $350")
+  buy_second_spit(tab)
   open_stand(tab)
   for side in ["Left", "Right"] {
     heading = tab.bounding_box(css(".burners span", text: side))
@@ -113,8 +110,7 @@ test "a phone shows the whole cone and the warning of burning at once, and no co
   (width, height) = each((390, 800), (360, 640), (320, 568), (800, 390))
   tab = new_game()
   tab.resize(width, height)
-  tab.type("Price of a kebab", "1600")
-  open_stand(tab)
+  open_at(tab, 1600)
   tab.press("3")
   tab.scroll_by(css(".forecast"), 0.0, -2000.0)
   wait(500ms)
@@ -132,17 +128,9 @@ test "a phone shows the whole cone and the warning of burning at once, and no co
   expect tab.count(warning) == 0 and tab.bounding_boxes(controls) == places
 }
 
-fn swipe(tab: BrowserTab) {
-  point(tab, 300.0, 118.0)
-  tab.pointer_down()
-  point(tab, 300.0, 366.0)
-  tab.pointer_up()
-}
-
 test "a swipe shaves just the tiers that are cooked, and nothing while the game is paused" {
   tab = new_game()
-  tab.type("Price of a kebab", "1600")
-  open_stand(tab)
+  open_at(tab, 1600)
   tab.click("Top burner high")
   swipe(tab)
   expect figure(tab, "Shaved, in the tray") == "0 g"
@@ -163,10 +151,9 @@ test "a swipe shaves just the tiers that are cooked, and nothing while the game 
 // The top three tiers have chicken, lamb and lamb on the outside, and are shaved once each.
 fn shave_a_mix() -> BrowserTab {
   tab = new_game()
-  tab.click(css(".meat", showing: "Lamb"))
+  choose_meat(tab, "Lamb")
   for key in ["down", "down", "right", "down", "right"] { tab.press_in(stage(), key) }
-  tab.type("Price of a kebab", "1600")
-  open_stand(tab)
+  open_at(tab, 1600)
   tab.click("Top burner high")
   tab.click("4×")
   wait(1750ms)
@@ -192,33 +179,29 @@ test "the picture of the tray has pale chicken at the left, and twice as much pi
 
 test "a knife that's held down doesn't cut again as it moves sideways" {
   tab = new_game()
-  tab.type("Price of a kebab", "1600")
-  open_stand(tab)
+  open_at(tab, 1600)
   tab.click("Top burner high")
   tab.click("4×")
   wait(1500ms)
-  point(tab, 300.0, 118.0)
-  tab.pointer_down()
-  point(tab, 340.0, 118.0)
-  tab.pointer_up()
+  drag(tab, [(300.0, 118.0), (340.0, 118.0)])
   expect figure(tab, "Shaved, in the tray") == "60 g"
 }
 
 test "those who give up are counted with those who wouldn't wait" {
   set_time_limit(120s)
-  var model =
-    Night(Street { seed: 1, day: 1, corner: :alley }, :old, house_cone(1, 10_000, 99), 300)
-  for _ in 0..96 { _ = model.advance() }
-  for burner in 0..3 { model.set_flame(burner, :off) }
-  for _ in 0..144 { _ = model.advance() }
+  var model = Night(first_street(), :old, house_cone(1, 10_000, 99), 300)
+  play(edit model, 96)
+  set_burners(edit model, :off)
+  play(edit model, 144)
   tab = game_with([])
-  tab.type("Price of a kebab", "300")
-  open_stand(tab)
+  open_at(tab, 300)
   tab.click("4×")
   wait(2s)
   tab.click("All burners off")
   wait(3s)
-  expect model.served() == 2 and model.missed(:gave_up) > 0 and model.missed(:too_slow) > 0
+  expect model.served() == 2
+    and count_missed(model, :gave_up) > 0
+    and count_missed(model, :too_slow) > 0
   expect tab.texts(css(".tally dd")) == ["2", "0", "{model.visits.size - 2}"]
 }
 
@@ -226,7 +209,7 @@ test "in the office rush, the page shows the same night as the rules give withou
   set_time_limit(120s)
   stack = house_cone(1, 10_000, 99)
   var model = Night(Street { seed: 1, day: 2, corner: :alley }, :old, stack, 700)
-  for _ in 0..384 { _ = model.advance() }
+  play(edit model, 384)
   tab = game_with([0])
   open_stand(tab)
   tab.type("Price of a kebab", "700")
@@ -234,7 +217,7 @@ test "in the office rush, the page shows the same night as the rules give withou
   wait(8s)
   tab.click("Pause")
 
-  tally = [model.served(), model.missed(:too_dear), model.missed(:too_slow)]
+  tally = [model.served(), count_missed(model, :too_dear), count_missed(model, :too_slow)]
   expect Set.of(tally).size == 3 and tab.texts(css(".tally dd")) == tally.map(count => "{count}")
   expect model.tips() > 0
   expect tab.texts(css(".cash b")) == [dollars(20_000 - 9300 + 700 * model.served() + model.tips())]
@@ -255,12 +238,7 @@ test "in the office rush, the page shows the same night as the rules give withou
 test "nothing covers the tray's label in a Saturday rush at the arena" {
   set_time_limit(180s)
   tab = game_with([100_000, 100_000, 0, 0, 0])
-  tab.click("Shop (3)")
-  for purchase in ["Buy Station Steps for $300", "Buy Arena Gate for $600"] {
-    tab.click(purchase)
-    wait(1s)
-  }
-
+  buy_both_corners(tab)
   open_stand(tab)
   tab.click("All burners low")
   tab.click("4×")

@@ -1,6 +1,6 @@
-import test_tabs { css, role, wait }
+import test_tabs { css, role }
 
-import ../helpers { color, figure, fully_equipped, game_with, hex, new_game, open_stand, point }
+import ../helpers { color, drag, figure, fully_equipped, game_with, hex, new_game, open_stand }
 
 with test_tabs
 
@@ -35,9 +35,7 @@ test "a second spit has a cone and burners of its own, and Undo can't take it aw
   tab.click(role(:tab, "Cone"))
   expect tab.is_disabled("Undo")
   tab.click("Wrap left")
-  point(tab, 446.0, 118.0)
-  tab.pointer_down()
-  tab.pointer_up()
+  drag(tab, [(446.0, 118.0)])
   expect figure(tab, "Weight") == "2,160 g" and hex(color(tab, 442.5, 118.0)) == "f6cfa0"
   tab.click("Peel right")
   expect figure(tab, "Weight") == "1,900 g"

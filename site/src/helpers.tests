@@ -83,6 +83,35 @@ pub fn fully_equipped() -> BrowserTab {
   tab
 }
 
+// The top three tiers have chicken, lamb and lamb on the outside, and are shaved once each.
+pub fn shave_a_mix() -> BrowserTab {
+  tab = new_game()
+  choose_meat(tab, "Lamb")
+  for key in ["down", "down", "right", "down", "right"] { tab.press_in(stage(), key) }
+  open_at(tab, 1600)
+  tab.click("Top burner high")
+  tab.click("4×")
+  wait(1750ms)
+  swipe(tab)
+  tab.click("Pause")
+  tab
+}
+
+// Plays until an office worker has joined the line with the first coupon, just after 6:36 pm.
+// That's between two of the saves that go by the clock.
+pub fn first_coupon_at_nine_dollars() -> BrowserTab {
+  tab = first_morning()
+  open_at(tab, 900)
+  tab.click(coupon_switch)
+  tab.click("4×")
+  wait(3s)
+  expect coupons(tab) == (true, "10 left")
+  tab.click("1×")
+  wait(250ms)
+  expect coupons(tab) == (true, "9 left")
+  tab
+}
+
 // Playing
 
 pub fn choose_meat(tab: BrowserTab, meat: Str) { tab.click(css(".meat", showing: meat)) }
@@ -190,7 +219,17 @@ pub fn advice(tab: BrowserTab) -> Text { tab.texts(css(".tip"))[0] }
 
 pub fn clock(tab: BrowserTab) -> Text { tab.texts(css(".clock h2"))[0] }
 
+pub const coupon_switch = "Hand out coupons"
+
+// Whether the coupons' switch is on, and what's shown beside it.
+pub fn coupons(tab: BrowserTab) -> (Bool, Text) {
+  (tab.is_checked(coupon_switch), tab.texts(css(".coupons b"))[0])
+}
+
 pub fn crowd_rows(tab: BrowserTab) -> List<Text> { tab.texts(css(".crowds tbody tr")) }
+
+// The stars in the morning, as a screen reader gets them.
+pub fn spoken_stars(tab: BrowserTab) -> List<Text> { tab.texts(css(".crowds td .sr-only")) }
 
 pub fn top_bar(tab: BrowserTab) -> List<Text> { tab.texts(css(".top-bar p")) }
 

@@ -1,9 +1,12 @@
-// What has to be in view, and what has to stay put, in windows of every size.
+// The layout: what has to fit, what has to be in view and what has to stay put, in windows of every
+// size.
 import json
 import test_tabs { BoundingBox, BrowserTab, becomes_true, css, wait }
 
 import ./helpers {
-  close_early, figure, first_save, open_at, open_stand, save_with, saved_game, stage, wrap_cone,
+  before_coupons, buy_both_corners, buy_second_spit, clock, close_early, closed_before_tips,
+  crowd_rows, figure, first_save, game_with, new_game, open_at, open_stand, reload_with_forged_cash,
+  save_with, saved_game, stage, wrap_cone,
 }
 import ./rules/advice { Tip, tip }
 import ./rules/career { Career }
@@ -230,7 +233,7 @@ test "the cash box passing $100 moves neither the scene nor a control on a phone
   expect tab.bounding_boxes(controls()) == places
 }
 
-test "nor does its passing $1,000 or $10,000" {
+test "the cash box passing $1,000 or $10,000 moves neither the scene nor a control on a phone" {
   set_time_limit(120s)
   (width, round_sum) = each((375, 1000), (390, 10_000))
 
@@ -277,4 +280,104 @@ test "the sale that ends a night doesn't move the scene" {
   scene = tab.bounding_box(stage())
   expect becomes_true(10s, () => tab.is_visible("Down to the spit!"))
   expect tab.bounding_box(stage()) == scene
+}
+
+test "a phone shows the whole cone and the warning of burning at once, and no control moves" {
+  set_time_limit(120s)
+  (width, height) = each((390, 800), (360, 640), (320, 568), (800, 390))
+  tab = new_game()
+  tab.resize(width, height)
+  open_at(tab, 1600)
+  tab.press("3")
+  tab.scroll_by(css(".forecast"), 0.0, -2000.0)
+  wait(500ms)
+  expect clock(tab) == "6:01 pm"
+  warning = css("p", showing: "It's about to burn!")
+  places = tab.bounding_boxes(controls())
+  wait(9500ms)
+  expect clock(tab) == "6:30 pm" and tab.bounding_boxes(controls()) == places
+
+  // The cone and the tray end 424 units down the scene.
+  (scene, shown) = (tab.bounding_box(stage()), tab.bounding_box(warning))
+  expect scene.y >= 0.0 and scene.y + scene.height <= F64(height)
+  expect shown.y + shown.height <= F64(height) and shown.y >= scene.y + scene.height * 424.0 / 560.0
+  tab.press("1")
+  expect tab.count(warning) == 0 and tab.bounding_boxes(controls()) == places
+}
+
+test "the notice of a refused save is in view on a phone, however far the page is scrolled" {
+  tab = new_game()
+  tab.resize(390, 800)
+  reload_with_forged_cash(tab)
+  for distance in [0.0, 2000.0] {
+    tab.scroll_by(css(".forecast"), 0.0, distance)
+    notice = tab.bounding_box(css(".refusal"))
+    expect 0.0 <= notice.y <= 800.0 - notice.height and 0.0 <= notice.x <= 390.0 - notice.width
+  }
+
+  expect tab.bounding_box(css(".top-bar")).y < 0.0
+}
+
+test "every part of the day fits a phone, with two spits" {
+  tab = game_with([100_000])
+  tab.resize(360, 740)
+  buy_second_spit(tab)
+  tab.click("Cone")
+  frames = css("html, .panel")
+  expect not tab.overflows_horizontally(frames)
+  open_stand(tab)
+  expect not tab.overflows_horizontally(frames)
+  close_early(tab)
+  expect not tab.overflows_horizontally(frames)
+}
+
+test "the night's panel and the report fit a laptop with no scrolling, and a phone's width" {
+  set_time_limit(120s)
+  (width, height) = each((1366, 768), (390, 800), (320, 568))
+  tab = saved_game(before_coupons)
+  tab.resize(width, height)
+  for is_closed in [false, true] {
+    if is_closed { close_early(tab) }
+    expect not tab.overflows_horizontally(css("html, .panel, .coupons, .headline"))
+    lowest = tab.bounding_box(css(".panel > :has(+ .last)"))
+    expect lowest.y + lowest.height <= tab.bounding_box(css(".last")).y
+  }
+}
+
+test "no figure is cut off on a laptop or a phone, after a Saturday at the arena" {
+  set_time_limit(120s)
+  tab = game_with([100_000, 100_000, 0, 0, 0])
+  tab.resize(each(1366, 390, 320), 700)
+  buy_both_corners(tab)
+  tab.click("Cone")
+  wait(1s)
+  frames = css("html, .panel, .crowds, .crowds :is(th, td)")
+  expect not tab.overflows_horizontally(frames)
+  open_stand(tab)
+  close_early(tab)
+  expect crowd_rows(tab).size == 3 and not tab.overflows_horizontally(frames)
+}
+
+test "the report's headings Served and Tipped stand apart, on a laptop and a phone" {
+  set_time_limit(120s)
+  tab = saved_game(closed_before_tips)
+  for width in [1366, 390, 360, 320] {
+    tab.resize(width, 768)
+    served = tab.bounding_box(css(".crowds th *", text: "Served"))
+    tipped = tab.bounding_box(css(".crowds th *", text: "Tipped"))
+    expect tipped.x - (served.x + served.width) >= 10.0
+    expect not tab.overflows_horizontally(css("html, .panel, .crowds"))
+  }
+}
+
+test "with two spits, each column of burners has its side's name over it" {
+  tab = game_with([100_000])
+  buy_second_spit(tab)
+  open_stand(tab)
+  for side in ["Left", "Right"] {
+    heading = tab.bounding_box(css(".burners span", text: side))
+    first = tab.bounding_box("Top {side.lower_ascii()} burner off")
+    last = tab.bounding_box("Top {side.lower_ascii()} burner high")
+    expect first.x < heading.x + heading.width / 2.0 < last.x and heading.y < first.y
+  }
 }

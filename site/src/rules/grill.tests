@@ -45,7 +45,7 @@ test "the knife stops when the tray is full, and what's in the tray is lost at c
   expect grill.fill_kebab(:beef) is none
 }
 
-test "only the outside shows" {
+test "customers see only the meat on the outside" {
   var stack = plain_cone(:lamb, 1)
   stack.wrap(0, :beef)
   var grill = grill_on(stack, :low)

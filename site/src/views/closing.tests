@@ -1,9 +1,9 @@
 import test_tabs { BrowserTab, becomes_true, css, role, wait }
 
 import ../helpers {
-  advice, choose_meat, close_early, color, crowd_rows, day_one, drag, figure, figures,
-  first_morning, fully_equipped, game_with, hex, new_game, open_at, open_stand, play_to_closing,
-  top_bar, wrap_cone,
+  advice, choose_meat, close_early, color, coupon_switch, crowd_rows, day_one, drag, figure,
+  figures, first_morning, fully_equipped, game_with, hex, new_game, open_at, open_stand,
+  play_to_closing, top_bar, wrap_cone,
 }
 
 with test_tabs
@@ -190,7 +190,7 @@ test "two spits that are left on Medium at the arena make a profit, but are blam
   expect figures(tab, ["Weight", "Makes up to"]) == ["23,400 g", "168 kebabs"]
   expect tab.is_enabled("Bet $526.50 and open")
   open_at(tab, 1100)
-  tab.click("Hand out coupons")
+  tab.click(coupon_switch)
   play_to_closing(tab)
   expect tab.is_visible("You closed at 2:00 am.")
   expect figures(tab, ["Coupons used", "Takings", "Tips", "Gas", "Profit"])

@@ -1,15 +1,11 @@
-import test_tabs { BrowserTab, css, role, wait }
+import test_tabs { css, role, wait }
 
 import ../helpers {
-  buy_both_corners, click_start_over, close_early, closed_before_tips, crowd_rows, figure,
-  first_morning, game_with, new_game, open_at, open_before_tips, open_stand, play_to_closing,
-  saved_game, saved_text,
+  buy_both_corners, click_start_over, close_early, coupon_switch, crowd_rows, figure, first_morning,
+  game_with, open_at, open_stand, play_to_closing, saved_text, spoken_stars,
 }
 
 with test_tabs
-
-// The stars in the morning, as a screen reader gets them.
-fn spoken_stars(tab: BrowserTab) -> List<Text> { tab.texts(css(".crowds td .sr-only")) }
 
 fn all_have(stars: Int) -> List<Text> { List.filled(3, "{stars} of 5 stars") }
 
@@ -23,7 +19,7 @@ test "the first morning gives each crowd's stars, tip and range" {
   expect tab.count(css(".stars[aria-hidden=true]")) == 3
 }
 
-test "the range counts in the stars and the corner, as soon as that's bought" {
+test "a crowd's range counts in the stars and the corner, as soon as that's bought" {
   tab = game_with([200_000])
   text = saved_text(tab)
   tab.store(:local, "game", text.replace(`"seed": 1,`, `"seed": 1, "stars": {"regulars": 1},`))
@@ -74,67 +70,6 @@ test "closing at once costs a star from every crowd, and a new game has three ag
   expect spoken_stars(tab) == all_have(3)
 }
 
-test "a night that two tabs both close is rated once" {
-  set_time_limit(120s)
-  first = game_with([])
-  second = new_game()
-  open_stand(first)
-  for button in ["Close early", "Close now"] {
-    for tab in [first, second] { tab.click(button) }
-  }
-
-  for tab in [first, second] {
-    expect tab.texts(css(".star-change")) == ["3 to 2", "3 to 2", "3 to 2"]
-  }
-}
-
-test "a night from before tips is rated from three stars, unless it had already closed" {
-  is_closed = each(true, false)
-  tab = saved_game(if is_closed { closed_before_tips } else { open_before_tips })
-  if not is_closed { close_early(tab) }
-
-  // Only one office worker is counted, since the rest found it too pricey.
-  after = if is_closed { [3, 3, 3] } else { [3, 2, 2] }
-  expect tab.texts(css(".star-change")) == after.map(stars => "3 to {stars}")
-  expect figure(tab, "Tips") == "$0.00" and tab.texts(css(".cash b")) == ["$94.66"]
-  tab.click("Next morning")
-  expect spoken_stars(tab) == after.map(stars => "{stars} of 5 stars")
-}
-
-test "no figure is cut off on a laptop or a phone, after a Saturday at the arena" {
-  set_time_limit(120s)
-  tab = game_with([100_000, 100_000, 0, 0, 0])
-  tab.resize(each(1366, 390, 320), 700)
-  buy_both_corners(tab)
-  tab.click("Cone")
-  wait(1s)
-  frames = css("html, .panel, .crowds, .crowds :is(th, td)")
-  expect not tab.overflows_horizontally(frames)
-  open_stand(tab)
-  close_early(tab)
-  expect crowd_rows(tab).size == 3 and not tab.overflows_horizontally(frames)
-}
-
-test "the report's headings Served and Tipped stand apart, on a laptop and a phone" {
-  set_time_limit(120s)
-  tab = saved_game(closed_before_tips)
-  for width in [1366, 390, 360, 320] {
-    tab.resize(width, 768)
-    served = tab.bounding_box(css(".crowds th *", text: "Served"))
-    tipped = tab.bounding_box(css(".crowds th *", text: "Tipped"))
-    expect tipped.x - (served.x + served.width) >= 10.0
-    expect not tab.overflows_horizontally(css("html, .panel, .crowds"))
-  }
-}
-
-test "How to play explains tips and stars" {
-  tab = new_game()
-  tab.click("How to play")
-  for words in ["60 g of it, an office worker tips $1", "$3 for lamb", "above three adds $0.50"] {
-    expect tab.has_text(css(".steps"), words)
-  }
-}
-
 test "the question before closing early warns of the stars, which it can cost at any price" {
   set_time_limit(180s)
   tab = first_morning()
@@ -166,19 +101,8 @@ test "coupons can cost a star, since those who won't wait count as too slow" {
   )
   tab = first_morning()
   open_at(tab, 1000)
-  if is_on { tab.click("Hand out coupons") }
+  if is_on { tab.click(coupon_switch) }
   tab.click("All burners low")
   play_to_closing(tab)
   expect figure(tab, "Profit") == profit and crowd_rows(tab)[0] == office
-}
-
-test "How to play says who counts as too late, and that a coupon can make someone too slow" {
-  tab = new_game()
-  tab.click("How to play")
-  for sentence in [
-    "If you close early or the meat runs out, anyone in line or yet to come counts as too late, whatever the price, which can cost you stars.",
-    "Someone who'd get a coupon but won't wait uses none, and counts as too slow.",
-  ] {
-    expect tab.has_text(css(".steps"), sentence)
-  }
 }

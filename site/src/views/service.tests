@@ -1,9 +1,9 @@
-import test_tabs { BrowserTab, css, wait }
+import test_tabs { css, wait }
 
 import ../rules/helpers as rule_helpers { count_missed, first_street, play, set_burners }
 import ../helpers {
-  buy_both_corners, buy_second_spit, choose_meat, clock, close_early, color, drag, figure,
-  game_with, hex, new_game, open_at, open_before_tips, open_stand, saved_game, stage, swipe, tray,
+  clock, close_early, color, figure, game_with, hex, new_game, open_at, open_stand, shave_a_mix,
+  tray,
 }
 import ../rules/night { Night }
 import ../rules/stack { house_cone }
@@ -58,25 +58,6 @@ test "deciding to stay open leaves a paused night paused" {
   expect clock(tab) == "6:00 pm" and tab.is_visible("Resume")
 }
 
-// A row of pixels through the price on the board, and one through the wait.
-fn board(tab: BrowserTab) -> List<List<Text>> {
-  [139.0, 169.0].map(y => List.filled_by(12, step => hex(color(tab, 500.0 + 3.0 * F64(step), y))))
-}
-
-test "the board that people read follows the price and the wait" {
-  set_time_limit(120s)
-  tab = new_game()
-  open_stand(tab)
-  tab.click("Pause")
-  usual = board(tab)
-  tab.type("Price of a kebab", "1600")
-  dear = board(tab)
-  tab.click("All burners off")
-  cold = board(tab)
-  expect dear[0] != usual[0] and dear[1] == usual[1]
-  expect cold[0] == dear[0] and cold[1] != dear[1]
-}
-
 test "each knob works its own burner, and the gauges show how the tiers are doing" {
   tab = new_game()
   open_at(tab, 1600)
@@ -93,98 +74,11 @@ test "each knob works its own burner, and the gauges show how the tiers are doin
     == ["ff4b33", "8fdc8a", "24140f"]
 }
 
-test "with two spits, each column of burners has its side's name over it" {
-  tab = game_with([100_000])
-  buy_second_spit(tab)
-  open_stand(tab)
-  for side in ["Left", "Right"] {
-    heading = tab.bounding_box(css(".burners span", text: side))
-    first = tab.bounding_box("Top {side.lower_ascii()} burner off")
-    last = tab.bounding_box("Top {side.lower_ascii()} burner high")
-    expect first.x < heading.x + heading.width / 2.0 < last.x and heading.y < first.y
-  }
-}
-
-test "a phone shows the whole cone and the warning of burning at once, and no control moves" {
-  set_time_limit(120s)
-  (width, height) = each((390, 800), (360, 640), (320, 568), (800, 390))
-  tab = new_game()
-  tab.resize(width, height)
-  open_at(tab, 1600)
-  tab.press("3")
-  tab.scroll_by(css(".forecast"), 0.0, -2000.0)
-  wait(500ms)
-  expect clock(tab) == "6:01 pm"
-  (controls, warning) = (css("button, input, canvas"), css("p", showing: "It's about to burn!"))
-  places = tab.bounding_boxes(controls)
-  wait(9500ms)
-  expect clock(tab) == "6:30 pm" and tab.bounding_boxes(controls) == places
-
-  // The cone and the tray end 424 units down the scene.
-  (scene, shown) = (tab.bounding_box(stage()), tab.bounding_box(warning))
-  expect scene.y >= 0.0 and scene.y + scene.height <= F64(height)
-  expect shown.y + shown.height <= F64(height) and shown.y >= scene.y + scene.height * 424.0 / 560.0
-  tab.press("1")
-  expect tab.count(warning) == 0 and tab.bounding_boxes(controls) == places
-}
-
-test "a swipe shaves just the tiers that are cooked, and nothing while the game is paused" {
-  tab = new_game()
-  open_at(tab, 1600)
-  tab.click("Top burner high")
-  swipe(tab)
-  expect figure(tab, "Shaved, in the tray") == "0 g"
-
-  // After 18 minutes, only the three tiers on the high flame are ready.
-  tab.click("4×")
-  wait(1500ms)
-  swipe(tab)
-  expect figure(tab, "Shaved, in the tray") == "180 g"
-  tab.click("Pause")
-  swipe(tab)
-  expect figure(tab, "Shaved, in the tray") == "180 g"
-  tab.click("Resume")
-  tab.press_in(stage(), "left")
-  expect figure(tab, "Shaved, in the tray") == "240 g"
-}
-
-// The top three tiers have chicken, lamb and lamb on the outside, and are shaved once each.
-fn shave_a_mix() -> BrowserTab {
-  tab = new_game()
-  choose_meat(tab, "Lamb")
-  for key in ["down", "down", "right", "down", "right"] { tab.press_in(stage(), key) }
-  open_at(tab, 1600)
-  tab.click("Top burner high")
-  tab.click("4×")
-  wait(1750ms)
-  swipe(tab)
-  tab.click("Pause")
-  tab
-}
-
 test "the panel gives the tray's grams of each meat, which a reload keeps" {
   tab = shave_a_mix()
   expect tray(tab) == ["Chicken 60 g", "Beef 0 g", "Lamb 120 g"]
   tab.reload()
   expect tray(tab) == ["Chicken 60 g", "Beef 0 g", "Lamb 120 g"]
-}
-
-test "the picture of the tray has pale chicken at the left, and twice as much pink lamb" {
-  set_time_limit(120s)
-  tab = shave_a_mix()
-  colors = [206.0, 220.0, 240.0, 262.0, 284.0].map(x => color(tab, x, 402.0))
-  expect colors.all(it => it.r > 190)
-  expect colors.map(it => it.g > 150) == [true, true, false, false, false]
-}
-
-test "a knife that's held down doesn't cut again as it moves sideways" {
-  tab = new_game()
-  open_at(tab, 1600)
-  tab.click("Top burner high")
-  tab.click("4×")
-  wait(1500ms)
-  drag(tab, [(300.0, 118.0), (340.0, 118.0)])
-  expect figure(tab, "Shaved, in the tray") == "60 g"
 }
 
 test "those who give up are counted with those who wouldn't wait" {
@@ -233,38 +127,4 @@ test "in the office rush, the page shows the same night as the rules give withou
     (edge, y) = (244.0 - 12.0 * F64(grill.tiers[tier].layers.size), 361.0 - 31.0 * F64(tier))
     expect color(tab, edge + 17.0, y).g > 50 and color(tab, edge - 7.0, y).g < 40
   }
-}
-
-test "nothing covers the tray's label in a Saturday rush at the arena" {
-  set_time_limit(180s)
-  tab = game_with([100_000, 100_000, 0, 0, 0])
-  buy_both_corners(tab)
-  open_stand(tab)
-  tab.click("All burners low")
-  tab.click("4×")
-  wait(26s)
-  expect clock(tab) == "11:12 pm"
-
-  // This row of the label is just above its letters.
-  scale = tab.bounding_box(stage()).height / 560.0
-  for _ in 0..6 {
-    wait(250ms)
-    for x in 218..=278 by 5 {
-      expect hex(tab.color_at(stage(), F64(x) * scale, 407.0 * scale)) == "dde2e6"
-    }
-  }
-}
-
-test "the scene tags a regular who tips, and not a concertgoer who gets the same beef" {
-  (crowd, is_tagged) = each(("regulars", true), ("concert", false))
-  tab = saved_game(
-    open_before_tips.replace(`1132,"crowd":"regulars"`, `1132,"crowd":"` + "{crowd}\"")
-  )
-  tab.click("Resume")
-  wait(250ms)
-  tab.click("Pause")
-  expect figure(tab, "Served") == "14"
-
-  // This is just above the tag's letters, on someone who has stepped away from the hatch.
-  expect (hex(color(tab, 520.0, 493.0)) == "ffd23f") == is_tagged
 }

@@ -46,7 +46,7 @@ test "someone who is a cent short walks on if the switch is off or no coupon is 
   expect night.coupons_left() == 10 - used
 }
 
-test "the stars and the bonus count toward how short someone is" {
+test "the stars and the bonus count toward whether someone gets a coupon" {
   (board, outcome, left) = each(
     (850, Outcome.paid(850), 10),
     (900, Outcome.paid(800), 9),
@@ -58,7 +58,7 @@ test "the stars and the bonus count toward how short someone is" {
   expect night.coupons_left() == left
 }
 
-test "the corner counts toward how short someone is" {
+test "the corner counts toward whether someone gets a coupon" {
   (budget, outcome) =
     each((725, Outcome.paid(900)), (625, Outcome.paid(800)), (624, Outcome.missed(:too_dear)))
   var night = Night { ..coupon_night(900), street: Street { seed: 1, day: 1, corner: :arena } }
@@ -114,7 +114,7 @@ test "ten coupons sell the house cone at $11, and their holders tip and rate it 
   expect career.stars == Stars { office: 4 }
 }
 
-test "with the switch left off, the house cone sells less at $11" {
+test "with no coupons handed out, the house cone sells less at $11" {
   night = house_night(Career(1), 1100, :medium, closing_tick)
   expect (night.served(), night.coupons_left()) == (18, 10)
   expect money(night) == (19_800, 3500, 3132)

@@ -2,7 +2,7 @@ import ../gear { Corner }
 import ../helpers { count_missed, first_street, play, roast_for, set_burners }
 import ../stack { house_cone }
 
-test "someone joins only if the price and the wait both suit them" {
+test "someone joins the line only if the price and the wait both suit them" {
   var night = ready(:beef, 800)
   expect night.quoted_wait() == 8
   night.greet(person(:office, 799, 99))

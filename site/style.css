@@ -208,16 +208,16 @@ hgroup p, .hint { color: var(--faint); font-size: 0.85rem }
 .stars { color: var(--gold) }
 .star-change { margin-left: 5px; padding: 2px 4px; border-radius: 4px; background: var(--raised) }
 
-.tip { padding: 8px 10px; border-radius: var(--radius); background: #22302c; font-size: 0.9rem }
+.advice { padding: 8px 10px; border-radius: var(--radius); background: #22302c; font-size: 0.9rem }
 
 /* Its height is fixed, so that no advice moves a control. It spans the scene's row too, so that a
    warning can ride up over the pavement in a low window. */
-.advice { grid-area: stage / stage / advice / advice; align-self: end; height: var(--advice-height) }
-.advice .tip { display: grid; place-content: center; min-height: 100%; padding: 0 8px; font-size: min(0.9rem, 3.8vw); line-height: 1.15; text-align: center }
+.advice-strip { grid-area: stage / stage / advice / advice; align-self: end; height: var(--advice-height) }
+.advice-strip .advice { display: grid; place-content: center; min-height: 100%; padding: 0 8px; font-size: min(0.9rem, 3.8vw); line-height: 1.15; text-align: center }
 
 /* The warning never leaves the window, and taps go through it to whatever has scrolled under it. */
 .urgent { position: sticky; top: 4px; bottom: 4px; z-index: 1; pointer-events: none }
-.urgent .tip { background: var(--alarm) }
+.urgent .advice { background: var(--alarm) }
 .game:has(.refusal) .urgent { top: 5.5rem }
 
 .figures .total { margin-top: 2px; border-top: 1px solid var(--raised); font-size: 1.1rem }
@@ -264,7 +264,7 @@ dl.shortcuts { display: block; columns: 15em; column-gap: 32px; font-size: 0.85r
   main { --advice-height: 2.5rem; display: flex; flex-direction: column }
   /* At night, the forecast would push Pause and the burners out of the cone's sight. */
   main:not(.serving) .panel { order: 1 }
-  .advice { align-self: stretch }
+  .advice-strip { align-self: stretch }
   .cash { margin-right: auto; text-align: left }
   .forecast { padding: 6px 8px }
   .forecast figcaption { gap: 0 10px; font-size: 0.75rem }

@@ -10,7 +10,7 @@ import ./rules/career { Career }
 import ./rules/night { Night }
 import ./saving
 import ./sound
-import ./views/advice { Advice }
+import ./views/advice { AdviceStrip }
 import ./views/balance { Balance }
 import ./views/books { Books }
 import ./views/closing { Closing }
@@ -54,7 +54,7 @@ view Page() {
         none => <Morning/>
         some(night) if night.is_closed => <Closing night={night}/>
         some(night) => {
-          <Advice night={night}/>
+          <AdviceStrip night={night}/>
           <Service night={night}/>
         }
       }

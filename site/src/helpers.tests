@@ -215,7 +215,7 @@ pub fn figures(tab: BrowserTab, names: [Str]) -> List<Text> { names.map(name => 
 pub fn tray(tab: BrowserTab) -> List<Text> { tab.texts(css(".in-tray")) }
 
 // What the strip says during a night, or the report after it.
-pub fn advice(tab: BrowserTab) -> Text { tab.texts(css(".tip"))[0] }
+pub fn advice_shown(tab: BrowserTab) -> Text { tab.texts(css(".advice"))[0] }
 
 pub fn clock(tab: BrowserTab) -> Text { tab.texts(css(".clock h2"))[0] }
 

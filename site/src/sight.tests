@@ -8,7 +8,7 @@ import ./helpers {
   crowd_rows, figure, first_save, game_with, new_game, open_at, open_stand, reload_with_forged_cash,
   save_with, saved_game, stage, wrap_cone,
 }
-import ./rules/advice { Tip, tip }
+import ./rules/advice { Advice, advice }
 import ./rules/career { Career }
 import ./rules/flame { Flame }
 import ./rules/helpers as rule_helpers { house_night, play }
@@ -146,8 +146,8 @@ test "on a small laptop, the advice and the warning can be read, and nothing mov
 }
 
 // For each piece of advice, a save of the first night at a moment that calls for it.
-fn saves_for_advice() -> Map<Tip, Text> {
-  var saves = Map<Tip, Text>()
+fn saves_for_advice() -> Map<Advice, Text> {
+  var saves = Map<Advice, Text>()
   career = Career(1)
   stack = career.suggested_stack()
   for (price, flame) in [
@@ -159,8 +159,8 @@ fn saves_for_advice() -> Map<Tip, Text> {
   ] {
     var night = house_night(career, price, flame, 0)
     while not night.is_closed {
-      if not saves.has(tip(night)) {
-        saves[tip(night)] = json.encode(Snapshot { career, stack, opening_price: 850, night })
+      if not saves.has(advice(night)) {
+        saves[advice(night)] = json.encode(Snapshot { career, stack, opening_price: 850, night })
       }
 
       play(edit night, 1)
@@ -173,7 +173,7 @@ fn saves_for_advice() -> Map<Tip, Text> {
 test "no advice moves a control, and with 500 pixels of height, all of it is in view and covers none" {
   set_time_limit(180s)
   saves = saves_for_advice()
-  expect saves.size == Tip.all.size
+  expect saves.size == Advice.all.size
   tab = saved_game(first_save(), has_touch: each(true, false))
   var places = Map<Screen, List<BoundingBox>>()
   for piece, saved in saves {

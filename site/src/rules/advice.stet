@@ -4,19 +4,19 @@ import ./street { ticks_a_slot }
 import ./tier { cooked_heat }
 import ./units { closing_tick, kebab_grams, ticks_an_hour }
 
-pub table Tip | text: Str {
-  smoking     | "It's about to burn! Turn that burner down to Low, or swipe the meat into the tray."
-  cold        | "The burners are off, so nothing new is cooking."
-  warming     | "Only the outside cooks. A tier can be shaved once it shows a green tick."
-  rush_soon   | "The concert lets out soon. Get the outside cooked, and swipe the tray full."
-  slow_knife  | "The knife is holding up the line. Swipe down the cone to help."
-  slow_cone   | "People won't wait this long. Turn up the burners, or charge more."
-  last_orders | "Whatever is left at 2 am is thrown away, so any price beats none."
-  dear        | "Most people are balking at the price. That's fine if you're saving meat for later."
-  steady      | "The owner shaves for the line. Low keeps cooked meat warm, and never burns it."
+pub table Advice | text: Str {
+  smoking        | "It's about to burn! Turn that burner down to Low, or swipe the meat into the tray."
+  cold           | "The burners are off, so nothing new is cooking."
+  warming        | "Only the outside cooks. A tier can be shaved once it shows a green tick."
+  rush_soon      | "The concert lets out soon. Get the outside cooked, and swipe the tray full."
+  slow_knife     | "The knife is holding up the line. Swipe down the cone to help."
+  slow_cone      | "People won't wait this long. Turn up the burners, or charge more."
+  last_orders    | "Whatever is left at 2 am is thrown away, so any price beats none."
+  dear           | "Most people are balking at the price. That's fine if you're saving meat for later."
+  steady         | "The owner shaves for the line. Low keeps cooked meat warm, and never burns it."
 }
 
-pub fn tip(night: Night) -> Tip {
+pub fn advice(night: Night) -> Advice {
   grill = night.grill
   recent = night.visits.filter(visit => night.tick - visit.tick < ticks_a_slot)
   if is_about_to_burn(night) { return :smoking }

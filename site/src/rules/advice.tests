@@ -2,15 +2,15 @@ import ./career { Career }
 import ./helpers { house_night, open_night, play }
 import ./stack { house_cone }
 
-test "the tip is about what is going wrong now" {
-  expect tip(house_night(Career(1), 800, :medium, 1)) == :warming
-  expect tip(house_night(Career(1), 800, :off, 1)) == :cold
-  expect tip(house_night(Career(1), 1600, :high, 110)) == :smoking
-  expect tip(house_night(Career(1), 1600, :low, 360)) == :dear
-  expect tip(house_night(Career(1), 300, :low, 420)) == :slow_cone
-  expect tip(house_night(Career(1), 1600, :low, Career(1).street().concert_end() - 10))
+test "the advice is about what is going wrong now" {
+  expect advice(house_night(Career(1), 800, :medium, 1)) == :warming
+  expect advice(house_night(Career(1), 800, :off, 1)) == :cold
+  expect advice(house_night(Career(1), 1600, :high, 110)) == :smoking
+  expect advice(house_night(Career(1), 1600, :low, 360)) == :dear
+  expect advice(house_night(Career(1), 300, :low, 420)) == :slow_cone
+  expect advice(house_night(Career(1), 1600, :low, Career(1).street().concert_end() - 10))
     == :rush_soon
-  expect tip(house_night(Career(1), 1600, :low, 1800)) == :last_orders
+  expect advice(house_night(Career(1), 1600, :low, 1800)) == :last_orders
 }
 
 test "the lesson is about the night's largest loss" {

@@ -25,9 +25,6 @@ pub fn Stack.bare(spits: Int) -> Stack {
 
 pub fn Stack.spits(self) -> Int { @tiers.size / tiers_a_spit }
 
-// The number of layers in the widest tier.
-pub fn Stack.width(self) -> Int { @tiers.map(wraps => wraps.size).max() else 0 }
-
 pub fn wraps_grams(wraps: [Meat]) -> Int { List.filled_by(wraps.size, layer_grams).sum() }
 
 pub fn Stack.grams(self) -> Int { @tiers.sum(wraps => wraps_grams(wraps)) }

@@ -14,7 +14,7 @@ test "shaping a tier keeps its inner layers, and stops at the spit and at the wi
   stack.shape(4, 3, :chicken)
   expect stack.tiers[4] == [:beef, :beef, :lamb]
   stack.shape(4, 99, :chicken)
-  expect stack.width() == 12
+  expect stack.tiers.map(wraps => wraps.size) == [0, 0, 0, 0, 12, 0, 0, 0, 0]
   stack.shape(4, -1, :chicken)
   expect stack == Stack.bare(1)
 }

@@ -1,11 +1,11 @@
 // The night's advice, in a strip under the scene.
-import ../rules/advice { tip }
+import ../rules/advice { advice }
 import ../rules/night { Night }
 
-pub view Advice(night: Night) {
-  live current_tip = tip(night)
+pub view AdviceStrip(night: Night) {
+  live current = advice(night)
 
-  <div class="advice" class.urgent={@current_tip == :smoking}>
-    <p class="tip" role="status">{@current_tip.text}</p>
+  <div class="advice-strip" class.urgent={@current == :smoking}>
+    <p class="advice" role="status">{@current.text}</p>
   </div>
 }

@@ -26,7 +26,7 @@ pub view Closing(night: Night) {
     <Verdicts night={night}/>
     <Money night={night}/>
     <Grams grill={night.grill}/>
-    <p class="tip" role="status">
+    <p class="advice" role="status">
       if game.career.is_bust() { "There isn't enough in the cash box for another cone. " }
       {lesson(night).text}
     </p>

@@ -1,7 +1,7 @@
 import test_tabs { BrowserTab, becomes_true, css, role, wait }
 
 import ../helpers {
-  advice, choose_meat, close_early, color, coupon_switch, crowd_rows, day_one, drag, figure,
+  advice_shown, choose_meat, close_early, color, coupon_switch, crowd_rows, day_one, drag, figure,
   figures, first_morning, fully_equipped, game_with, hex, new_game, open_at, open_stand,
   play_to_closing, top_bar, wrap_cone,
 }
@@ -175,7 +175,7 @@ test "a small cone on a rainy night is well judged" {
   play_to_closing(tab)
   expect tab.is_visible("You closed at 2:00 am.")
   expect figures(tab, ["Served", "Profit", "Discarded at closing"]) == ["33", "$160.28", "358 g"]
-  expect advice(tab) == "That was well judged: little was wasted, and few went hungry."
+  expect advice_shown(tab) == "That was well judged: little was wasted, and few went hungry."
 }
 
 test "two spits that are left on Medium at the arena make a profit, but are blamed for burning" {
@@ -196,7 +196,7 @@ test "two spits that are left on Medium at the arena make a profit, but are blam
   expect figures(tab, ["Coupons used", "Takings", "Tips", "Gas", "Profit"])
     == ["10", "$914.00", "$113.50", "−$48.00", "$313.00"]
   expect tab.texts(css(".grams dd")) == ["10,080 g", "5,257 g", "5,577 g", "2,486 g", "23,400 g"]
-  expect advice(tab)
+  expect advice_shown(tab)
     == "A lot of meat burnt. Turn the burners down to Low when the street is quiet."
   expect crowd_rows(tab) == [
     "Office workers 3 0 5 1 0 3 to 3",
@@ -218,7 +218,7 @@ test "people are too late once the last of the meat is spoken for, and the repor
   wait(2s)
   expect tab.is_visible("The meat ran out at 6:31 pm.")
   expect figures(tab, ["Served", "Too late", "Profit"]) == ["2", "132", "−$22.75"]
-  expect advice(tab) == "Many came after the meat had gone. Stack more, or charge more."
+  expect advice_shown(tab) == "Many came after the meat had gone. Stack more, or charge more."
 }
 
 test "the house cone on Low is too slow, as the advice and then the report say" {
@@ -228,10 +228,10 @@ test "the house cone on Low is too slow, as the advice and then the report say" 
   for button in ["All burners low", "4×"] { tab.click(button) }
   wait(6s)
   expect tab.is_visible("7:12 pm")
-  expect advice(tab) == "People won't wait this long. Turn up the burners, or charge more."
+  expect advice_shown(tab) == "People won't wait this long. Turn up the burners, or charge more."
   play_to_closing(tab)
   expect tab.is_visible("You closed at 2:00 am.")
   expect figures(tab, ["Too slow", "Discarded at closing"]) == ["49", "1,736 g"]
-  expect advice(tab)
+  expect advice_shown(tab)
     == "Many wouldn't wait. Keep the cone fat for the rush, turn up the heat, or get a better knife."
 }

@@ -58,7 +58,8 @@ pub table Lesson | text: Str {
 pub fn lesson(night: Night) -> Lesson {
   // A night is praised only if it sold over twice what it threw away, and fed most who wanted it.
   spec wasted = night.grill.burnt + night.grill.left_over
-  spec hungry = night.missed(:too_slow) + night.missed(:gave_up) + night.missed(:no_meat)
+  spec hungry = night.visits.count(visit => visit.outcome is :missed(:too_slow | :gave_up))
+    + night.visits.count(visit => visit.outcome is :missed(:too_late))
   claim if result == :well_judged { night.grill.sold > 2 * wasted and night.served() > hungry }
 
   // A busy night with small losses always is.
@@ -66,14 +67,14 @@ pub fn lesson(night: Night) -> Lesson {
     result == :well_judged
   }
 
-  slow = night.missed(:too_slow) + night.missed(:gave_up)
+  turnout = night.turnout_in_all()
 
   // After an early closing, the leftovers could have fed some of those who came too late.
-  shortage = night.missed(:no_meat) * kebab_grams / 2 - night.grill.left_over
+  shortage = turnout.too_late * kebab_grams / 2 - night.grill.left_over
   losses = [
     (Lesson.burnt, night.grill.burnt),
     (Lesson.left_over, night.grill.left_over),
-    (Lesson.slow, slow * kebab_grams / 2),
+    (Lesson.slow, turnout.too_slow * kebab_grams / 2),
     (Lesson.ran_out, if night.served() > 0 { shortage } else { 0 }),
   ]
   (worst, grams) = losses.max_by(loss => loss.1) else panic("there are four losses")

@@ -39,8 +39,12 @@ pub fn Customer.top_price(self, favorite_percent: Int) -> Int {
   @budget + @crowd.bonus * favorite_percent / 100
 }
 
-pub type Miss = too_dear | too_slow | no_meat | gave_up
-pub Miss is Json
+// Why someone went without. They're too late if the stand closes first, with or without meat on the
+// spit, or if those in line will eat all that's left.
+pub type Miss = too_dear | too_slow | too_late | gave_up
+
+// Saves keep the older name.
+pub Miss is Json { too_late as "no_meat" }
 
 // Why someone walks on, or none if they join the line. A `wait` of none means that their kebab
 // wouldn't be ready before closing.

@@ -131,26 +131,26 @@ pub fn Night.close(edit self) {
 
   // Nobody goes uncounted.
   claim @headcount() == old @headcount() and @visits.starts_with(old @visits)
-  claim every ticket in old @line { @visits.has(missed_visit(ticket.customer, @tick, :no_meat)) }
+  claim every ticket in old @line { @visits.has(missed_visit(ticket.customer, @tick, :too_late)) }
 
   if @is_closed { return }
   while @line.pop() is some(ticket) {
     invariant @has_sales_of(old self)
     invariant (old @line).starts_with(@line)
     invariant every at in @line.size..old @line.size {
-      @visits.has(missed_visit((old @line)[at].customer, @tick, :no_meat))
+      @visits.has(missed_visit((old @line)[at].customer, @tick, :too_late))
     }
 
-    @turn_away(ticket.customer, :no_meat)
+    @turn_away(ticket.customer, :too_late)
   }
 
   for tick in @tick..closing_tick {
     invariant @has_sales_of(old self)
     invariant every ticket in old @line {
-      @visits.has(missed_visit(ticket.customer, @tick, :no_meat))
+      @visits.has(missed_visit(ticket.customer, @tick, :too_late))
     }
 
-    if @street.passer_by(tick) is some(customer) { @turn_away(customer, :no_meat) }
+    if @street.passer_by(tick) is some(customer) { @turn_away(customer, :too_late) }
   }
 
   @grill.discard_leftovers()

@@ -34,7 +34,7 @@ test "those who are in line at closing go without, and pay nothing" {
   expect night.line.size == 2
   night.close()
   waited = night.visits.filter(visit => visit.customer.arrival == -1)
-  expect waited.map(visit => visit.outcome) == [:missed(:no_meat), :missed(:no_meat)]
+  expect waited.map(visit => visit.outcome) == [:missed(:too_late), :missed(:too_late)]
 }
 
 test "whatever the price, closing early or running out makes everyone who's left too late" (
@@ -49,7 +49,7 @@ test "whatever the price, closing early or running out makes everyone who's left
   waiting = night.line.map(ticket => ticket.customer)
   night.close()
   to_come = List.filled_by(closing_tick - night.tick, at => night.street.passer_by(night.tick + at))
-  too_late = night.visits.filter(it => it.outcome == :missed(:no_meat)).map(it => it.customer)
+  too_late = night.visits.filter(it => it.outcome == :missed(:too_late)).map(it => it.customer)
   expect (waiting + to_come.filter_map(it => it)).all(customer => too_late.has(customer))
 }
 

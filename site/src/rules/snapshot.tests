@@ -5,12 +5,22 @@ import ./helpers { play_out }
 // The first version of the game saved this at 6:31 pm, with one kebab sold and someone in line.
 const first_version: Str = embed "samples/first_version.json"
 
+// The version before tips saved this when a night was closed early.
+const closed_before_tips: Str = embed "samples/before_tips_closed.json"
+
 test "a night that the first version saved can be played to its end" {
   saved = json.decode<Snapshot>(first_version)
   var night = saved.night else panic("the night was lost")
   expect (night.tick, night.takings(), night.line.size) == (124, 600, 1)
   play_out(edit night)
   expect night.served() > 1
+}
+
+test "those who were too late are still saved as no_meat, which older versions read" {
+  saved = json.decode<Snapshot>(closed_before_tips)
+  too_late = saved.night?.turnout_in_all().too_late else panic("the night was lost")
+  expect too_late > 0
+    and json.encode(saved).split_text(`{"missed":"no_meat"}`).list().size == too_late + 1
 }
 
 test "a save is refused if meat is missing from under the outside" {

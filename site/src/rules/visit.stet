@@ -33,6 +33,17 @@ pub fn Visit.tip(self) -> Int {
 
 pub fn Visit.grams_of(self, meat: Meat) -> Int { @kebab?.grams_of(meat) else 0 }
 
-// What became of one crowd's people. Those who gave up are among the `too_slow`.
+// What became of some people, as the page, the stars and the report's lesson all count them.
 pub data Turnout { served: Int, tipped: Int, too_dear: Int, too_slow: Int, too_late: Int }
 pub Turnout is fields.Fields
+
+// Those who gave up in line count as too slow.
+pub fn Turnout.of(visits: [Visit]) -> Turnout {
+  Turnout {
+    served: visits.count(visit => visit.outcome is :paid(_)),
+    tipped: visits.count(visit => visit.tip() > 0),
+    too_dear: visits.count(visit => visit.outcome is :missed(:too_dear)),
+    too_slow: visits.count(visit => visit.outcome is :missed(:too_slow | :gave_up)),
+    too_late: visits.count(visit => visit.outcome is :missed(:too_late)),
+  }
+}

@@ -21,7 +21,7 @@ const remark_ticks = 15.0
 table remark(why: Miss) -> Str {
   :too_dear => "Too pricey"
   :too_slow => "Can't wait"
-  :no_meat  => "None left?"
+  :too_late => "None left?"
   :gave_up  => "I give up!"
 }
 

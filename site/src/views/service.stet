@@ -71,12 +71,14 @@ view Speed() {
 
 // What became of everyone who has come by.
 pub view Tally(night: Night) {
+  live turnout = night.turnout_in_all()
+
   <dl class="tally">
-    <Figure name="Served" class="good">"{night.served()}"</Figure>
-    <Figure name="Too pricey">"{night.missed(:too_dear)}"</Figure>
-    <Figure name="Too slow">"{night.missed(:too_slow) + night.missed(:gave_up)}"</Figure>
-    if night.is_closed or night.missed(:no_meat) > 0 {
-      <Figure name="Too late">"{night.missed(:no_meat)}"</Figure>
+    <Figure name="Served" class="good">"{@turnout.served}"</Figure>
+    <Figure name="Too pricey">"{@turnout.too_dear}"</Figure>
+    <Figure name="Too slow">"{@turnout.too_slow}"</Figure>
+    if night.is_closed or @turnout.too_late > 0 {
+      <Figure name="Too late">"{@turnout.too_late}"</Figure>
     }
   </dl>
 }

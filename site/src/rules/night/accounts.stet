@@ -10,24 +10,15 @@ pub fn Night.served_in(self, slot: Int) -> Int {
   )
 }
 
-pub fn Night.missed(self, why: Miss) -> Int {
-  @visits.count(visit => visit.outcome == :missed(why))
-}
-
 pub fn Night.turnout(self, crowd: Crowd) -> Turnout {
   claim result.served + result.too_slow + result.too_late
     == @visits.count(visit => visit.customer.crowd == crowd and visit.outcome != :missed(:too_dear))
   claim result.tipped == @visits.count(visit => visit.customer.crowd == crowd and visit.tip() > 0)
 
-  visits = @visits.filter(visit => visit.customer.crowd == crowd)
-  Turnout {
-    served: visits.count(visit => visit.outcome is :paid(_)),
-    tipped: visits.count(visit => visit.tip() > 0),
-    too_dear: visits.count(visit => visit.outcome is :missed(:too_dear)),
-    too_slow: visits.count(visit => visit.outcome is :missed(:too_slow | :gave_up)),
-    too_late: visits.count(visit => visit.outcome is :missed(:no_meat)),
-  }
+  Turnout.of(@visits.filter(visit => visit.customer.crowd == crowd))
 }
+
+pub fn Night.turnout_in_all(self) -> Turnout { Turnout.of(@visits) }
 
 pub fn Night.takings(self) -> Int { @visits.sum(visit => visit.cents()) }
 

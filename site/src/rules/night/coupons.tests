@@ -81,7 +81,7 @@ test "a coupon's holder pays $1 less than they joined for, whatever changes afte
 }
 
 test "a coupon doesn't come back if its holder gives up, or the stand closes on them" {
-  why = each(Miss.gave_up, Miss.no_meat)
+  why = each(Miss.gave_up, Miss.too_late)
   holder = person(:office, 1550, 120)
   var night = plain_night(:beef, 10, 1600)
   night.offers_coupons = true

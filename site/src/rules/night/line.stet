@@ -69,7 +69,7 @@ fn Night.greet(edit self, customer: Customer) {
   gets_coupon = @gets_coupon(top_price)
   price = if gets_coupon { @price - coupon_cents } else { @price }
   if objection(price, top_price, wait, customer.patience) is some(why) {
-    @turn_away(customer, if @is_meat_spoken_for() { :no_meat } else { why })
+    @turn_away(customer, if @is_meat_spoken_for() { :too_late } else { why })
   } else if wait is some(quoted_wait) {
     @line.push(Ticket { customer, price, top_price, quoted_wait })
     if gets_coupon { @coupon_holders.push(customer) }

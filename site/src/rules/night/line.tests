@@ -53,7 +53,7 @@ test "someone is too late if the line will eat all the meat, whatever the price"
   night.greet(person(:office, 900, 999))
   night.greet(person(:office, 700, 999))
   expect night.line.size == 1
-  expect night.visits.map(visit => visit.outcome) == [:missed(:too_dear), :missed(:no_meat)]
+  expect night.visits.map(visit => visit.outcome) == [:missed(:too_dear), :missed(:too_late)]
 }
 
 test "those in line pay the price at which they joined" {

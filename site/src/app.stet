@@ -6,6 +6,7 @@ import ./game
 import ./hand
 import ./keys
 import ./motion
+import ./notice
 import ./rules/career { Career }
 import ./rules/night { Night }
 import ./saving
@@ -45,7 +46,7 @@ fn show(wanted: Reading) {
 
 view Page() {
   <div class="game dark" on.keydown={keys.press(event)}>
-    if saving.loss is some(loss) { <Notice text={loss.notice}/> }
+    if notice.shown is some(shown) { <NoticeBar text={shown.text}/> }
     <TopBar/>
     <main class.evening={game.night is not none} class.serving={game.is_open}>
       <Stage/>
@@ -67,10 +68,10 @@ view Page() {
   </div>
 }
 
-view Notice(text: Str) {
+view NoticeBar(text: Str) {
   <div class="refusal">
     <p role="alert">{text}</p>
-    <button on.click={saving.dismiss_notice()}>"OK"</button>
+    <button on.click={notice.dismiss()}>"OK"</button>
   </div>
 }
 

@@ -7,13 +7,16 @@ import ./rules/career { Career }
 import ./rules/flame { Flame }
 import ./rules/meat { Meat }
 import ./rules/night { Night }
-import ./rules/price { Price, highest_price, lowest_price, usual_price }
+import ./rules/price { Price, highest_price, lowest_price }
 import ./rules/snapshot { Snapshot }
 import ./rules/stack { Stack }
 import ./rules/gear { Upgrade }
 
-pub var career = new_career()
-pub var stack = @career.suggested_stack()
+// The page starts with this game, and keeps it if there's no save to restore.
+var initial = new_game()
+
+pub var career = @initial.career
+pub var stack = @initial.stack
 
 // These tell this game from another tab's, as Snapshot explains.
 var origin = page.uuid()
@@ -21,10 +24,10 @@ var is_stand_in = true
 tested claim if @is_stand_in { @night is none and @career.books.is_empty() }
 
 // A late discount doesn't carry over to the next evening.
-var opening_price: Price = usual_price
+var opening_price: Price = @initial.opening_price
 
 // This is none in the morning. A night that has closed stays here until the player moves on.
-pub var night: Night? = none
+pub var night: Night? = @initial.night
 
 // A night is in the books as soon as it has closed, and not before.
 tested claim if @night is some(night) {
@@ -59,7 +62,7 @@ tested claim if @is_swapping { @night is none }
 var history = undo.History<Stack>.new(max_steps: 100)
 pub live can_undo = @history.can_undo()
 
-fn new_career() -> Career { Career(Random.below(1_000_000)) }
+pub fn new_game() -> Snapshot { Snapshot.first_morning(Random.below(1_000_000)) }
 
 pub fn choose_meat(choice: Meat) { @meat = choice }
 
@@ -176,15 +179,7 @@ pub fn next_morning() {
 
 pub fn stop_standing_in() { @is_stand_in = false }
 
-pub fn fresh_start() -> Snapshot {
-  fresh = new_career()
-  Snapshot {
-    career: fresh,
-    stack: fresh.suggested_stack(),
-    opening_price: usual_price,
-    origin: @origin,
-  }
-}
+pub fn fresh_start() -> Snapshot { Snapshot { ..new_game(), origin: @origin } }
 
 pub fn snapshot() -> Snapshot {
   Snapshot {

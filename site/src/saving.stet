@@ -4,6 +4,7 @@ import storage
 import ./game
 import ./hand
 import ./motion
+import ./notice
 import ./rules/sharing { respond }
 import ./rules/snapshot { Snapshot }
 
@@ -26,14 +27,6 @@ live checkpoint = game.night.map(
 )
 
 var has_loaded = false
-
-pub table Loss | notice: Str {
-  refused      | "Your saved game couldn't be read, so a new one has started."
-  replaced     | "The game that was open here has been replaced by another tab's."
-}
-
-// A game was lost, and the player has yet to acknowledge that.
-pub var loss: Loss? = none
 
 task autosave {
   restart on game.career, game.stack, game.price, game.is_paused, @checkpoint
@@ -69,7 +62,7 @@ fn load() {
     switch_to(snapshot)
   } else if Storage.get(:local, "game") is not none {
     // The slot's `is_unreadable` would miss the text "null", which it reads as no game at all.
-    @loss = :refused
+    notice.show(:refused)
   }
 }
 
@@ -77,8 +70,8 @@ fn hear_other_tab() {
   theirs = @saved.value else return
   match respond(game.snapshot(), theirs) {
     :follow => {}
-    :give_way => dismiss_notice()
-    :announce => @loss = :replaced
+    :give_way => notice.dismiss()
+    :announce => notice.show(:replaced)
     :keep => {
       // If both were stand-ins, the two tabs would save over each other for ever.
       game.stop_standing_in()
@@ -90,10 +83,8 @@ fn hear_other_tab() {
   switch_to(theirs)
 }
 
-pub fn dismiss_notice() { @loss = none }
-
 pub fn start_over() {
-  dismiss_notice()
+  notice.dismiss()
   switch_to(game.fresh_start())
 }
 

@@ -4,7 +4,7 @@ import json { Json }
 import ./career { Career }
 import ./flame { burners_a_spit }
 import ./night { Night }
-import ./price { Price }
+import ./price { Price, usual_price }
 import ./stack { Stack, tiers_a_spit }
 import ./units { closing_tick }
 
@@ -20,6 +20,11 @@ pub data Snapshot {
 } where stack.tiers.size == career.spits() * tiers_a_spit and fits(night, career)
 
 pub Snapshot is Json { is_saved = true }
+
+pub fn Snapshot.first_morning(seed: Int) -> Snapshot {
+  career = Career(seed)
+  Snapshot { career, stack: career.suggested_stack(), opening_price: usual_price }
+}
 
 // A night is on this stand's grill, and is either the last in the books or today's.
 fn fits(saved: Night?, career: Career) -> Bool {

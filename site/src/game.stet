@@ -1,5 +1,4 @@
 // The game's state, and everything that changes it.
-import page
 import extra/undo
 import widgets/dialog
 
@@ -17,11 +16,6 @@ var initial = new_game()
 
 pub var career = @initial.career
 pub var stack = @initial.stack
-
-// These tell this game from another tab's, as Snapshot explains.
-var origin = page.uuid()
-var is_stand_in = true
-tested claim if @is_stand_in { @night is none and @career.books.is_empty() }
 
 // A late discount doesn't carry over to the next evening.
 var opening_price: Price = @initial.opening_price
@@ -104,7 +98,6 @@ pub fn offer_coupons(offers: Bool) {
 pub fn open_stand() {
   if @night is not none { return }
   @night = @career.open(@stack, @price)
-  @is_stand_in = false
   @is_swapping = false
   @is_paused = false
   @speed = 1
@@ -177,19 +170,8 @@ pub fn next_morning() {
   if not @is_open { @night = none }
 }
 
-pub fn stop_standing_in() { @is_stand_in = false }
-
-pub fn fresh_start() -> Snapshot { Snapshot { ..new_game(), origin: @origin } }
-
 pub fn snapshot() -> Snapshot {
-  Snapshot {
-    career: @career,
-    stack: @stack,
-    opening_price: @opening_price,
-    night: @night,
-    origin: @origin,
-    is_stand_in: @is_stand_in,
-  }
+  Snapshot { career: @career, stack: @stack, opening_price: @opening_price, night: @night }
 }
 
 pub fn restore(saved: Snapshot) {
@@ -197,8 +179,6 @@ pub fn restore(saved: Snapshot) {
   @stack = saved.stack
   @opening_price = saved.opening_price
   @night = saved.night
-  @origin = saved.origin
-  @is_stand_in = saved.is_stand_in
   @is_celebrating = false
   @is_swapping = false
   @is_paused = true

@@ -5,16 +5,20 @@ import ./game
 import ./hand
 import ./motion
 import ./notice
-import ./rules/sharing { respond }
 import ./rules/snapshot { Snapshot }
+import ./sharing
 
 // That's once a second at normal speed.
 const ticks_a_save = 12
 
-live saved =
-  storage.slot<Snapshot?>("game", none, shows_notice: false, on.outside_change: hear_other_tab())
+pub live slot = storage.slot<Snapshot?>(
+  "game",
+  none,
+  shows_notice: false,
+  on.outside_change: sharing.hear_other_tab(),
+)
 
-pub live has_failed = @saved.has_failed
+pub live has_failed = @slot.has_failed
 
 // Each coupon is saved as it's used, so that a reload can't bring it back.
 live checkpoint = game.night.map(
@@ -34,31 +38,13 @@ task autosave {
   if not @has_loaded { load() }
 
   // Writing back what another tab has just saved would interrupt that tab.
-  current = game.snapshot()
-  if @saved.value != current { @saved.set(current) }
-}
-
-// A tab that resumes the night has nothing new to save yet, so it stops the others by this.
-live takeovers =
-  storage.slot("takeovers", 0, shows_notice: false, on.outside_change: hear_other_tab())
-
-task take_over {
-  run while game.is_open and not game.is_paused
-
-  @takeovers.change(it => it += 1)
-}
-
-// A tab that was asleep may not have heard what the others saved.
-task catch_up {
-  loop {
-    await Window.wait_for(["visibilitychange", "pageshow"])
-    @saved.read_again()
-  }
+  current = sharing.marked_game()
+  if @slot.value != current { @slot.set(current) }
 }
 
 fn load() {
   @has_loaded = true
-  if @saved.value is some(snapshot) {
+  if @slot.value is some(snapshot) {
     switch_to(snapshot)
   } else if Storage.get(:local, "game") is not none {
     // The slot's `is_unreadable` would miss the text "null", which it reads as no game at all.
@@ -66,30 +52,14 @@ fn load() {
   }
 }
 
-fn hear_other_tab() {
-  theirs = @saved.value else return
-  match respond(game.snapshot(), theirs) {
-    :follow => {}
-    :give_way => notice.dismiss()
-    :announce => notice.show(:replaced)
-    :keep => {
-      // If both were stand-ins, the two tabs would save over each other for ever.
-      game.stop_standing_in()
-      @saved.set(game.snapshot())
-      return
-    }
-  }
-
-  switch_to(theirs)
-}
-
 pub fn start_over() {
   notice.dismiss()
-  switch_to(game.fresh_start())
+  switch_to(sharing.as_successor(game.new_game()))
 }
 
-fn switch_to(snapshot: Snapshot) {
+pub fn switch_to(snapshot: Snapshot) {
   motion.reset()
   hand.let_go()
+  sharing.adopt_marks(snapshot)
   game.restore(snapshot)
 }

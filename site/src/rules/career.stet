@@ -25,7 +25,7 @@ pub Entry is Json
 pub Entry is fields.Fields
 
 pub type Career {
-  seed: Int,
+  pub readonly seed: Int,
   pub readonly cash: Int = starting_cash,
   pub readonly owned: List<Upgrade> = [],
   pub readonly books: List<Entry> = [],

@@ -1,5 +1,5 @@
-// What a tab does with its open game when another tab has saved one.
-import ./price { usual_price }
+// What a tab does with its open game when another tab has saved one. ../sharing.stet explains
+// origins and stand-ins, and carries out the response.
 import ./snapshot { Snapshot }
 
 pub type Response =
@@ -27,13 +27,14 @@ pub fn respond(open: Snapshot, saved: Snapshot) -> Response {
 
   if saved.origin == open.origin { return :follow }
   if saved.is_stand_in { return :keep }
-  if open.is_stand_in and is_untouched(open) { :give_way } else { :announce }
+  if is_just_as_made_up(open) { :give_way } else { :announce }
 }
 
-fn is_untouched(game: Snapshot) -> Bool {
-  game.night is none
-    and game.career.books.is_empty()
-    and game.career.owned.is_empty()
-    and game.stack == game.career.suggested_stack()
-    and game.opening_price == usual_price
+// A stand-in that nobody has changed, so the player loses nothing when it goes.
+fn is_just_as_made_up(game: Snapshot) -> Bool {
+  game == Snapshot {
+    ..Snapshot.first_morning(game.career.seed),
+    origin: game.origin,
+    is_stand_in: true,
+  }
 }

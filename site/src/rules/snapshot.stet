@@ -13,9 +13,8 @@ pub data Snapshot {
   stack: Stack,
   opening_price: Price,
   night: Night? = none,
-  // A tab that finds no save to read makes up a new origin. Starting over keeps the old one.
+  // These two tell one tab's game from another's, as ../sharing.stet explains.
   origin: Text = "",
-  // A tab made this game for want of a save, and it still gives way to one that's open elsewhere.
   is_stand_in: Bool = false,
 } where stack.tiers.size == career.spits() * tiers_a_spit and fits(night, career)
 

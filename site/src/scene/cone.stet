@@ -71,7 +71,7 @@ pub fn draw_stack(pen: Pen, stack: Stack) {
 
 // Shows how wide a tier would be if the player pressed here.
 pub fn draw_outline(pen: Pen, layout: Layout, spot: Spot) {
-  radius = layout.radius(F64(spot.layers)) + 1.0
+  radius = layout.radius(F64(spot.layer)) + 1.0
   (left, top) = (layout.tier_x(spot.tier) - radius, tier_y(spot.tier) - tier_height / 2.0)
   pen.stroke_style = "white"
   pen.line_width = 2
@@ -83,7 +83,7 @@ pub fn draw_outline(pen: Pen, layout: Layout, spot: Spot) {
 // Shows the layer that would be swapped, on both sides of the spit. On a bare tier, it's the spit.
 pub fn draw_layer_outline(pen: Pen, layout: Layout, spot: Spot) {
   (x, top) = (layout.tier_x(spot.tier), tier_y(spot.tier) - tier_height / 2.0)
-  (outer, width) = (layout.radius(F64(spot.layers)), layout.layer_width())
+  (outer, width) = (layout.radius(F64(spot.layer)), layout.layer_width())
   for (color, thickness) in [(ink, 4.0), ("white", 2.0)] {
     pen.stroke_style = color
     pen.line_width = thickness

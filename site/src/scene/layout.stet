@@ -17,8 +17,9 @@ pub const spit_radius = 4.0
 // Two cones have to share the room that one has to itself.
 pub data Layout { spits: Int }
 
-// A place on a cone. `layers` is how many the tier would need to reach it.
-pub data Spot { tier: Int, layers: Int }
+// A place on a cone, where there may be no meat yet. The spit is layer 0, and the innermost meat is
+// layer 1.
+pub data Spot { tier: Int, layer: Int }
 
 pub fn Layout.of(grill: Grill) -> Layout { Layout { spits: grill.tiers.size / tiers_a_spit } }
 
@@ -50,11 +51,11 @@ pub fn Layout.spit_at(self, x: F64, y: F64) -> Int? {
   none
 }
 
-// The place on a spit's cone that is nearest to a point.
+// The place on a spit's cone whose outer edge is nearest to a point.
 pub fn Layout.nearest_spot(self, spit: Int, x: F64, y: F64) -> Spot {
   level = ((cone_foot - y) / tier_height).floor().to_int_clamped(0, tiers_a_spit - 1)
   layers = ((x - @spit_x(spit)).abs() - spit_radius) / @layer_width()
-  Spot { tier: spit * tiers_a_spit + level, layers: layers.round().to_int_clamped(0, max_layers) }
+  Spot { tier: spit * tiers_a_spit + level, layer: layers.round().to_int_clamped(0, max_layers) }
 }
 
 // A quick drag can skip tiers, so this fills in a spot for each one after `from`, as far as `to`.
@@ -62,7 +63,7 @@ pub fn spots_between(from: Spot, to: Spot) -> List<Spot> {
   steps = max((to.tier - from.tier).abs(), 1)
   List.filled_by(steps, step => Spot {
     tier: from.tier + (to.tier - from.tier) * (step + 1) / steps,
-    layers: from.layers + (to.layers - from.layers) * (step + 1) / steps,
+    layer: from.layer + (to.layer - from.layer) * (step + 1) / steps,
   })
 }
 
@@ -72,7 +73,7 @@ pub fn Layout.layer_at(self, x: F64, y: F64) -> Spot? {
   spit = try @spit_at(x, y)
   layers = ((x - @spit_x(spit)).abs() - spit_radius) / @layer_width()
   if layers <= 0.0 or not (cone_top <= y <= cone_foot) { return none }
-  Spot { ..@nearest_spot(spit, x, y), layers: layers.ceil().to_int_clamped() }
+  Spot { ..@nearest_spot(spit, x, y), layer: layers.ceil().to_int_clamped() }
 }
 
 // Each layer under a straight drag, which is followed one unit at a time.

@@ -34,7 +34,7 @@ pub fn Frame.draw_morning(self, street: Street, stack: Stack, cursor: Spot?, is_
   if cursor is some(spot) {
     if not is_swapping {
       cone.draw_outline(@pen, layout, spot)
-    } else if spot.layers <= stack.tiers[spot.tier].size {
+    } else if spot.layer <= stack.tiers[spot.tier].size {
       cone.draw_layer_outline(@pen, layout, spot)
     }
   }

@@ -108,13 +108,13 @@ hgroup p, .hint { color: var(--faint); font-size: 0.85rem }
 .in-tray dt { font-size: 0.75rem }
 
 .swatch { display: inline-block; flex: none; width: 0.8em; height: 0.8em; border-radius: 3px }
-.swatch-chicken { background: #f6cfa0 }
-.swatch-beef { background: #b3323c }
-.swatch-lamb { background: #e9868f }
-.swatch-sales { background: var(--gold) }
-.swatch-office { background: #5fa8f5 }
-.swatch-concert { background: #e26bd2 }
-.swatch-regulars { background: #6cc47c }
+
+/* What became of the meat, in the report. Every other swatch takes its color from the drawing that
+   it explains (views/swatch.stet). */
+.swatch-sold { background: #dc8a30 }
+.swatch-dripped { background: #ffe9a8 }
+.swatch-burnt { background: #e5432f }
+.swatch-left_over { background: #8e969e }
 
 .stacking { display: flex; flex-wrap: wrap; align-items: center; justify-content: space-between }
 .stacking label { gap: 6px }
@@ -223,10 +223,6 @@ hgroup p, .hint { color: var(--faint); font-size: 0.85rem }
 .figures .total { margin-top: 2px; border-top: 1px solid var(--raised); font-size: 1.1rem }
 .figures .total dt { color: var(--cream); font-weight: 700 }
 .shares { display: flex; height: 14px; margin-top: 6px; border-radius: 7px; overflow: hidden }
-.swatch-sold { background: #dc8a30 }
-.swatch-dripped { background: #ffe9a8 }
-.swatch-burnt { background: #e5432f }
-.swatch-left_over { background: #8e969e }
 
 [role="tablist"] { margin: -6px 0 0 }
 [role="tabpanel"] { display: grid; gap: 9px; margin: 0; padding: 0 }

@@ -13,6 +13,12 @@ pub table crowd_color(crowd: Crowd) -> Color {
   :regulars => rgb(0x6cc47c)
 }
 
+pub const sales_color = rgb(0xffc857)
+
+// These have to match --panel and --faint in style.css, since the chart is drawn on a panel.
+const panel_color = "#241b18"
+const faint_color = "#bfae9c"
+
 const number_height = 14.0
 
 pub data Chart { pen: Pen, width: F64, height: F64, street: Street }
@@ -50,7 +56,7 @@ pub fn Chart.draw_forecast(self) {
 
     if slot % 2 == 0 {
       hour = clock_text(slot * ticks_a_slot).replace(":00", "")
-      label(@pen, "#bfae9c", hour, left + 17.0, @height - 6.0, 11)
+      label(@pen, faint_color, hour, left + 17.0, @height - 6.0, 11)
     }
   }
 }
@@ -58,12 +64,12 @@ pub fn Chart.draw_forecast(self) {
 // Dims the hours that have gone, and shows what was sold in them.
 pub fn Chart.draw_sales(self, night: Night) {
   now_x = @width * F64(night.tick) / F64(closing_tick)
-  box(@pen, "#241b1870", 0.0, 0.0, now_x, @floor())
+  box(@pen, "{panel_color}70", 0.0, 0.0, now_x, @floor())
   scale = @pixels_a_person()
   for slot in 0..slots {
     height = (F64(night.served_in(slot)) * scale).round()
     left = (F64(slot) + 0.35) * @slot_width()
-    box(@pen, "#ffc857", left, @floor() - height, 0.3 * @slot_width(), height)
+    box(@pen, sales_color.css(), left, @floor() - height, 0.3 * @slot_width(), height)
   }
 
   // The time line has a gap where it would cross the number.
@@ -78,6 +84,6 @@ pub fn Chart.draw_numbers(self) {
   scale = @pixels_a_person()
   for slot in 0..slots {
     (x, y) = ((F64(slot) + 0.5) * @slot_width(), @number_y(slot, scale))
-    label(@pen, "#bfae9c", @total(slot).to_fixed(0), x, y, 11, edge: "#241b18")
+    label(@pen, faint_color, @total(slot).to_fixed(0), x, y, 11, edge: panel_color)
   }
 }

@@ -4,8 +4,9 @@ import browser
 import ../game
 import ../rules/crowd { Crowd }
 import ../rules/units { clock_text, ticks_a_minute }
-import ../scene/chart { Chart }
+import ../scene/chart { Chart, crowd_color, sales_color }
 import ../scene/pen { clean_pen }
+import ./swatch { Swatch }
 
 pub view Forecast() {
   task redraw {
@@ -31,10 +32,10 @@ pub view Forecast() {
       </b>
       for crowd in Crowd.all {
         <span>
-          <i class="swatch swatch-{crowd.name}"></i>" {crowd.label} {game.street.expected(crowd)}"
+          <Swatch color={crowd_color(crowd)}/>" {crowd.label} {game.street.expected(crowd)}"
         </span>
       }
-      if game.night is not none { <span><i class="swatch swatch-sales"></i>" Sold"</span> }
+      if game.night is not none { <span><Swatch color={sales_color}/>" Sold"</span> }
     </figcaption>
     <canvas
       id="chart"

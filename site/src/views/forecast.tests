@@ -25,6 +25,15 @@ test "the chart has the office rush early, and its peak when the concert is said
   expect tab.name_of(css("#chart")).ends_with("lets out at {time}.")
 }
 
+test "the forecast's key has the colors of its bars" {
+  tab = new_game()
+  open_stand(tab)
+  for at, color in ["95, 168, 245", "226, 107, 210", "108, 196, 124", "255, 200, 87"] {
+    swatch = css("figcaption span:nth-of-type({at + 1}) .swatch")
+    expect tab.attribute(swatch, "style") == "background-color: rgb({color});"
+  }
+}
+
 test "sales are charted in their half hour, on the forecast's scale" {
   tab = new_game()
   open_at(tab, 1600)

@@ -9,10 +9,12 @@ import ../rules/meat { Meat }
 import ../rules/stack { Stack }
 import ../rules/units { dollars, grams_text, short_dollars }
 import ../rules/wait { knife_pace, top_pace }
+import ../scene/cone { raw_color }
 import ./crowds { Prospects }
 import ./figure { Figure }
 import ./price { PriceControl }
 import ./shop { Shop }
+import ./swatch { Swatch }
 
 type Tab = cone | shop
 
@@ -119,7 +121,7 @@ view Opening() {
 
 view MeatButton(meat: Meat) {
   <button class="plain meat" aria-pressed={game.meat == meat} on.click={game.choose_meat(meat)}>
-    <i class="swatch swatch-{meat.name}"></i>
+    <Swatch color={raw_color(meat)}/>
     <b>{meat.label}</b>
     if Crowd.all.first_where(crowd => crowd.favorite == meat) is some(fans) {
       <small>"{fans.label} pay +{short_dollars(fans.bonus)}"</small>

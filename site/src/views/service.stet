@@ -7,10 +7,12 @@ import ../rules/meat { Meat }
 import ../rules/night { Night, rested_arm }
 import ../rules/units { clock_text, grams_text, wait_text }
 import ../rules/wait { cooking_pace }
+import ../scene/cone { raw_color }
 import ./burners { Burners }
 import ./coupons { CouponSwitch }
 import ./figure { Figure }
 import ./price { PriceControl }
+import ./swatch { Swatch }
 
 pub view Service(night: Night) {
   <section class="panel" aria-label="Service">
@@ -26,7 +28,7 @@ pub view Service(night: Night) {
       <Figure name="Shaved, in the tray">{grams_text(night.grill.tray.grams())}</Figure>
       for meat in Meat.all {
         <Figure name={meat.label} class="in-tray">
-          <i class="swatch swatch-{meat.name}"></i>" {grams_text(night.grill.tray.grams_of(meat))}"
+          <Swatch color={raw_color(meat)}/>" {grams_text(night.grill.tray.grams_of(meat))}"
         </Figure>
       }
       <Figure name="The outside is">{outside_text(night.grill)}</Figure>

@@ -36,7 +36,10 @@ task autosave {
   restart on game.career, game.stack, game.price, game.is_paused, @checkpoint
 
   if not @has_loaded { load() }
+  save()
+}
 
+pub fn save() {
   // Writing back what another tab has just saved would interrupt that tab.
   current = sharing.marked_game()
   if @slot.value != current { @slot.set(current) }

@@ -56,7 +56,7 @@ pub fn hear_other_tab() {
 // This settles the game, since two stand-ins would save over each other for ever.
 fn overrule_other_tab() {
   @may_stand_in = false
-  saving.slot.set(marked_game())
+  saving.save()
 }
 
 // A tab that resumes the night has nothing new to save yet, so it stops the others by this.
@@ -66,6 +66,8 @@ live takeovers =
 task take_over {
   run while game.is_open and not game.is_paused
 
+  // The others switch to whatever is saved when they hear of this, so the game has to go first.
+  saving.save()
   @takeovers.change(it => it += 1)
 }
 

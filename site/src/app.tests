@@ -1,12 +1,32 @@
+import json
 import test_tabs { css }
 
-import ./helpers { game_with, new_game, top_bar }
+import ./helpers {
+  figure, figures, game_with, new_game, number, play_to_closing, saved_game, top_bar,
+}
+import ./rules/snapshot { Snapshot }
+import ./rules/units { dollars }
 
 with test_tabs
 
 test "a new owner starts on Monday with $200" {
   tab = new_game()
   expect top_bar(tab) == ["Day 1 · Monday", "Cash box $200.00"]
+}
+
+test "the README's first night goes as it says, whatever the seed" {
+  set_time_limit(180s)
+  tab = saved_game(json.encode(Snapshot.first_morning(each(0, 4321, 999_999))))
+  expect figure(tab, "Weight") == "6,800 g" and tab.texts(css(".price b")) == ["$8.50"]
+  tab.click("Bet $157.68 and open")
+  expect tab.texts(css(".cash b")) == ["$42.32"]
+  tab.press("1")
+  play_to_closing(tab)
+  expect figures(tab, ["Meat", "Rent", "Discarded, burnt"]) == ["−$157.68", "−$20.00", "0 g"]
+  expect ["Sold", "Dripped away", "Discarded at closing"].sum(name => number(tab, name)) == 6800
+  profit = number(tab, "Profit") * (if figure(tab, "Profit").starts_with("−") { -1 } else { 1 })
+  tab.click("Next morning")
+  expect top_bar(tab) == ["Day 2 · Tuesday", "Cash box {dollars(20_000 + profit)}"]
 }
 
 test "the cash box and a profit are marked as a loss just when they're below zero" {

@@ -212,6 +212,12 @@ pub fn figure(tab: BrowserTab, name: Str) -> Text {
 
 pub fn figures(tab: BrowserTab, names: [Str]) -> List<Text> { names.map(name => figure(tab, name)) }
 
+// A figure's digits, so that "−$1,234.50" is 123450.
+pub fn number(tab: BrowserTab, name: Str) -> Int {
+  digits = figure(tab, name).bytes.filter(byte => byte.is_digit())
+  digits.utf8_lossy().to_int() else panic("{name} isn't a number")
+}
+
 pub fn tray(tab: BrowserTab) -> List<Text> { tab.texts(css(".in-tray")) }
 
 // What the strip says during a night, or the report after it.

@@ -60,3 +60,8 @@ test "a save is refused if it has used more than ten coupons" {
   expect json.try_decode<Snapshot>(text)?.night?.coupons_left()
     == if used <= 10 { some(10 - used) } else { none }
 }
+
+test "every new game has the cone that the README's first night begins with" (seed: u32) {
+  stack = Snapshot.first_morning(seed).stack
+  expect (stack.grams(), stack.cost()) == (6800, 15_768)
+}

@@ -2,17 +2,11 @@ import test_tabs { BrowserTab, becomes_true, css, role, wait }
 
 import ../helpers {
   advice_shown, choose_meat, close_early, color, coupon_switch, crowd_rows, day_one, drag, figure,
-  figures, first_morning, fully_equipped, game_with, hex, new_game, open_at, open_stand,
+  figures, first_morning, fully_equipped, game_with, hex, new_game, number, open_at, open_stand,
   play_to_closing, top_bar, wrap_cone,
 }
 
 with test_tabs
-
-// A figure's digits, so that "−$1,234.50" is 123450.
-fn number(tab: BrowserTab, name: Str) -> Int {
-  digits = figure(tab, name).bytes.filter(byte => byte.is_digit())
-  digits.utf8_lossy().to_int() else panic("{name} isn't a number")
-}
 
 test "closing early loses the cone, and the bills are paid once" {
   tab = new_game()
